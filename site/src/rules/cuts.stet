@@ -1,0 +1,90 @@
+// Which sides of the cells have been cut. A crack runs between cells, from corner to corner, so it
+// takes up none of the clay's area.
+import shading { Vec2, vec2 }
+import ./grid { Cell, cell_count, columns, rows }
+
+const corners_across = columns + 1
+pub const corner_count = corners_across * (rows + 1)
+
+// Corners are numbered in rows, as cells are.
+pub type Corner = Int where 0 <= it < corner_count
+
+pub type Way = left | right | up | down
+
+pub fn top_left(cell: Cell) -> Corner { cell + cell / columns }
+
+pub fn place_of(corner: Corner) -> Vec2 {
+  vec2(F32(corner % corners_across), F32(corner / corners_across))
+}
+
+pub fn is_on_rim(corner: Corner) -> Bool {
+  not (0 < corner % corners_across < columns and 0 < corner / corners_across < rows)
+}
+
+pub fn next_corner(corner: Corner, way: Way) -> Corner {
+  require not is_on_rim(corner)
+
+  match way {
+    :left => corner - 1
+    :right => corner + 1
+    :up => corner - corners_across
+    :down => corner + corners_across
+  }
+}
+
+// The two cells that a cut from this corner would pass between.
+pub fn cells_beside(corner: Corner, way: Way) -> (Cell, Cell) {
+  start = min(corner, next_corner(corner, way))
+  cell = start - start / corners_across
+  (cell, if way is :left | :right { cell - columns } else { cell - 1 })
+}
+
+// For each corner, whether a cut runs to the right from it, and whether one runs down.
+pub type Cuts { rightward: List<Bool>, downward: List<Bool> }
+
+// The clay starts out cut all around the rim, and nowhere else.
+pub fn Cuts.new() -> Cuts {
+  Cuts {
+    rightward: List.filled_by(corner_count, corner => corner / corners_across % rows == 0),
+    downward: List.filled_by(corner_count, corner => corner % corners_across % columns == 0),
+  }
+}
+
+pub fn Cuts.cut(edit self, corner: Corner, way: Way) {
+  start = min(corner, next_corner(corner, way))
+  if way is :left | :right { @rightward[start] = true } else { @downward[start] = true }
+}
+
+// Marks the cells that are still joined to `start`, or gives none if `other` is one of them.
+pub fn Cuts.piece_apart(self, start: Cell, other: Cell) -> List<Bool>? {
+  var is_reached = List.filled(cell_count, false)
+  var waiting: List<Cell> = [start]
+  while waiting.pop() is some(cell) {
+    if cell == other { return none }
+    if is_reached[cell] { continue }
+    is_reached[cell] = true
+    corner = top_left(cell)
+    if not @downward[corner] { waiting.push(cell - 1) }
+    if not @downward[corner + 1] { waiting.push(cell + 1) }
+    if not @rightward[corner] { waiting.push(cell - columns) }
+    if not @rightward[corner + corners_across] { waiting.push(cell + columns) }
+  }
+
+  is_reached
+}
+
+test "a cell comes loose when the last of its four sides is cut" {
+  cell = grid.cell_at(vec2(40, 30))
+  var cuts = Cuts(), corner = top_left(cell)
+  expect place_of(corner) == vec2(40, 30)
+  for way in [Way.right, Way.down, Way.left, Way.up] {
+    expect cuts.piece_apart(cell, 0) is none
+    (one, other) = cells_beside(corner, way)
+    expect one == cell or other == cell
+    cuts.cut(corner, way)
+    corner = next_corner(corner, way)
+  }
+
+  expect cuts.piece_apart(cell, 0) == List.filled_by(cell_count, k => k == cell)
+  expect cuts.piece_apart(0, cell) == List.filled_by(cell_count, k => k != cell)
+}

@@ -1,0 +1,77 @@
+// Where the cracks have been, and the rule that one stops when it meets another. Each crack grows
+// both ways from where it starts, so crack n has the arms 2n and 2n + 1.
+import ./cuts { Corner, Cuts, Way, corner_count, is_on_rim, next_corner }
+
+pub type ArmId = Size
+
+// `trail` has the corners that an arm has passed through. `ending` is the one where it met a crack
+// or the rim.
+pub data Arm { trail: List<Corner>, ending: Corner? = none } where trail.size > 0
+
+pub fn Arm.tip(self) -> Corner { @trail[@trail.size - 1] }
+
+// An arm that runs midway between two rows of corners may waver from one to the other and back.
+// That isn't a meeting.
+fn Arm.has_just_left(self, corner: Corner) -> Bool {
+  @trail.size > 1 and @trail[@trail.size - 2] == corner
+}
+
+pub type Network { pub readonly arms: List<Arm>, pub readonly cuts: Cuts, crack_at: List<Size?> }
+  where crack_at.size == corner_count
+  claim every id, arm in @arms {
+    every corner in arm.trail { @crack_at[corner] == id / 2 and not is_on_rim(corner) }
+  }
+
+// No two cracks ever pass through the same corner.
+pub proof fn cracks_never_cross(network: Network, one: ArmId, other: ArmId) {
+  require one < network.arms.size and other < network.arms.size and one / 2 != other / 2
+  claim every corner in network.arms[one].trail { not network.arms[other].trail.has(corner) }
+}
+
+pub fn Network.new() -> Network {
+  Network { arms: [], cuts: Cuts(), crack_at: List.filled(corner_count, none) }
+}
+
+pub fn Network.is_unbroken(self, corner: Corner) -> Bool {
+  @crack_at[corner] is none and not is_on_rim(corner)
+}
+
+pub fn Network.start(edit self, corner: Corner) {
+  require @is_unbroken(corner) and @arms.size % 2 == 0
+
+  @crack_at[corner] = @arms.size / 2
+  @arms.push(Arm { trail: [corner] })
+  @arms.push(Arm { trail: [corner] })
+}
+
+// Moves an arm on to the next corner.
+pub fn Network.extend(edit self, id: ArmId, way: Way) {
+  require id < @arms.size
+  spec arm = (old @arms)[id]
+  spec goal = next_corner(arm.tip(), way)
+
+  // It goes on through unbroken clay, ends at any other crack, and never moves again after that.
+  claim if arm.ending is none and (old self).is_unbroken(goal) {
+    @arms[id].tip() == goal and @arms[id].ending is none
+  }
+
+  claim every other, met in old @arms {
+    if arm.ending is none and other / 2 != id / 2 and met.trail.has(goal) {
+      @arms[id].ending == goal
+    }
+  }
+
+  claim if arm.ending is not none { identical(self, old self) }
+  claim every other, before in old @arms { other == id or @arms[other] == before }
+
+  if @arms[id].ending is not none { return }
+  tip = @arms[id].tip()
+  next = next_corner(tip, way)
+  @cuts.cut(tip, way)
+  if @is_unbroken(next) or @arms[id].has_just_left(next) {
+    @crack_at[next] = id / 2
+    @arms[id].trail.push(next)
+  } else {
+    @arms[id].ending = next
+  }
+}
