@@ -16,6 +16,9 @@ pub fn center(cell: Cell) -> Vec2 { vec2(F32(cell % columns) + 0.5, F32(cell / c
 
 pub fn contains(place: Vec2) -> Bool { 0 <= place.x <= size.x and 0 <= place.y <= size.y }
 
+// How far it is to the nearer side of the tray, and to the nearer of its top and bottom.
+pub fn distances_to_rim(place: Vec2) -> Vec2 { place.min(size - place) }
+
 // The cells whose centers are within `radius` of a place, in order.
 pub fn cells_near(place: Vec2, radius: F32) -> List<Cell> {
   var cells = List<Cell>()
@@ -30,6 +33,21 @@ pub fn cells_near(place: Vec2, radius: F32) -> List<Cell> {
   cells
 }
 
+// The cells of a strip that lies across a heading, in order. It goes `half_width` ahead of a place
+// and behind it, and at least `reach` to each side.
+pub fn cells_across(place: Vec2, heading: Vec2, reach: F32, half_width: F32) -> List<Cell> {
+  extent = vec2(heading.y, heading.x).abs() * reach + half_width
+  var cells = List<Cell>()
+  for row in row_at(place.y - extent.y)..=row_at(place.y + extent.y) {
+    for column in column_at(place.x - extent.x)..=column_at(place.x + extent.x) {
+      ahead = (F32(column) + 0.5 - place.x) * heading.x + (F32(row) + 0.5 - place.y) * heading.y
+      if ahead.abs() < half_width { cells.push(row * columns + column) }
+    }
+  }
+
+  cells
+}
+
 fn column_at(x: F32) -> Int { x.to_int_clamped(0, columns - 1) }
 
 fn row_at(y: F32) -> Int { y.to_int_clamped(0, rows - 1) }
@@ -38,3 +56,4 @@ expect center(cell_at(vec2(7.9, 3.1))) == vec2(7.5, 3.5)
 expect cell_at(vec2(9999, 9999)) == cell_count - 1
 expect cells_near(vec2(0.5, 0.5), 1) == [0, 1, columns]
 expect cells_near(vec2(-20, 50), 10).is_empty()
+expect cells_across(vec2(5.5, 0.5), vec2(0, 1), 1, 0.4) == [4, 5, 6]

@@ -1,0 +1,117 @@
+// The forces in the clay: how drying loads it, where it gives way, and what a crack sets free.
+import random { Rng }
+import shading { Vec2, exp, vec2 }
+import ./axis { Axis }
+import ./clay { Clay }
+import ./grid { Cell, cell_count }
+import ./grip { Grip }
+import ./plates { Plates }
+import ./stress { Share, Stress, whole_share }
+
+// The stress that breaks the weakest clay. Everything else here is measured against it.
+const least_strength: F32 = 100_000
+
+// The strength of a cell where no crack can start, as there's one beside it already.
+const unbreakable = 1_000_000_000
+
+// What a millimeter of crack costs, for each millimeter of the clay's depth.
+const toughness: F32 = 0.9 * least_strength
+
+// A crack relieves the clay on each side for this many times its depth. The tray holds the rest.
+const reach_per_depth: F32 = 7
+
+// A millimeter of crack draws on a strip that fades out this far ahead and behind. The strips
+// overlap, so that the grid leaves no mark on the stress.
+const strip_half_width: F32 = 2
+
+pub type Slab {
+  pub clay: Clay,
+  pub readonly stress: Stress,
+  grips: List<Grip>,
+  pub readonly strengths: List<Size>,
+}
+
+pub fn Slab.new(edit rng: Rng) -> Slab {
+  Slab {
+    clay: Clay(rng.below(1_000_000)),
+    stress: Stress(),
+    grips: List.filled_by(cell_count, cell => grip_in_tray(grid.center(cell))),
+    strengths: List.filled_by(cell_count, cell => random_strength(grid.center(cell), edit rng)),
+  }
+}
+
+// Clay sticks to the tray's floor but not to its rim, so the rim acts as a crack would.
+fn grip_in_tray(place: Vec2) -> Grip {
+  freed = grid.distances_to_rim(place).map(distance => relief(distance, 20))
+  Grip {}.loosened(vec2(0, 1), 1 - freed.x, 1).loosened(vec2(1, 0), 1 - freed.y, 1)
+}
+
+// Most of the clay is sound, and a few cells have flaws.
+fn random_strength(place: Vec2, edit rng: Rng) -> Size {
+  to_rim = grid.distances_to_rim(place)
+  if min(to_rim.x, to_rim.y) < 2 { return unbreakable }
+  (least_strength * (1 + 0.2 * F32(rng.float()).sqrt())).to_int_clamped(0, unbreakable)
+}
+
+// How much of its grip across a crack the clay loses at this distance.
+fn relief(distance: F32, reach: F32) -> F32 { 0.98 * max(1 - distance / reach, 0).powi(2) }
+
+pub fn Slab.warm(edit self, cell: Cell, heat: F32) {
+  load = @clay.dry(cell, heat) * @grips[cell].total * least_strength
+  @stress.build(cell, load.to_int_clamped(0, unbreakable))
+}
+
+pub fn Slab.breaking_point(self) -> Cell? { @stress.most_overloaded(@strengths) }
+
+pub fn Slab.forbid_cracks_near(edit self, place: Vec2) {
+  for cell in grid.cells_near(place, 2.2) { @strengths[cell] = unbreakable }
+}
+
+// The way that a crack would rather run here. Where the clay is held evenly, its grain decides.
+pub fn Slab.easiest_axis(self, cell: Cell) -> Axis {
+  @grips[cell].tearing_axis() + @clay.grains[cell] * 0.6
+}
+
+// Tries to pay for a millimeter of crack, out of the stress beside it in its own plate.
+pub fn Slab.pay_for_crack(edit self, place: Vec2, heading: Vec2, plates: Plates) -> Bool {
+  claim if result { @stress.spent > old @stress.spent } else { identical(self, old self) }
+
+  // The grain is like fibers. Parting them is cheap and frees a narrow band, and cutting through
+  // them is dear and frees a wide one. So combed clay breaks into long, thin plates.
+  cell = grid.cell_at(place)
+  section = @clay.depths[cell] * exp(-0.55 * @clay.grains[cell].dot(axis.along(heading)))
+  cost = (toughness * section).to_int_clamped(1, unbreakable)
+
+  loosened = @grips_after_crack(place, heading, reach_per_depth * section, plates)
+  shares = loosened.map(((beside, grip)) => share_freed(beside, @grips[beside], grip))
+  if not @stress.pay(shares, cost) { return false }
+  for (beside, grip) in loosened { @grips[beside] = grip }
+  true
+}
+
+fn Slab.grips_after_crack(
+  self,
+  place: Vec2,
+  heading: Vec2,
+  reach: F32,
+  plates: Plates,
+) -> List<(Cell, Grip)> {
+  plate = plates.owners[grid.cell_at(place)]
+  var loosened = List<(Cell, Grip)>()
+  for cell in grid.cells_across(place, heading, reach, strip_half_width) {
+    if plates.owners[cell] != plate { continue }
+    offset = grid.center(cell) - place
+    weight = max(strip_half_width - offset.dot(heading).abs(), 0) / strip_half_width.powi(2)
+    freed = relief(offset.cross(heading).abs(), reach)
+    (across, along) = ((1 - freed).pow(weight), (1 - 0.2 * freed).pow(weight))
+    loosened.push((cell, @grips[cell].loosened(heading, across, along)))
+  }
+
+  loosened
+}
+
+// A cell gives up as much of its stress as it loses of its grip.
+fn share_freed(cell: Cell, before: Grip, after: Grip) -> Share {
+  freed = (before.total - after.total) / (before.total + 1e-9)
+  Share { cell, parts: (freed * F32(whole_share)).round().to_int_clamped(0, whole_share) }
+}
