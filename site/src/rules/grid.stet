@@ -19,6 +19,11 @@ pub fn contains(place: Vec2) -> Bool { 0 <= place.x <= size.x and 0 <= place.y <
 // How far it is to the nearer side of the tray, and to the nearer of its top and bottom.
 pub fn distances_to_rim(place: Vec2) -> Vec2 { place.min(size - place) }
 
+pub fn nearest_on_rim(place: Vec2) -> Vec2 {
+  (distances, corner) = (distances_to_rim(place), (place / size).map(shading.round) * size)
+  if distances.x < distances.y { vec2(corner.x, place.y) } else { vec2(place.x, corner.y) }
+}
+
 // The cells whose centers are within `radius` of a place, in order.
 pub fn cells_near(place: Vec2, radius: F32) -> List<Cell> {
   var cells = List<Cell>()

@@ -16,8 +16,11 @@ fn Arm.has_just_left(self, corner: Corner) -> Bool {
   @trail.size > 1 and @trail[@trail.size - 2] == corner
 }
 
-pub type Network { pub readonly arms: List<Arm>, pub readonly cuts: Cuts, crack_at: List<Size?> }
-  where crack_at.size == corner_count
+pub type Network {
+  pub readonly arms: List<Arm>,
+  pub readonly cuts: Cuts,
+  pub readonly crack_at: List<Size?>,
+} where crack_at.size == corner_count
   claim every id, arm in @arms {
     every corner in arm.trail { @crack_at[corner] == id / 2 and not is_on_rim(corner) }
   }

@@ -76,9 +76,12 @@ pub fn Slab.easiest_axis(self, cell: Cell) -> Axis {
 pub fn Slab.pay_for_crack(edit self, place: Vec2, heading: Vec2, plates: Plates) -> Bool {
   claim if result { @stress.spent > old @stress.spent } else { identical(self, old self) }
 
+  // Paste that hasn't set just flows, however stressed the clay is on either side.
+  cell = grid.cell_at(place)
+  if @clay.is_workable(cell) { return false }
+
   // The grain is like fibers. Parting them is cheap and frees a narrow band, and cutting through
   // them is dear and frees a wide one. So combed clay breaks into long, thin plates.
-  cell = grid.cell_at(place)
   section = @clay.depths[cell] * exp(-0.55 * @clay.grains[cell].dot(axis.along(heading)))
   cost = (toughness * section).to_int_clamped(1, unbreakable)
 

@@ -1,0 +1,55 @@
+// The smooth line that one arm of a crack follows. The arm cuts from corner to corner of the grid,
+// always to the one that's nearest this line.
+import shading { Vec2, saturate }
+import ./cuts { Corner, Way }
+
+// Points are a millimeter apart, but an arm's last stride may stretch to reach what it has met.
+const longest_stride: F32 = 4
+
+// `dryness` is the clay's, and `tick` the tray's, when the crack got here.
+pub data Point { at: Vec2, dryness: F32, tick: Int }
+
+// An arm doesn't try to move before the tick `rests_until`.
+pub data Path { points: List<Point>, heading: Vec2, rests_until: Int = 0 } where points.size > 0
+
+pub fn Path.tip(self) -> Vec2 { @points[@points.size - 1].at }
+
+// The place on this line that's nearest to a goal.
+pub fn nearest_on(points: [Point], goal: Vec2) -> Vec2? {
+  places = List.filled_by(points.size, k => {
+    (from, to) = (points[max(k - 1, 0)].at, points[k].at)
+    from.mix(to, saturate((goal - from).dot(to - from) / ((to - from).length_squared() + 1e-9)))
+  })
+
+  places.min_by(place => (place - goal).length())
+}
+
+// How far a stride gets before it runs into this path. That's `to` if it never does.
+pub fn Path.cut_short(self, from: Vec2, to: Vec2) -> Vec2 {
+  var end = to
+  for k in 1..@points.size {
+    (start, finish) = (@points[k - 1].at, @points[k].at)
+    if (start.x - from.x).abs() > 2 * longest_stride { continue }
+    (before, after) = ((finish - start).cross(from - start), (finish - start).cross(end - start))
+    is_in_the_way = (end - from).cross(start - from) * (end - from).cross(finish - from) <= 0
+    if is_in_the_way and before * after < 0 { end = from.mix(end, before / (before - after)) }
+  }
+
+  end
+}
+
+// The way to go from a corner to keep up with a line, or none if it's the nearest to the line's
+// end.
+pub fn way_to_follow(corner: Corner, from: Vec2, to: Vec2) -> Way? {
+  lead = to - cuts.place_of(corner)
+  beyond = lead.abs() - 0.5
+  if beyond.x <= 0 and beyond.y <= 0 { return none }
+
+  // If the line has left the corner's column and its row, follow whichever it left first.
+  span = (to - from).abs()
+  if beyond.y <= 0 or beyond.x * span.y > beyond.y * span.x {
+    if lead.x > 0 { :right } else { :left }
+  } else {
+    if lead.y > 0 { :down } else { :up }
+  }
+}

@@ -1,0 +1,136 @@
+// One tray of clay, from wet paste to a finished mosaic.
+import random { Rng }
+import shading { Vec2, clamp, direction, vec2 }
+import ./axis
+import ./cuts { Corner, Way }
+import ./grid { cell_count }
+import ./network { ArmId, Network }
+import ./path { Path, Point }
+import ./plates { Plates }
+import ./slab { Slab }
+
+pub const ticks_per_second = 60
+
+// The sun dries clay of the usual depth in this long.
+const drying_ticks = 45 * ticks_per_second
+
+// Each tick's sunshine falls on one band of the tray, which spreads out the work.
+const bands = 8
+
+// Each of the network's arms has the path with the same number. `growing` lists those that haven't
+// ended.
+pub type Tray {
+  pub slab: Slab,
+  pub readonly plates: Plates,
+  pub readonly network: Network,
+  pub readonly paths: List<Path> = [],
+  pub readonly growing: List<ArmId> = [],
+  pub readonly tick: Int = 0,
+  next_break: Int = 0,
+  rng: Rng,
+}
+
+pub fn Tray.new(seed: Int) -> Tray {
+  var rng = random.new(seed)
+  slab = Slab(edit rng)
+  Tray { slab, plates: Plates(), network: Network(), rng }
+}
+
+pub fn Tray.step(edit self, is_sunny: Bool) {
+  @tick += 1
+  if is_sunny { @shine() }
+  if @tick >= @next_break { @start_crack() }
+  for arm in copy @growing {
+    if @tick >= @paths[arm].rests_until { @grow(arm) }
+  }
+
+  @growing.retain(arm => @network.arms[arm].ending is none)
+}
+
+fn Tray.shine(edit self) {
+  first = @tick % bands * (cell_count / bands)
+  for cell in first..first + cell_count / bands { @slab.warm(cell, F32(bands) / F32(drying_ticks)) }
+}
+
+fn Tray.start_crack(edit self) {
+  // The pause gives each crack time to relieve the clay around it. Early ones have farther to go.
+  @next_break = @tick + 2 + 240 / (@paths.size + 4)
+  cell = @slab.breaking_point() else {
+    @next_break = @tick + bands
+    return
+  }
+
+  corner = cuts.top_left(cell)
+  chance = vec2(F32(@rng.normal()), F32(@rng.normal())) * 0.03
+  heading = axis.heading_of(@slab.easiest_axis(cell) + chance)
+  @network.start(corner)
+  @slab.forbid_cracks_near(cuts.place_of(corner))
+  for outward in [heading, heading * -1] {
+    @growing.push(@paths.size)
+    @paths.push(Path { points: [@point_at(cuts.place_of(corner))], heading: outward })
+  }
+}
+
+// An arm that can't pay for its next millimeter waits for the clay to dry further.
+fn Tray.grow(edit self, arm: ArmId) {
+  heading = @steer(arm)
+  if @slab.pay_for_crack(@paths[arm].tip(), heading, @plates) {
+    @advance(arm, heading)
+  } else {
+    @paths[arm].rests_until = @tick + 20
+  }
+}
+
+// A crack turns toward the easiest axis, and wanders a little. It looks far enough ahead to miss
+// the clay that it has just relieved itself.
+fn Tray.steer(edit self, arm: ArmId) -> Vec2 {
+  (tip, heading) = (@paths[arm].tip(), @paths[arm].heading)
+  easiest = @slab.easiest_axis(grid.cell_at(tip + heading * 2))
+  turn = axis.along(heading).cross(easiest) * 0.22 + F32(@rng.normal()) * 0.045
+  heading.rotate(direction(clamp(turn, -0.3, 0.3))).normalize_or_zero()
+}
+
+fn Tray.advance(edit self, arm: ArmId, heading: Vec2) {
+  from = @paths[arm].tip()
+  var to = from + heading
+  while path.way_to_follow(@network.arms[arm].tip(), from, to) is some(way) {
+    @network.extend(arm, way)
+    if @network.arms[arm].ending is some(ending) {
+      to = @meeting_place(arm, ending, to)
+
+      // Another arm may have joined at nearly the same place, and be in the way.
+      for other in @paths { to = other.cut_short(from, to) }
+      @split_if_loose(@network.arms[arm].tip(), way)
+      break
+    }
+  }
+
+  @slab.forbid_cracks_near(to)
+  @paths[arm].points.push(@point_at(to))
+  @paths[arm].heading = heading
+}
+
+// Where an arm that was making for `goal` joins the rim, or the line of the crack that it has met.
+fn Tray.meeting_place(self, arm: ArmId, ending: Corner, goal: Vec2) -> Vec2 {
+  crack = @network.crack_at[ending] else return grid.nearest_on_rim(goal)
+  places = [2 * crack, 2 * crack + 1].filter_map(met => {
+    points = @paths[met].points
+
+    // An arm that has come around in a loop joins its earlier self, and not its own tip.
+    path.nearest_on(points[..if met == arm { max(points.size - 4, 0) } else { points.size }], goal)
+  })
+
+  places.min_by(place => (place - goal).length()) else panic("one of the two arms has a point")
+}
+
+// The last cut of an arm frees a piece, unless the clay still joins up around some other crack's
+// tip.
+fn Tray.split_if_loose(edit self, corner: Corner, way: Way) {
+  (one, other) = cuts.cells_beside(corner, way)
+  if @plates.owners[one] != @plates.owners[other] { return }
+  if @network.cuts.piece_apart(one, other) is some(piece) { @plates.split(one, piece) }
+}
+
+fn Tray.point_at(self, at: Vec2) -> Point {
+  Point { at, dryness: @slab.clay.dryness[grid.cell_at(at)], tick: @tick }
+}

@@ -1,0 +1,143 @@
+import math
+
+fn Tray.bake(edit self, seconds: Int) {
+  for _ in 0..seconds * ticks_per_second { @step(true) }
+}
+
+// A tray with scribbled strokes, heaps and hollows, as a visitor might leave it.
+fn scribbled(seed: Int) -> Tray {
+  var tray = Tray(seed), rng = random.new(seed)
+  for _ in 0..seed % 4 * 8 {
+    start = vec2(F32(rng.float()), F32(rng.float())) * grid.size
+    motion = direction(F32(rng.float()) * math.tau) * 3
+    for k in 0..30 { tray.slab.clay.comb(start + motion * F32(k), 14, motion) }
+    tray.slab.clay.heap(start, 30, F32(rng.normal()) * 5)
+  }
+
+  tray
+}
+
+// The flood from each plate's first cell has to cover that plate, and nothing else.
+fn expect_plates_match_cuts(tray: Tray) {
+  owners = tray.plates.owners
+  for id, plate in tray.plates.all {
+    if plate.first_child is not none { continue }
+    inside = owners.find(id) else panic("a plate has no area")
+    outside = owners.find_where(owner => owner != id) else panic("the clay didn't break")
+    expect tray.network.cuts.piece_apart(inside, outside) == owners.map(owner => owner == id)
+  }
+}
+
+fn straddles(line: (Vec2, Vec2), other: (Vec2, Vec2)) -> Bool {
+  heading = (other.1 - other.0).normalize_or_zero()
+  (from, to) = (heading.cross(line.0 - other.0), heading.cross(line.1 - other.0))
+  min(from, to) < -0.01 and max(from, to) > 0.01
+}
+
+fn crossings(tray: Tray) -> Int {
+  var lines = List<(Vec2, Vec2)>(), count = 0
+  for arm in tray.paths {
+    for k in 1..arm.points.size { lines.push((arm.points[k - 1].at, arm.points[k].at)) }
+  }
+
+  lines.sort_by(line => min(line.0.x, line.1.x))
+  for k, line in lines {
+    for other in lines[k + 1..] {
+      if min(other.0.x, other.1.x) > max(line.0.x, line.1.x) { break }
+      if straddles(line, other) and straddles(other, line) { count += 1 }
+    }
+  }
+
+  count
+}
+
+test "a dried tray is a mosaic of real pieces, whose cracks don't cross" {
+  set_time_limit(2m)
+  var tray = scribbled(each(0..8))
+  tray.bake(70)
+  expect 150 < tray.plates.piece_count() < 900
+  expect crossings(tray) == 0
+  expect_plates_match_cuts(tray)
+}
+
+// The part of the cracks' length that's within 25 degrees of a heading.
+fn part_along(tray: Tray, heading: Vec2) -> F32 {
+  var aligned = 0, total = 0
+  for arm in tray.paths {
+    for k in 1..arm.points.size {
+      stride = (arm.points[k].at - arm.points[k - 1].at).normalize_or_zero()
+      if stride.dot(heading).abs() > 0.906 { aligned += 1 }
+      total += 1
+    }
+  }
+
+  F32(aligned) / F32(total)
+}
+
+test "cracks run along combing and across shaking, at any angle" {
+  set_time_limit(2m)
+  heading = direction(F32(each(0.0, 0.5, 2.3)))
+  var plain = Tray(1), combed = Tray(1), shaken = Tray(1)
+  combed.slab.clay.comb(grid.size / 2, 900, heading * 9)
+  shaken.slab.clay.shake(heading * 90)
+  plain.bake(50)
+  combed.bake(50)
+  shaken.bake(50)
+  expect part_along(plain, heading) < 0.45
+  expect part_along(combed, heading) > 0.65
+  expect part_along(shaken, heading.perpendicular()) > 0.65
+}
+
+// How far from square an arm's ending is, as the sine of the angle. It's none at the rim.
+fn slant(tray: Tray, arm: ArmId) -> F32? {
+  crack = try tray.network.crack_at[try tray.network.arms[arm].ending]
+  met = tray.paths[2 * crack].points.reversed() + tray.paths[2 * crack + 1].points
+  nearby = met.filter(point => (point.at - tray.paths[arm].tip()).length() < 2)
+  span = (try nearby.last()).at - (try nearby.first()).at
+  (try span.normalize()).dot(tray.paths[arm].heading).abs()
+}
+
+test "nine cracks in ten meet another within 15 degrees of square" {
+  var tray = Tray(2)
+  tray.bake(50)
+  slants = List.filled_by(tray.paths.size, arm => arm).filter_map(arm => slant(tray, arm))
+  expect slants.size > 200
+  expect slants.count(sine => sine < 0.26) * 10 > slants.size * 9
+}
+
+test "thick clay breaks into larger plates" {
+  (thick, thin) = (vec2(70, 88), vec2(218, 88))
+  var tray = Tray(3)
+  tray.slab.clay.heap(thick, 70, 30)
+  tray.slab.clay.heap(thin, 70, -30)
+  tray.bake(70)
+  [few, many] = [thick, thin].map(place => {
+    Set.of(grid.cells_near(place, 45).map(cell => tray.plates.owners[cell])).size
+  }) else panic("there are two places")
+
+  expect few > 3 and many > 4 * few
+}
+
+test "each crack starts at the cell that's most overloaded" {
+  var tray = Tray(4)
+  for cell in 0..cell_count { tray.slab.warm(cell, 0.5) }
+  while tray.paths.size < 40 {
+    (count, weakest) = (tray.paths.size, tray.slab.breaking_point() else panic("the clay held"))
+    tray.step(false)
+    if tray.paths.size > count {
+      expect grid.cell_at(tray.paths[count].points[0].at) == weakest
+    }
+  }
+}
+
+test "a crack waits at the edge of wet clay, and goes on once that has dried" {
+  var tray = Tray(5)
+  for cell in grid.cells_near(grid.size / 2, 30) { tray.slab.warm(cell, 0.4) }
+  for _ in 0..600 { tray.step(false) }
+  expect tray.paths.all(arm => (arm.tip() - grid.size / 2).length() < 33)
+  expect (tray.paths[0].tip() - grid.size / 2).length() > 25 and tray.growing.has(0)
+
+  length = tray.paths[0].points.size
+  tray.bake(15)
+  expect tray.paths[0].points.size > length
+}
