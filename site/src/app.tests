@@ -1,0 +1,69 @@
+import test_tabs { BrowserTab, TestColor, css, open_blank_tab, open_tab, wait }
+
+with test_tabs
+
+fn open_exhibit(width: Int = 640, height: Int = 520) -> BrowserTab {
+  tab = open_blank_tab()
+  tab.add_gpu()
+  tab.resize(width, height)
+  tab.set_frame_rate(10)
+  tab.visit("/")
+  tab.set_gpu_drawing(false)
+  tab
+}
+
+// Drawing is slow in a test, so it's only on for the frame that's looked at.
+fn look_after(tab: BrowserTab, time: Duration) {
+  tab.set_gpu_drawing(false)
+  wait(time)
+  tab.set_gpu_drawing(true)
+  wait(200ms)
+}
+
+// The canvas's pixel for a place in the tray. The tray and its margins are 310 mm by 198.
+fn pixel_of(tab: BrowserTab, x: F64, y: F64) -> (F64, F64) {
+  box = tab.bounding_box(css("canvas"))
+  scale = min(box.width / 310.0, box.height / 198.0)
+  (box.width / 2.0 + (x - 144.0) * scale, box.height / 2.0 + (y - 88.0) * scale)
+}
+
+fn color_at(tab: BrowserTab, x: F64, y: F64) -> TestColor {
+  (left, top) = pixel_of(tab, x, y)
+  tab.color_at(css("canvas"), left, top)
+}
+
+// The colors of a run of pixels that goes down from a place in the tray.
+fn colors_below(tab: BrowserTab, x: F64, y: F64, count: Size) -> List<TestColor> {
+  (left, top) = pixel_of(tab, x, y)
+  List.filled_by(count, k => tab.color_at(css("canvas"), left, top + F64(k)))
+}
+
+// How many times a run of pixels suddenly darkens, as it does at a crack.
+fn dark_lines(colors: [TestColor]) -> Int {
+  var count = 0
+  for k in 1..colors.size {
+    if colors[k].r < colors[k - 1].r - 25 { count += 1 }
+  }
+
+  count
+}
+
+test "wet clay lies in a wooden tray, and dries to pale plates with dark cracks" {
+  set_time_limit(5m)
+  tab = open_exhibit()
+  look_after(tab, 0s)
+  (wet, wood) = (color_at(tab, 200.0, 100.0), color_at(tab, 200.0, 179.0))
+  expect 100 < wet.r < 150 and wet.r > wet.g > wet.b
+  expect 45 < wood.r < 95 and wood.r > wood.b
+  expect color_at(tab, 144.0, -10.0) == TestColor { r: 0x18, g: 0x14, b: 0x12, a: 255 }
+  expect dark_lines(colors_below(tab, 200.0, 60.0, 100)) == 0
+
+  look_after(tab, 50s)
+  dried = colors_below(tab, 200.0, 60.0, 100)
+  expect dried.count(color => color.r > 180) > 60
+  expect dark_lines(dried) >= 2
+}
+
+test "a browser with no GPU is told so" {
+  expect open_tab("/").is_visible("This exhibit needs a browser that has WebGPU.")
+}

@@ -1,0 +1,55 @@
+// Draws a frame. The first passes make maps of the tray, and the last one lights it.
+import browser
+import graphics { Frame }
+import shading { Rgb, Vec2, rgb, smoothstep, vec2 }
+import ../framing { Framing }
+import ../rules/tray { Tray }
+import ./gaps { Gaps }
+import ./grit { Grit }
+import ./ground { Ground }
+import ./light { Light }
+import ./rim
+import ./surface { Surface }
+
+const spark_color = rgb(1.6, 0.95, 0.4)
+
+// `blur` is half a pixel's width, in millimeters.
+data Scene { ground: Ground, gaps: Gaps, grit: Grit, light: Light, blur: F32 }
+
+pub fn draw(canvas: HTMLCanvasElement, tray: Tray, grit: Grit) {
+  var frame = Frame.new(canvas)
+  framing = Framing(vec2(F32(frame.width), F32(frame.height)))
+  pixel_size = framing.extent.x / F32(frame.width)
+  pixels_per_mm = (1 / pixel_size).ceil().to_int_clamped(3, 7)
+
+  ground = Ground.draw(edit frame, tray.slab.clay)
+  scene = Scene {
+    ground,
+    gaps: Gaps.draw(edit frame, tray, ground, pixels_per_mm),
+    grit,
+    light: Light { sun: 1 },
+    blur: pixel_size * 0.6,
+  }
+
+  frame.render_to_screen(rim.table_color, (edit pass) => {
+    pass.fill(pixel => scene.color_at(framing.place_at(pixel.uv)))
+  })
+}
+
+fn Scene.color_at(self, place: Vec2) -> Rgb {
+  outside = smoothstep(-@blur, @blur, rim.beyond_clay(place))
+  var color = shading.black
+  if outside < 1 { color = @clay_at(place) * rim.unshaded(place) }
+  if outside > 0 {
+    color = color.mix(rim.color_at(place, @light, @blur), outside)
+  }
+
+  color
+}
+
+fn Scene.clay_at(self, place: Vec2) -> Rgb {
+  top = Surface.at(place, @ground, @gaps, @grit).lit(place, @light)
+  torn = @grit.torn(place)
+  coverage = smoothstep(-@blur, @blur, @gaps.to_edge(torn))
+  surface.floor_at(torn, @gaps, @light).mix(top, coverage) + spark_color * @gaps.glow(torn)
+}
