@@ -1,0 +1,84 @@
+// The visitor's hand, and what each tool does to the clay.
+import shading { Vec2, smoothstep, vec2 }
+import ./rules/grid
+import ./rules/tray { Tray, ticks_per_second }
+
+// `radius` is how far a tool reaches, in millimeters.
+pub table Tool | radius: F32 {
+  comb         | 15
+  shake        | 0
+  thicken      | 30
+  thin         | 30
+  dryer        | 42
+}
+
+// The comb moves this many millimeters at a time, so that a shaky hand still draws a smooth line.
+pub const comb_stride: F32 = 2
+
+pub const slumping_ticks = 7 * ticks_per_second
+
+// The grooves that one stride of the comb leaves on the surface, until the paste slumps flat.
+pub data Furrow { at: Vec2, heading: Vec2, tick: Int }
+
+// `at` is none while the hand is away from the tray. The comb trails just behind it, at `comb_at`.
+// `sway` is how far shaking has moved the tray, and `moved` is the drag since the last tick.
+pub type Hand {
+  pub tool: Tool = :comb,
+  pub readonly at: Vec2? = none,
+  pub readonly is_pressed: Bool = false,
+  pub readonly comb_at: Vec2 = Vec2.zero(),
+  pub readonly heading: Vec2 = vec2(1, 0),
+  pub readonly furrows: List<Furrow> = [],
+  pub readonly sway: Vec2 = Vec2.zero(),
+  moved: Vec2 = Vec2.zero(),
+}
+
+pub fn Hand.new() -> Hand { Hand {} }
+
+pub fn Hand.point(edit self, place: Vec2, is_pressed: Bool, edit tray: Tray) {
+  // A finger that lands somewhere new hasn't dragged through the clay on its way there.
+  if @at is none or (is_pressed and not @is_pressed) { @comb_at = place }
+  if @is_pressed { @moved += place - (@at else place) }
+  @pull_comb(place, edit tray)
+  (@at, @is_pressed) = (place, is_pressed)
+}
+
+pub fn Hand.leave(edit self) { (@at, @is_pressed) = (none, false) }
+
+fn Hand.pull_comb(edit self, goal: Vec2, edit tray: Tray) {
+  while (goal - @comb_at).length() > 2 * comb_stride {
+    @heading = (goal - @comb_at).normalize_or_zero()
+    @comb_at += @heading * comb_stride
+    if @is_pressed and @tool == :comb {
+      tray.slab.clay.comb(@comb_at, @tool.radius, @heading * comb_stride)
+      @furrows.push(Furrow { at: @comb_at, heading: @heading, tick: tray.tick })
+    }
+  }
+}
+
+// The other tools work for as long as they're held.
+pub fn Hand.step(edit self, edit tray: Tray) {
+  @furrows.retain(furrow => tray.tick - furrow.tick < slumping_ticks)
+  @sway *= 0.85
+  motion = replace(edit @moved, Vec2.zero())
+  if @tool == :shake and motion.length() > 0 {
+    tray.slab.clay.shake(motion)
+    @sway = (@sway + motion * 0.2) / max((@sway + motion * 0.2).length() / 4, 1)
+  }
+
+  place = @at else return
+  if not @is_pressed { return }
+  match @tool {
+    :thicken => tray.slab.clay.heap(place, @tool.radius, 0.16)
+    :thin => tray.slab.clay.heap(place, @tool.radius, -0.2)
+    :dryer => blow_dry(edit tray, place)
+    :comb | :shake => {}
+  }
+}
+
+fn blow_dry(edit tray: Tray, place: Vec2) {
+  for cell in grid.cells_near(place, Tool.dryer.radius) {
+    nearness = smoothstep(Tool.dryer.radius, 0, (grid.center(cell) - place).length())
+    tray.slab.warm(cell, nearness * 0.004)
+  }
+}

@@ -1,0 +1,71 @@
+// The whole exhibit. The page sends it commands, steps it, draws it and shows its report.
+import shading { Vec2 }
+import ./hand { Hand, Tool }
+import ./rules/clay
+import ./rules/tray { Tray }
+
+pub type Command =
+  | point(place: Vec2, is_pressed: Bool)
+  | leave
+  | choose(Tool)
+  | set_sun(Bool)
+  | pour
+
+pub type World {
+  pub readonly tray: Tray,
+  pub readonly hand: Hand,
+  // This eases from 0 to 1 after the sun is switched on.
+  pub readonly sunlight: F32 = 0,
+  is_sunny: Bool = false,
+  seed: Int,
+}
+
+pub fn World.new(seed: Int) -> World { World { tray: Tray(seed), hand: Hand(), seed } }
+
+pub fn World.obey(edit self, command: Command) {
+  match command {
+    :point(place, is_pressed) => @hand.point(place, is_pressed, edit @tray)
+    :leave => @hand.leave()
+    :choose(tool) => @hand.tool = tool
+    :set_sun(is_on) => @is_sunny = is_on
+    :pour => self = World { ..World(@seed +% 1), sunlight: @sunlight }
+  }
+}
+
+pub fn World.step(edit self) {
+  @hand.step(edit @tray)
+  @tray.step(@is_sunny)
+  @sunlight = eased(@sunlight, @is_sunny)
+}
+
+fn eased(level: F32, is_on: Bool) -> F32 {
+  if is_on { min(level + 0.03, 1) } else { max(level - 0.03, 0) }
+}
+
+// The tray counts as wet while any of its clay can still be worked.
+pub type Stage = wet | set | dry
+
+// What the page says about the world.
+pub data Report {
+  tool: Tool = :comb,
+  is_sunny: Bool = false,
+  stage: Stage = :wet,
+  cracks: Int = 0,
+  pieces: Int = 1,
+}
+
+pub fn World.report(self) -> Report {
+  Report {
+    tool: @hand.tool,
+    is_sunny: @is_sunny,
+    stage: @stage(),
+    cracks: @tray.paths.size / 2,
+    pieces: @tray.plates.piece_count(),
+  }
+}
+
+fn World.stage(self) -> Stage {
+  dryness = @tray.slab.clay.dryness
+  if dryness.any(level => level < clay.setting_dryness) { return :wet }
+  if dryness.any(level => level < 1) { :set } else { :dry }
+}

@@ -1,0 +1,64 @@
+import shading { vec2 }
+import ./rules/grid
+import ./rules/tray { ticks_per_second }
+
+fn World.run(edit self, seconds: Int) {
+  for _ in 0..seconds * ticks_per_second { @step() }
+}
+
+fn World.drag(edit self, from: Vec2, to: Vec2) {
+  @obey(:point(from, true))
+  @obey(:point(to, true))
+  @obey(:point(to, false))
+}
+
+fn World.grain_at(self, x: F32, y: F32) -> Vec2 { @tray.slab.clay.grains[grid.cell_at(vec2(x, y))] }
+
+test "the comb's grooves slump away, and its grain stays" {
+  var world = World(1)
+  world.drag(vec2(20, 50), vec2(200, 50))
+  expect world.hand.furrows.size > 80
+  world.run(8)
+  expect world.hand.furrows.is_empty() and world.grain_at(110, 50).x > 0.9
+}
+
+test "a hand that hovers, or lands somewhere new, combs nothing on the way" {
+  var world = World(1)
+  world.obey(:point(vec2(20, 50), false))
+  world.obey(:point(vec2(200, 50), false))
+  world.obey(:point(vec2(20, 50), true))
+  expect world.grain_at(110, 50) == Vec2.zero()
+}
+
+test "shaking sways the tray, and lays a grain across the drag" {
+  var world = World(1)
+  world.obey(:choose(:shake))
+  world.drag(vec2(20, 50), vec2(200, 50))
+  world.step()
+  expect world.hand.sway.x > 1 and world.grain_at(250, 150).x < -0.9
+}
+
+test "a held tool works on the clay under it" {
+  (place, cell) = (vec2(60, 60), grid.cell_at(vec2(60, 60)))
+  tool = each(Tool.thicken, Tool.thin, Tool.dryer)
+  var world = World(1)
+  world.obey(:choose(tool))
+  world.obey(:point(place, true))
+  world.run(3)
+  expect (world.tray.slab.clay.depths[cell] > 8) == (tool == :thicken)
+  expect (world.tray.slab.clay.depths[cell] < 2.5) == (tool == :thin)
+  expect (world.report().cracks > 0) == (tool == :dryer)
+}
+
+test "the clay dries only while the sun is on, and fresh clay starts over" {
+  var world = World(1)
+  world.run(20)
+  expect world.report() == Report {}
+  world.obey(:set_sun(true))
+  world.run(15)
+  expect world.stage() == :set and world.report().pieces > 1
+  world.run(40)
+  expect world.stage() == :dry
+  world.obey(:pour)
+  expect world.report() == Report {}
+}
