@@ -1,56 +1,55 @@
-// The page: it steps the world 60 times a second, and draws it on each frame.
+// The page: a tray of clay, with a caption under it and a panel of controls beside it.
 import browser
-import gpu
-import graphics
-import ./draw/grit { Grit }
-import ./draw/scene
-import ./rules/tray { Tray, ticks_per_second }
+import shading { vec2 }
+import ./exhibit
+import ./framing { Framing }
+import ./panel { Panel }
+import ./words
 
-const step_seconds = 1.0 / F64(ticks_per_second)
+// Only the first finger that's down holds the tool, or the comb would leap between fingers.
+var held_by: Int? = none
 
-var screen: HTMLCanvasElement? = none
-var has_gpu: Bool? = none
-
-// A browser may take its GPU away, as after a long sleep, and then have none for a while.
-task find_gpu {
-  loop {
-    @has_gpu = await gpu.start()
-    if @has_gpu == true {
-      await gpu.lost()
-      @has_gpu = none
-    }
-
-    await sleep(2s)
-  }
+fn follow(event: PointerEvent, is_pressed: Bool) {
+  if @held_by is some(id) and id != event.id { return }
+  @held_by = if is_pressed { event.id } else { none }
+  size = vec2(F32(event.width), F32(event.height)).max(vec2(1, 1))
+  place = Framing(size).place_at(vec2(F32(event.x), F32(event.y)) / size)
+  exhibit.send(:point(place, is_pressed))
 }
 
-task play {
-  run while @has_gpu == true and @screen is some(canvas)
-
-  grit = Grit()
-  var tray = Tray(1)
-  var last_frame = await Window.next_frame(), unspent = step_seconds / 4.0
-  loop {
-    now = await Window.next_frame()
-
-    // Steps are all the same length. A hidden tab gets no frames, so the gap is limited.
-    unspent = min(unspent + (now - last_frame) / 1000.0, 6.25 * step_seconds)
-    last_frame = now
-    while unspent >= step_seconds {
-      tray.step(true)
-      unspent -= step_seconds
-    }
-
-    graphics.resize_to_display(canvas)
-    scene.draw(canvas, tray, grit)
-  }
+fn let_go(event: PointerEvent) {
+  if @held_by is some(id) and id != event.id { return }
+  @held_by = none
+  exhibit.send(:leave)
 }
 
 view Page() {
-  <main>
-    <canvas role="img" aria-label="A tray of clay" on.mount={@screen = element}></canvas>
-    if @has_gpu == false {
-      <p class="alert">"This exhibit needs a browser that has WebGPU."</p>
-    }
+  <main class="exhibit dark">
+    <hgroup>
+      <h1>"Mud Remembers"</h1>
+      <p>
+        "Comb wet clay and your strokes sink out of sight. Dry it, and they come back as cracks."
+      </p>
+    </hgroup>
+    <div class="stage">
+      <canvas
+        role="img"
+        aria-label="A tray of clay. Drag on it to use the chosen tool."
+        on.mount={await exhibit.play(element)}
+        on.pointerdown={follow(event, event.button == 0)}
+        on.pointermove={follow(event, @held_by is not none)}
+        on.pointerup={follow(event, false)}
+        on.pointercancel={let_go(event)}
+        on.pointerleave={let_go(event)}
+      ></canvas>
+      <p class="caption" role="status">
+        if exhibit.lacks_gpu {
+          "This exhibit needs a browser that has WebGPU."
+        } else {
+          {words.caption(exhibit.report)}
+        }
+      </p>
+    </div>
+    <Panel report={exhibit.report}/>
   </main>
 }

@@ -2,7 +2,7 @@ import test_tabs { BrowserTab, TestColor, css, open_blank_tab, open_tab, wait }
 
 with test_tabs
 
-fn open_exhibit(width: Int = 640, height: Int = 520) -> BrowserTab {
+fn open_exhibit(width: Int = 860, height: Int = 460) -> BrowserTab {
   tab = open_blank_tab()
   tab.add_gpu()
   tab.resize(width, height)
@@ -48,20 +48,47 @@ fn dark_lines(colors: [TestColor]) -> Int {
   count
 }
 
+fn caption(tab: BrowserTab) -> Text { tab.texts(css(".caption"))[0] }
+
+test "the controls choose a tool, switch the sun and pour fresh clay" {
+  set_time_limit(5m)
+  tab = open_exhibit()
+  tab.click("Thicken")
+  wait(300ms)
+  expect tab.attribute("Thicken", "aria-pressed") == "true"
+  expect tab.attribute("Comb", "aria-pressed") == "false"
+  expect caption(tab).starts_with("Hold to heap up the clay.")
+
+  tab.click("Sun")
+  wait(2s)
+  expect caption(tab).ends_with("Stress is building.")
+  wait(15s)
+  tab.click("Sun")
+  wait(200ms)
+  expect caption(tab).starts_with("This clay is too stiff to work.")
+  expect tab.texts(css(".figures dd")).all(figure => figure != "0" and figure != "1")
+
+  tab.click("Fresh clay")
+  wait(200ms)
+  expect tab.texts(css(".figures dd")) == ["0", "1"]
+}
+
 test "wet clay lies in a wooden tray, and dries to pale plates with dark cracks" {
   set_time_limit(5m)
   tab = open_exhibit()
   look_after(tab, 0s)
   (wet, wood) = (color_at(tab, 200.0, 100.0), color_at(tab, 200.0, 179.0))
-  expect 100 < wet.r < 150 and wet.r > wet.g > wet.b
-  expect 45 < wood.r < 95 and wood.r > wood.b
+  expect 85 < wet.r < 150 and wet.r > wet.g > wet.b
+  expect 40 < wood.r < 95 and wood.r > wood.b
   expect color_at(tab, 144.0, -10.0) == TestColor { r: 0x18, g: 0x14, b: 0x12, a: 255 }
   expect dark_lines(colors_below(tab, 200.0, 60.0, 100)) == 0
 
+  tab.click("Sun")
   look_after(tab, 50s)
   dried = colors_below(tab, 200.0, 60.0, 100)
   expect dried.count(color => color.r > 180) > 60
   expect dark_lines(dried) >= 2
+  expect caption(tab).starts_with("The mosaic is finished.")
 }
 
 test "a browser with no GPU is told so" {

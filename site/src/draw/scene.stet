@@ -3,7 +3,7 @@ import browser
 import graphics { Frame }
 import shading { Rgb, Vec2, rgb, smoothstep, vec2 }
 import ../framing { Framing }
-import ../rules/tray { Tray }
+import ../world { World }
 import ./gaps { Gaps }
 import ./grit { Grit }
 import ./ground { Ground }
@@ -16,18 +16,18 @@ const spark_color = rgb(1.6, 0.95, 0.4)
 // `blur` is half a pixel's width, in millimeters.
 data Scene { ground: Ground, gaps: Gaps, grit: Grit, light: Light, blur: F32 }
 
-pub fn draw(canvas: HTMLCanvasElement, tray: Tray, grit: Grit) {
+pub fn draw(canvas: HTMLCanvasElement, world: World, grit: Grit) {
   var frame = Frame.new(canvas)
   framing = Framing(vec2(F32(frame.width), F32(frame.height)))
   pixel_size = framing.extent.x / F32(frame.width)
   pixels_per_mm = (1 / pixel_size).ceil().to_int_clamped(3, 7)
 
-  ground = Ground.draw(edit frame, tray.slab.clay)
+  ground = Ground.draw(edit frame, world.tray.slab.clay)
   scene = Scene {
     ground,
-    gaps: Gaps.draw(edit frame, tray, ground, pixels_per_mm),
+    gaps: Gaps.draw(edit frame, world.tray, ground, pixels_per_mm),
     grit,
-    light: Light { sun: 1 },
+    light: Light { sun: world.sunlight },
     blur: pixel_size * 0.6,
   }
 

@@ -1,0 +1,53 @@
+// The controls, in the order that a visitor needs them.
+import icons { Icon }
+import ./exhibit { send }
+import ./hand { Tool }
+import ./words
+import ./world { Report }
+
+table tool_icon(tool: Tool) -> icons.Drawing {
+  :comb    => icons.waves
+  :shake   => icons.vibrate
+  :thicken => icons.mountain
+  :thin    => icons.shovel
+  :dryer   => icons.wind
+}
+
+pub view Panel(report: Report) {
+  <div class="panel">
+    <section aria-labelledby="work">
+      <h2 id="work">"Work the clay"</h2>
+      <div class="choices">
+        for tool in [Tool.comb, Tool.shake, Tool.thicken, Tool.thin] {
+          <ToolButton tool={tool} chosen={report.tool}/>
+        }
+      </div>
+    </section>
+    <section aria-labelledby="dry">
+      <h2 id="dry">"Dry it"</h2>
+      <div class="choices">
+        <button class="sun" aria-pressed={report.is_sunny} on.click={send(:set_sun(not report.is_sunny))}>
+          <Icon name={icons.sun}/>"Sun"
+        </button>
+        <ToolButton tool={:dryer} chosen={report.tool}/>
+      </div>
+    </section>
+    <Figures report={report}/>
+    <div class="choices">
+      <button class="ghost" on.click={send(:pour)}><Icon name={icons.droplets}/>"Fresh clay"</button>
+    </div>
+  </div>
+}
+
+view ToolButton(tool: Tool, chosen: Tool) {
+  <button aria-pressed={tool == chosen} on.click={send(:choose(tool))}>
+    <Icon name={tool_icon(tool)}/>{words.tool_name(tool)}
+  </button>
+}
+
+view Figures(report: Report) {
+  <dl class="figures">
+    <div><dt>"Cracks"</dt><dd>{report.cracks.with_commas()}</dd></div>
+    <div><dt>"Plates"</dt><dd>{report.pieces.with_commas()}</dd></div>
+  </dl>
+}
