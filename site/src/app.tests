@@ -94,3 +94,68 @@ test "wet clay lies in a wooden tray, and dries to pale plates with dark cracks"
 test "a browser with no GPU is told so" {
   expect open_tab("/").is_visible("This exhibit needs a browser that has WebGPU.")
 }
+
+fn point_at(tab: BrowserTab, x: F64, y: F64) {
+  (left, top) = pixel_of(tab, x, y)
+  tab.point_at(css("canvas"), left, top)
+}
+
+fn contrast(colors: [TestColor]) -> Int {
+  reds = colors.map(color => color.r).sorted()
+  reds[reds.size - 1] - reds[0]
+}
+
+test "the comb follows the pointer, and leaves grooves that slump away" {
+  set_time_limit(5m)
+  tab = open_exhibit()
+  point_at(tab, 150.0, 130.0)
+  tab.pointer_down()
+  point_at(tab, 250.0, 130.0)
+  look_after(tab, 0s)
+  expect color_at(tab, 250.8, 130.0).b > 140
+  expect contrast(colors_below(tab, 200.0, 126.0, 12)) > 30
+  expect contrast(colors_below(tab, 200.0, 90.0, 12)) < 15
+
+  look_after(tab, 7s)
+  expect contrast(colors_below(tab, 200.0, 126.0, 12)) < 15
+}
+
+fn hold(tab: BrowserTab, tool: Str, x: F64, y: F64, time: Duration) {
+  tab.set_gpu_drawing(false)
+  tab.click(tool)
+  point_at(tab, x, y)
+  tab.pointer_down()
+  wait(time)
+  tab.pointer_up()
+}
+
+test "a mound is lit on the lamp's side, a hollow on the other, and the dryer pales a spot" {
+  set_time_limit(5m)
+  tab = open_exhibit()
+  hold(tab, "Dryer", 60.0, 120.0, 4s)
+  hold(tab, "Thicken", 150.0, 120.0, 1s)
+  hold(tab, "Thin", 230.0, 60.0, 1s)
+  look_after(tab, 0s)
+  expect color_at(tab, 138.0, 104.0).r > color_at(tab, 159.0, 132.0).r + 15
+  expect color_at(tab, 216.0, 41.0).r < color_at(tab, 244.0, 79.0).r - 5
+  expect colors_below(tab, 60.0, 115.0, 20).count(color => color.g > 140) > 10
+
+  // The ring shows how far the tool reaches.
+  expect colors_below(tab, 230.0, 37.0, 8).any(color => color.b > 100)
+}
+
+test "shaking moves the tray and ripples the clay" {
+  set_time_limit(5m)
+  tab = open_exhibit()
+  tab.click("Shake")
+  point_at(tab, 100.0, 20.0)
+  tab.pointer_down()
+  wait(300ms)
+  tab.set_frame_rate(60)
+  wait(200ms)
+  tab.set_gpu_drawing(true)
+  point_at(tab, 100.0, 150.0)
+  wait(34ms)
+  expect color_at(tab, 200.0, -4.5).r == 0x18
+  expect contrast(colors_below(tab, 200.0, 100.0, 24)) > 15
+}

@@ -11,7 +11,7 @@ pub data Light { sun: F32 }
 pub fn Light.on(self, place: Vec2, slope: Vec2) -> Rgb {
   facing = saturate(normal(slope).dot(Vec3.of(toward_lamp * 0.76, 0.65)))
   pool = exp(-((place - vec2(115, 65)) / 230).length_squared())
-  lamp = rgb(1.0, 1.02, 1.08).mix(rgb(1.62, 1.4, 1.08), @sun)
+  lamp = rgb(1.15, 1.17, 1.2).mix(rgb(1.62, 1.4, 1.08), @sun)
   rgb(0.2, 0.21, 0.26) + lamp * (facing * pool)
 }
 

@@ -4,8 +4,10 @@ import graphics { Frame }
 import shading { Rgb, Vec2, rgb, smoothstep, vec2 }
 import ../framing { Framing }
 import ../world { World }
+import ./cursor { Cursor }
 import ./gaps { Gaps }
 import ./grit { Grit }
+import ./grooves { Grooves }
 import ./ground { Ground }
 import ./light { Light }
 import ./rim
@@ -14,7 +16,7 @@ import ./surface { Surface }
 const spark_color = rgb(1.6, 0.95, 0.4)
 
 // `blur` is half a pixel's width, in millimeters.
-data Scene { ground: Ground, gaps: Gaps, grit: Grit, light: Light, blur: F32 }
+data Scene { ground: Ground, gaps: Gaps, grit: Grit, grooves: Grooves, light: Light, blur: F32 }
 
 pub fn draw(canvas: HTMLCanvasElement, world: World, grit: Grit) {
   var frame = Frame.new(canvas)
@@ -27,13 +29,17 @@ pub fn draw(canvas: HTMLCanvasElement, world: World, grit: Grit) {
     ground,
     gaps: Gaps.draw(edit frame, world.tray, ground, pixels_per_mm),
     grit,
+    grooves: Grooves.draw(edit frame, world.hand, world.tray.tick),
     light: Light { sun: world.sunlight },
     blur: pixel_size * 0.6,
   }
 
-  frame.render_to_screen(rim.table_color, (edit pass) => {
-    pass.fill(pixel => scene.color_at(framing.place_at(pixel.uv)))
-  })
+  (sway, held) = (world.hand.sway, Cursor.of(world.hand))
+  frame.render_to_screen(rim.table_color, (edit pass) => pass.fill(pixel => {
+    place = framing.place_at(pixel.uv)
+    color = scene.color_at(place - sway)
+    if held is some(tool) { tool.over(color, place, scene.blur) } else { color }
+  }))
 }
 
 fn Scene.color_at(self, place: Vec2) -> Rgb {
@@ -48,7 +54,7 @@ fn Scene.color_at(self, place: Vec2) -> Rgb {
 }
 
 fn Scene.clay_at(self, place: Vec2) -> Rgb {
-  top = Surface.at(place, @ground, @gaps, @grit).lit(place, @light)
+  top = Surface.at(place, @ground, @gaps, @grit).grooved(@grooves.at(place)).lit(place, @light)
   torn = @grit.torn(place)
   coverage = smoothstep(-@blur, @blur, @gaps.to_edge(torn))
   surface.floor_at(torn, @gaps, @light).mix(top, coverage) + spark_color * @gaps.glow(torn)

@@ -3,10 +3,11 @@ import shading { Rgb, Vec2, saturate, smoothstep, srgb }
 import ../rules/clay
 import ./gaps { Gaps }
 import ./grit { Grit }
+import ./grooves { Groove }
 import ./ground { Ground }
 import ./light { Light, toward_lamp }
 
-const wet_color = srgb(0x7e4a2c)
+const wet_color = srgb(0x8c5433)
 const leather_color = srgb(0xa66c46)
 const dry_color = srgb(0xd2b08e)
 const floor_color = srgb(0x40261a)
@@ -31,6 +32,12 @@ pub fn Surface.at(place: Vec2, ground: Ground, cracks: Gaps, grit: Grit) -> Surf
   lip = cracks.inward(grit.torn(place), 0.2) * smoothstep(0.5, 0, to_edge)
   slope = ground.slope(place) * 1.2 + curl + lip + grit.slope(place, set)
   Surface { color, slope, gloss: 1 - set }
+}
+
+// Only wet clay takes a groove.
+pub fn Surface.grooved(self, groove: Groove) -> Surface {
+  color = @color * (1 + groove.height * @gloss * 0.3)
+  Surface { ..self, color, slope: @slope + groove.slope * @gloss }
 }
 
 pub fn Surface.lit(self, place: Vec2, light: Light) -> Rgb {
