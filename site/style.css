@@ -53,6 +53,8 @@ canvas { width: 100%; height: 100%; touch-action: none; cursor: crosshair; }
 .choices .sun { border-color: #f5b640; color: #f5b640; }
 .choices .sun[aria-pressed="true"]:enabled { background: #f5b640; box-shadow: 0 0 1.2rem #f5b64066; }
 
+.panel label { display: flex; align-items: center; gap: 0.8rem; margin-top: 0.4rem; white-space: nowrap; }
+
 .figures { display: flex; gap: 1.5rem; margin: auto 0 0; }
 .figures div { display: block; }
 .figures dt { font-size: 0.8rem; color: var(--muted-foreground); }

@@ -159,3 +159,39 @@ test "shaking moves the tray and ripples the clay" {
   expect color_at(tab, 200.0, -4.5).r == 0x18
   expect contrast(colors_below(tab, 200.0, 100.0, 24)) > 15
 }
+
+// How many hues cover at least three of 60 places that are spread over the tray.
+fn hue_count(tab: BrowserTab) -> Int {
+  var counts = Map<(Bool, Bool, Bool), Int>()
+  for k in 0..60 {
+    color = color_at(tab, 18.0 + F64(k % 10) * 28.0, 18.0 + F64(k / 10) * 28.0)
+    is_in_gap = color.r + color.g + color.b < 200
+    hue = (color.r > color.g, color.g * 10 > color.b * 8, color.r * 10 > color.g * 17)
+    if not is_in_gap { counts.get_or_insert(hue, 0) += 1 }
+  }
+
+  counts.count((_, count) => count >= 3)
+}
+
+test "the families are glazed, and pointing at a piece lights it and adds up its parent" {
+  set_time_limit(5m)
+  tab = open_exhibit()
+  tab.click("Sun")
+  wait(17s)
+  tab.click("Sun")
+  tab.click("Families")
+  look_after(tab, 1s)
+  expect caption(tab).starts_with("Each color is one of 12 plates that were once whole.")
+  expect hue_count(tab) > 2
+
+  tab.type("Parent plates", "2")
+  look_after(tab, 0s)
+  expect hue_count(tab) == 2
+
+  unlit = color_at(tab, 150.0, 90.0)
+  point_at(tab, 150.0, 90.0)
+  look_after(tab, 0s)
+  expect color_at(tab, 150.0, 90.0).b > unlit.b + 40
+  areas = caption(tab).replace(",", "").split(' ').list().filter_map(word => word.to_int())
+  expect areas.size == 3 and areas[0] > 0 and areas[0] + areas[1] == areas[2]
+}

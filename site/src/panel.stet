@@ -1,9 +1,10 @@
 // The controls, in the order that a visitor needs them.
 import icons { Icon }
 import ./exhibit { send }
+import ./families { most_families }
 import ./hand { Tool }
 import ./words
-import ./world { Report }
+import ./world { Lens, Report }
 
 table tool_icon(tool: Tool) -> icons.Drawing {
   :comb    => icons.waves
@@ -11,6 +12,11 @@ table tool_icon(tool: Tool) -> icons.Drawing {
   :thicken => icons.mountain
   :thin    => icons.shovel
   :dryer   => icons.wind
+}
+
+table lens_icon(lens: Lens) -> icons.Drawing {
+  :clay => icons.eye
+  :families => icons.palette
 }
 
 pub view Panel(report: Report) {
@@ -32,6 +38,10 @@ pub view Panel(report: Report) {
         <ToolButton tool={:dryer} chosen={report.tool}/>
       </div>
     </section>
+    <section aria-labelledby="look">
+      <h2 id="look">"Look closer"</h2>
+      <LensChoices report={report}/>
+    </section>
     <Figures report={report}/>
     <div class="choices">
       <button class="ghost" on.click={send(:pour)}><Icon name={icons.droplets}/>"Fresh clay"</button>
@@ -43,6 +53,22 @@ view ToolButton(tool: Tool, chosen: Tool) {
   <button aria-pressed={tool == chosen} on.click={send(:choose(tool))}>
     <Icon name={tool_icon(tool)}/>{words.tool_name(tool)}
   </button>
+}
+
+view LensChoices(report: Report) {
+  <div class="choices">
+    for lens in Lens.all {
+      <button aria-pressed={lens == report.lens} on.click={send(:look(lens))}>
+        <Icon name={lens_icon(lens)}/>{words.lens_name(lens)}
+      </button>
+    }
+  </div>
+  if report.lens == :families {
+    <label>
+      "Parent plates"
+      <input type="range" min="2" max={most_families} value={report.family_count} on.input={send(:set_families(value))}/>
+    </label>
+  }
 }
 
 view Figures(report: Report) {

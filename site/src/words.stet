@@ -1,6 +1,6 @@
 // What the exhibit says to its visitor.
 import ./hand { Tool }
-import ./world { Report }
+import ./world { Lens, Report }
 
 pub table tool_name(tool: Tool) -> Str {
   :comb    => "Comb"
@@ -8,6 +8,11 @@ pub table tool_name(tool: Tool) -> Str {
   :thicken => "Thicken"
   :thin    => "Thin"
   :dryer   => "Dryer"
+}
+
+pub table lens_name(lens: Lens) -> Str {
+  :clay => "Clay"
+  :families => "Families"
 }
 
 table tool_hint(tool: Tool) -> Str {
@@ -19,8 +24,28 @@ table tool_hint(tool: Tool) -> Str {
 }
 
 pub fn caption(report: Report) -> Text {
+  match report.lens {
+    :clay => clay_caption(report)
+    :families => families_caption(report)
+  }
+}
+
+fn families_caption(report: Report) -> Text {
+  if report.kin is some(kin) {
+    return "This piece has {area(kin.piece)}. With the {area(kin.sibling)} that it broke from, "
+      + "that makes its parent's {area(kin.parent)}."
+  }
+
+  if report.pieces == 1 { return "The clay is still one plate. Dry it, and watch it divide." }
+  "Each color is one of {min(report.family_count, report.pieces)} plates that were once whole. "
+    + "Point at a piece to see its parent."
+}
+
+fn area(square_millimeters: Int) -> Text { "{square_millimeters.with_commas()} mm²" }
+
+fn clay_caption(report: Report) -> Text {
   match report.stage {
-    :dry => "The mosaic is finished."
+    :dry => "The mosaic is finished. Choose Families to see where each piece came from."
     :wet if not report.is_sunny => tool_hint(report.tool)
     :set if report.tool == :dryer and not report.is_sunny => tool_hint(:dryer)
     :set if not report.is_sunny => "This clay is too stiff to work. Dry it further, or pour fresh clay."

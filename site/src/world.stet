@@ -1,21 +1,35 @@
 // The whole exhibit. The page sends it commands, steps it, draws it and shows its report.
 import shading { Vec2 }
+import ./families { FamilyCount, Kin }
 import ./hand { Hand, Tool }
 import ./rules/clay
+import ./rules/grid
+import ./rules/plates { PlateId }
 import ./rules/tray { Tray }
+
+const usual_family_count = 12
+
+// The ways of looking at the clay.
+pub type Lens = clay | families
+
+// How far each lens has faded in, from 0 to 1.
+pub data Lenses { families: F32 = 0 }
 
 pub type Command =
   | point(place: Vec2, is_pressed: Bool)
   | leave
   | choose(Tool)
   | set_sun(Bool)
-  | pour
+  | look(Lens) | set_families(FamilyCount) | pour
 
 pub type World {
   pub readonly tray: Tray,
   pub readonly hand: Hand,
   // This eases from 0 to 1 after the sun is switched on.
   pub readonly sunlight: F32 = 0,
+  pub readonly lenses: Lenses = Lenses {},
+  pub readonly family_count: FamilyCount = usual_family_count,
+  lens: Lens = :clay,
   is_sunny: Bool = false,
   seed: Int,
 }
@@ -28,6 +42,8 @@ pub fn World.obey(edit self, command: Command) {
     :leave => @hand.leave()
     :choose(tool) => @hand.tool = tool
     :set_sun(is_on) => @is_sunny = is_on
+    :look(lens) => @lens = lens
+    :set_families(count) => @family_count = count
     :pour => self = World { ..World(@seed +% 1), sunlight: @sunlight }
   }
 }
@@ -36,10 +52,22 @@ pub fn World.step(edit self) {
   @hand.step(edit @tray)
   @tray.step(@is_sunny)
   @sunlight = eased(@sunlight, @is_sunny)
+  @lenses.families = eased(@lenses.families, @lens == :families)
 }
 
 fn eased(level: F32, is_on: Bool) -> F32 {
   if is_on { min(level + 0.03, 1) } else { max(level - 0.03, 0) }
+}
+
+// The piece that the visitor is pointing at, while they look at the families.
+pub fn World.chosen_piece(self) -> PlateId? {
+  place = try @hand.at
+  if @lens != :families or not grid.contains(place) { return none }
+  @tray.plates.owners[grid.cell_at(place)]
+}
+
+pub fn World.is_tool_useful(self) -> Bool {
+  if @hand.tool == :dryer { @stage() != :dry } else { @stage() == :wet }
 }
 
 // The tray counts as wet while any of its clay can still be worked.
@@ -49,6 +77,9 @@ pub type Stage = wet | set | dry
 pub data Report {
   tool: Tool = :comb,
   is_sunny: Bool = false,
+  lens: Lens = :clay,
+  family_count: FamilyCount = usual_family_count,
+  kin: Kin? = none,
   stage: Stage = :wet,
   cracks: Int = 0,
   pieces: Int = 1,
@@ -58,6 +89,9 @@ pub fn World.report(self) -> Report {
   Report {
     tool: @hand.tool,
     is_sunny: @is_sunny,
+    lens: @lens,
+    family_count: @family_count,
+    kin: if @chosen_piece() is some(piece) { families.kin(@tray.plates, piece) } else { none },
     stage: @stage(),
     cracks: @tray.paths.size / 2,
     pieces: @tray.plates.piece_count(),

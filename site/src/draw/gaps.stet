@@ -88,5 +88,18 @@ pub fn Gaps.inward(self, place: Vec2, blur: F32) -> Vec2 {
   vec2(x, y) / (2 * blur)
 }
 
+// Cells are coarser than pixels, so the cell under a pixel may belong to the plate across a crack.
+// This moves a place far enough from the crack's middle for its cell to be on the same side.
+pub fn Gaps.clear_of_crack(self, place: Vec2) -> Vec2 {
+  distance = @to_middle(place)
+  if distance > 0.8 { return place }
+  (right, down) = (vec2(0.15, 0), vec2(0, 0.15))
+  x = @to_middle(place + right) - @to_middle(place - right)
+  y = @to_middle(place + down) - @to_middle(place - down)
+  place + vec2(x, y).normalize_or_zero() * (0.9 - distance)
+}
+
+fn Gaps.to_middle(self, place: Vec2) -> F32 { -@map.sample(place / grid.size).g }
+
 // It's 1 at the tip of a running crack, and fades behind it.
 pub fn Gaps.glow(self, place: Vec2) -> F32 { @map.sample(place / grid.size).b }

@@ -3,20 +3,21 @@ import browser
 import graphics { Frame }
 import shading { Rgb, Vec2, rgb, smoothstep, vec2 }
 import ../framing { Framing }
-import ../world { World }
+import ../world { Lenses, World }
 import ./cursor { Cursor }
 import ./gaps { Gaps }
 import ./grit { Grit }
 import ./grooves { Grooves }
 import ./ground { Ground }
 import ./light { Light }
+import ./pieces { Pieces }
 import ./rim
 import ./surface { Surface }
 
 const spark_color = rgb(1.6, 0.95, 0.4)
 
 // `blur` is half a pixel's width, in millimeters.
-data Scene { ground: Ground, gaps: Gaps, grit: Grit, grooves: Grooves, light: Light, blur: F32 }
+data Scene { ground: Ground, gaps: Gaps, grit: Grit, grooves: Grooves, pieces: Pieces, lenses: Lenses, light: Light, blur: F32 }
 
 pub fn draw(canvas: HTMLCanvasElement, world: World, grit: Grit) {
   var frame = Frame.new(canvas)
@@ -30,11 +31,14 @@ pub fn draw(canvas: HTMLCanvasElement, world: World, grit: Grit) {
     gaps: Gaps.draw(edit frame, world.tray, ground, pixels_per_mm),
     grit,
     grooves: Grooves.draw(edit frame, world.hand, world.tray.tick),
+    pieces: Pieces.of(world),
+    lenses: world.lenses,
     light: Light { sun: world.sunlight },
     blur: pixel_size * 0.6,
   }
 
-  (sway, held) = (world.hand.sway, Cursor.of(world.hand))
+  sway = world.hand.sway
+  held = if world.is_tool_useful() { Cursor.of(world.hand) } else { none }
   frame.render_to_screen(rim.table_color, (edit pass) => pass.fill(pixel => {
     place = framing.place_at(pixel.uv)
     color = scene.color_at(place - sway)
@@ -54,8 +58,14 @@ fn Scene.color_at(self, place: Vec2) -> Rgb {
 }
 
 fn Scene.clay_at(self, place: Vec2) -> Rgb {
-  top = Surface.at(place, @ground, @gaps, @grit).grooved(@grooves.at(place)).lit(place, @light)
   torn = @grit.torn(place)
+
+  // In a corner there are two cracks to get clear of.
+  clear = @gaps.clear_of_crack(@gaps.clear_of_crack(torn))
+  top = Surface.at(place, @ground, @gaps, @grit)
+    .grooved(@grooves.at(place))
+    .on_piece(@pieces.at(clear), @ground.dryness(place), @lenses.families)
+    .lit(place, @light)
   coverage = smoothstep(-@blur, @blur, @gaps.to_edge(torn))
   surface.floor_at(torn, @gaps, @light).mix(top, coverage) + spark_color * @gaps.glow(torn)
 }

@@ -6,6 +6,7 @@ import ./grit { Grit }
 import ./grooves { Groove }
 import ./ground { Ground }
 import ./light { Light, toward_lamp }
+import ./pieces { Piece }
 
 const wet_color = srgb(0x8c5433)
 const leather_color = srgb(0xa66c46)
@@ -38,6 +39,15 @@ pub fn Surface.at(place: Vec2, ground: Ground, cracks: Gaps, grit: Grit) -> Surf
 pub fn Surface.grooved(self, groove: Groove) -> Surface {
   color = @color * (1 + groove.height * @gloss * 0.3)
   Surface { ..self, color, slope: @slope + groove.slope * @gloss }
+}
+
+// A piece tilts as it dries, and takes its family's color as `glazing` goes from 0 to 1.
+pub fn Surface.on_piece(self, piece: Piece, dryness: F32, glazing: F32) -> Surface {
+  Surface {
+    color: @color.mix(piece.glaze, glazing),
+    slope: @slope + piece.tilt * dryness.powi(2),
+    gloss: max(@gloss, glazing * 0.3),
+  }
 }
 
 pub fn Surface.lit(self, place: Vec2, light: Light) -> Rgb {

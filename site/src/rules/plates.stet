@@ -88,9 +88,9 @@ pub fn Plates.sibling(self, id: PlateId) -> PlateId? {
   if id == first { first + 1 } else { first }
 }
 
-// The plate that this one was part of when the clay was in only so many pieces.
-pub fn Plates.ancestor(self, id: PlateId, pieces: Int) -> PlateId {
-  var found = id
-  while found >= 2 * pieces - 1 and @all[found].parent is some(parent) { found = parent }
-  found
+// Whether a piece is this plate, or broke from it over any number of generations.
+pub fn Plates.came_from(self, piece: PlateId, plate: PlateId) -> Bool {
+  var found = piece
+  while found > plate and @all[found].parent is some(parent) { found = parent }
+  found == plate
 }

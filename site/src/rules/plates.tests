@@ -10,5 +10,5 @@ test "a split breaks one plate, and the pieces remember where they came from" {
   expect (plates.owners[9], plates.owners[10], plates.owners[30]) == (1, 3, 4)
   expect plates.piece_count() == 3
   expect (plates.sibling(0), plates.sibling(3), plates.sibling(2)) == (none, some(4), some(1))
-  expect [1, 2, 3, 99].map(pieces => plates.ancestor(4, pieces)) == [0, 2, 4, 4]
+  expect [0, 1, 2, 3, 4].filter(plate => plates.came_from(4, plate)) == [0, 2, 4]
 }

@@ -1,0 +1,37 @@
+// What sets one piece of the mosaic apart from its neighbors.
+import gpu
+import shading { Rgb, Vec2, random, vec2 }
+import ../families
+import ../rules/grid
+import ../rules/plates { PlateId, Plates }
+import ../world { World }
+
+// `tilt` is the slope at which the piece has settled, and `glaze` is its family's color.
+pub data Piece { tilt: Vec2, glaze: Rgb }
+
+pub type Pieces { owners: gpu.Buffer<u32>, looks: gpu.Buffer<Piece> }
+
+pub fn Pieces.of(world: World) -> Pieces {
+  plates = world.tray.plates
+  chosen = world.chosen_piece()
+  colors = families.colors(plates, world.family_count)
+  looks = List.filled_by(plates.all.size, id => {
+    seed = 3 * families.founder(plates, id)
+    glaze = colors[id] * (0.66 + random(seed) * 0.4)
+    Piece {
+      tilt: (vec2(random(seed + 1), random(seed + 2)) - 0.5) * 0.2,
+      glaze: if chosen is some(piece) { spotlit(glaze, plates, id, piece) } else { glaze },
+    }
+  })
+
+  Pieces { owners: gpu.Buffer.of(plates.owners.map(id => u32(id))), looks: gpu.Buffer.of(looks) }
+}
+
+// The chosen piece is whitened, the rest of its parent stays lit, and all else is dimmed.
+fn spotlit(glaze: Rgb, plates: Plates, piece: PlateId, chosen: PlateId) -> Rgb {
+  parent = plates.all[chosen].parent else return glaze
+  if piece == chosen { return glaze.mix(shading.white, 0.7) }
+  if plates.came_from(piece, parent) { glaze.mix(shading.white, 0.2) } else { glaze * 0.6 }
+}
+
+pub fn Pieces.at(self, place: Vec2) -> Piece { @looks.items()[@owners.items()[grid.cell_at(place)]] }
