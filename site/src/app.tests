@@ -66,11 +66,11 @@ test "the controls choose a tool, switch the sun and pour fresh clay" {
   tab.click("Sun")
   wait(200ms)
   expect caption(tab).starts_with("This clay is too stiff to work.")
-  expect tab.texts(css(".figures dd")).all(figure => figure != "0" and figure != "1")
+  expect tab.texts(css(".figures dd")).all(figure => figure is not "0" | "1" | "0%")
 
   tab.click("Fresh clay")
   wait(200ms)
-  expect tab.texts(css(".figures dd")) == ["0", "1"]
+  expect tab.texts(css(".figures dd")) == ["0", "1", "0%"]
 }
 
 test "wet clay lies in a wooden tray, and dries to pale plates with dark cracks" {
@@ -194,4 +194,30 @@ test "the families are glazed, and pointing at a piece lights it and adds up its
   expect color_at(tab, 150.0, 90.0).b > unlit.b + 40
   areas = caption(tab).replace(",", "").split(' ').list().filter_map(word => word.to_int())
   expect areas.size == 3 and areas[0] > 0 and areas[0] + areas[1] == areas[2]
+}
+
+test "the stress lens is blue on wet clay, and bright on drying clay except by the rim" {
+  set_time_limit(5m)
+  tab = open_exhibit()
+  tab.click("Stress")
+  look_after(tab, 1s)
+  slack = color_at(tab, 144.0, 88.0)
+  expect slack.r < 30 and slack.b > 45
+
+  tab.click("Sun")
+  look_after(tab, 9s)
+  expect color_at(tab, 144.0, 88.0).r > 200 and color_at(tab, 144.0, 174.0).r < 170
+}
+
+test "the memory lens shows a stroke after its grooves have gone" {
+  set_time_limit(5m)
+  tab = open_exhibit()
+  point_at(tab, 100.0, 130.0)
+  tab.pointer_down()
+  point_at(tab, 250.0, 130.0)
+  tab.pointer_up()
+  tab.click("Memory")
+  look_after(tab, 8s)
+  expect colors_below(tab, 200.0, 122.0, 30).any(color => color.r > 140 and color.r > color.b)
+  expect colors_below(tab, 200.0, 40.0, 30).all(color => color.r < 70 and color.r < color.b)
 }

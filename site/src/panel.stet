@@ -16,6 +16,8 @@ table tool_icon(tool: Tool) -> icons.Drawing {
 
 table lens_icon(lens: Lens) -> icons.Drawing {
   :clay => icons.eye
+  :stress => icons.zap
+  :memory => icons.fingerprint
   :families => icons.palette
 }
 
@@ -75,5 +77,6 @@ view Figures(report: Report) {
   <dl class="figures">
     <div><dt>"Cracks"</dt><dd>{report.cracks.with_commas()}</dd></div>
     <div><dt>"Plates"</dt><dd>{report.pieces.with_commas()}</dd></div>
+    <div><dt>"Stress spent"</dt><dd>"{report.percent_spent}%"</dd></div>
   </dl>
 }

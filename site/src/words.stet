@@ -12,6 +12,8 @@ pub table tool_name(tool: Tool) -> Str {
 
 pub table lens_name(lens: Lens) -> Str {
   :clay => "Clay"
+  :stress => "Stress"
+  :memory => "Memory"
   :families => "Families"
 }
 
@@ -26,6 +28,8 @@ table tool_hint(tool: Tool) -> Str {
 pub fn caption(report: Report) -> Text {
   match report.lens {
     :clay => clay_caption(report)
+    :stress => "Blue clay is slack, and bright clay is about to break. Each crack spends the stress beside it."
+    :memory => "Threads of light show where the clay remembers being moved, and which way it would rather crack."
     :families => families_caption(report)
   }
 }

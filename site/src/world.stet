@@ -10,17 +10,19 @@ import ./rules/tray { Tray }
 const usual_family_count = 12
 
 // The ways of looking at the clay.
-pub type Lens = clay | families
+pub type Lens = clay | stress | memory | families
 
 // How far each lens has faded in, from 0 to 1.
-pub data Lenses { families: F32 = 0 }
+pub data Lenses { stress: F32 = 0, memory: F32 = 0, families: F32 = 0 }
 
 pub type Command =
   | point(place: Vec2, is_pressed: Bool)
   | leave
   | choose(Tool)
   | set_sun(Bool)
-  | look(Lens) | set_families(FamilyCount) | pour
+  | look(Lens)
+  | set_families(FamilyCount)
+  | pour
 
 pub type World {
   pub readonly tray: Tray,
@@ -52,6 +54,8 @@ pub fn World.step(edit self) {
   @hand.step(edit @tray)
   @tray.step(@is_sunny)
   @sunlight = eased(@sunlight, @is_sunny)
+  @lenses.stress = eased(@lenses.stress, @lens == :stress)
+  @lenses.memory = eased(@lenses.memory, @lens == :memory)
   @lenses.families = eased(@lenses.families, @lens == :families)
 }
 
@@ -83,6 +87,7 @@ pub data Report {
   stage: Stage = :wet,
   cracks: Int = 0,
   pieces: Int = 1,
+  percent_spent: Int = 0,
 }
 
 pub fn World.report(self) -> Report {
@@ -95,6 +100,7 @@ pub fn World.report(self) -> Report {
     stage: @stage(),
     cracks: @tray.paths.size / 2,
     pieces: @tray.plates.piece_count(),
+    percent_spent: 100 * @tray.slab.stress.spent / max(@tray.slab.stress.built, 1),
   }
 }
 

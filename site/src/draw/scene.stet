@@ -10,14 +10,16 @@ import ./grit { Grit }
 import ./grooves { Grooves }
 import ./ground { Ground }
 import ./light { Light }
+import ./memory_lens { MemoryLens }
 import ./pieces { Pieces }
 import ./rim
+import ./stress_lens { StressLens }
 import ./surface { Surface }
 
 const spark_color = rgb(1.6, 0.95, 0.4)
 
 // `blur` is half a pixel's width, in millimeters.
-data Scene { ground: Ground, gaps: Gaps, grit: Grit, grooves: Grooves, pieces: Pieces, lenses: Lenses, light: Light, blur: F32 }
+data Scene { ground: Ground, gaps: Gaps, grit: Grit, grooves: Grooves, pieces: Pieces, stress: StressLens, memory: MemoryLens, lenses: Lenses, light: Light, blur: F32 }
 
 pub fn draw(canvas: HTMLCanvasElement, world: World, grit: Grit) {
   var frame = Frame.new(canvas)
@@ -32,6 +34,8 @@ pub fn draw(canvas: HTMLCanvasElement, world: World, grit: Grit) {
     grit,
     grooves: Grooves.draw(edit frame, world.hand, world.tray.tick),
     pieces: Pieces.of(world),
+    stress: StressLens.draw(edit frame, world),
+    memory: MemoryLens.draw(edit frame, world, pixels_per_mm),
     lenses: world.lenses,
     light: Light { sun: world.sunlight },
     blur: pixel_size * 0.6,
@@ -67,5 +71,12 @@ fn Scene.clay_at(self, place: Vec2) -> Rgb {
     .on_piece(@pieces.at(clear), @ground.dryness(place), @lenses.families)
     .lit(place, @light)
   coverage = smoothstep(-@blur, @blur, @gaps.to_edge(torn))
-  surface.floor_at(torn, @gaps, @light).mix(top, coverage) + spark_color * @gaps.glow(torn)
+  surface.floor_at(torn, @gaps, @light).mix(@through_lenses(top, place), coverage) + spark_color * @gaps.glow(torn)
+}
+
+fn Scene.through_lenses(self, plain: Rgb, place: Vec2) -> Rgb {
+  var color = plain
+  if @lenses.stress > 0 { color = color.mix(@stress.color_at(place), @lenses.stress) }
+  if @lenses.memory > 0 { color = color.mix(@memory.color_at(place) + plain * 0.03, @lenses.memory) }
+  color
 }

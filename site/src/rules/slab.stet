@@ -9,7 +9,7 @@ import ./plates { Plates }
 import ./stress { Share, Stress, whole_share }
 
 // The stress that breaks the weakest clay. Everything else here is measured against it.
-const least_strength: F32 = 100_000
+pub const least_strength: F32 = 100_000
 
 // The strength of a cell where no crack can start, as there's one beside it already.
 const unbreakable = 1_000_000_000
