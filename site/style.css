@@ -34,6 +34,8 @@ canvas { width: 100%; height: 100%; touch-action: none; cursor: crosshair; }
   text-wrap: balance;
 }
 
+.caption small { display: block; margin-top: 0.15em; font: 0.75em var(--font-sans); color: #f5b640; }
+
 .panel {
   grid-area: panel;
   display: flex;

@@ -47,6 +47,7 @@ view Page() {
           "This exhibit needs a browser that has WebGPU."
         } else {
           {words.caption(exhibit.report)}
+          if exhibit.report.is_touring { <small>"Touch the tray to make your own."</small> }
         }
       </p>
     </div>

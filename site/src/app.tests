@@ -2,13 +2,20 @@ import test_tabs { BrowserTab, TestColor, css, open_blank_tab, open_tab, wait }
 
 with test_tabs
 
-fn open_exhibit(width: Int = 860, height: Int = 460) -> BrowserTab {
+fn open_on_tour(width: Int = 860, height: Int = 460) -> BrowserTab {
   tab = open_blank_tab()
   tab.add_gpu()
   tab.resize(width, height)
   tab.set_frame_rate(10)
   tab.visit("/")
   tab.set_gpu_drawing(false)
+  tab
+}
+
+// Opens the page, and takes over from the tour with a tray of untouched clay.
+fn open_exhibit(width: Int = 860, height: Int = 460) -> BrowserTab {
+  tab = open_on_tour(width, height)
+  tab.click("Fresh clay")
   tab
 }
 
@@ -92,7 +99,7 @@ test "wet clay lies in a wooden tray, and dries to pale plates with dark cracks"
 }
 
 test "a browser with no GPU is told so" {
-  expect open_tab("/").is_visible("This exhibit needs a browser that has WebGPU.")
+  expect caption(open_tab("/")) == "This exhibit needs a browser that has WebGPU."
 }
 
 fn point_at(tab: BrowserTab, x: F64, y: F64) {
@@ -220,4 +227,19 @@ test "the memory lens shows a stroke after its grooves have gone" {
   look_after(tab, 8s)
   expect colors_below(tab, 200.0, 122.0, 30).any(color => color.r > 140 and color.r > color.b)
   expect colors_below(tab, 200.0, 40.0, 30).all(color => color.r < 70 and color.r < color.b)
+}
+
+test "the page starts on a tour, which a touch ends and a button brings back" {
+  set_time_limit(5m)
+  invitation = "Touch the tray to make your own."
+  tab = open_on_tour()
+  look_after(tab, 2s)
+  expect tab.is_visible(invitation)
+  expect contrast(colors_below(tab, 144.0, 100.0, 20)) > 30
+
+  hold(tab, "Comb", 50.0, 50.0, 300ms)
+  expect not tab.is_visible(invitation)
+  tab.click("Show me")
+  wait(300ms)
+  expect tab.is_visible(invitation)
 }

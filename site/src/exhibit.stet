@@ -12,7 +12,7 @@ const step_seconds = 1.0 / F64(ticks_per_second)
 pub var report = Report {}
 pub var lacks_gpu = false
 
-var commands: List<Command> = []
+var commands: List<Command> = [:start_tour]
 
 // This is all that's kept on the GPU between frames, so the clay outlasts a lost GPU.
 var textures: Grit? = none

@@ -47,6 +47,10 @@ pub view Panel(report: Report) {
     <Figures report={report}/>
     <div class="choices">
       <button class="ghost" on.click={send(:pour)}><Icon name={icons.droplets}/>"Fresh clay"</button>
+      <button class="ghost" on.click={send(:start_tour)}>
+        <Icon name={icons.play}/>
+        if report.is_touring { "Next design" } else { "Show me" }
+      </button>
     </div>
   </div>
 }

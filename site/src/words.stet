@@ -41,14 +41,16 @@ fn families_caption(report: Report) -> Text {
   }
 
   if report.pieces == 1 { return "The clay is still one plate. Dry it, and watch it divide." }
-  "Each color is one of {min(report.family_count, report.pieces)} plates that were once whole. "
-    + "Point at a piece to see its parent."
+  key = "Each color is one of {min(report.family_count, report.pieces)} plates that were once whole."
+  if report.is_touring { key } else { "{key} Point at a piece to see its parent." }
 }
 
 fn area(square_millimeters: Int) -> Text { "{square_millimeters.with_commas()} mm²" }
 
 fn clay_caption(report: Report) -> Text {
   match report.stage {
+    :wet if report.is_touring and not report.is_sunny => "The marks sink away, but the wet clay remembers how it was moved."
+    :dry if report.is_touring => "What the clay remembered has come back as cracks."
     :dry => "The mosaic is finished. Choose Families to see where each piece came from."
     :wet if not report.is_sunny => tool_hint(report.tool)
     :set if report.tool == :dryer and not report.is_sunny => tool_hint(:dryer)

@@ -6,6 +6,7 @@ import ./rules/clay
 import ./rules/grid
 import ./rules/plates { PlateId }
 import ./rules/tray { Tray }
+import ./tour { Tour }
 
 const usual_family_count = 12
 
@@ -22,6 +23,7 @@ pub type Command =
   | set_sun(Bool)
   | look(Lens)
   | set_families(FamilyCount)
+  | start_tour
   | pour
 
 pub type World {
@@ -33,12 +35,27 @@ pub type World {
   pub readonly family_count: FamilyCount = usual_family_count,
   lens: Lens = :clay,
   is_sunny: Bool = false,
+  tour: Tour = Tour(),
+  is_touring: Bool = false,
   seed: Int,
 }
 
 pub fn World.new(seed: Int) -> World { World { tray: Tray(seed), hand: Hand(), seed } }
 
+// Anything that the visitor does ends the tour, except passing over the tray.
 pub fn World.obey(edit self, command: Command) {
+  if @is_touring {
+    if command is :point(_, false) | :leave { return }
+    (@is_touring, @hand) = (false, Hand())
+
+    // Someone who reaches for the clay wants a tray of their own.
+    if command is :point(_, _) { @pour() }
+  }
+
+  @carry_out(command)
+}
+
+fn World.carry_out(edit self, command: Command) {
   match command {
     :point(place, is_pressed) => @hand.point(place, is_pressed, edit @tray)
     :leave => @hand.leave()
@@ -46,11 +63,25 @@ pub fn World.obey(edit self, command: Command) {
     :set_sun(is_on) => @is_sunny = is_on
     :look(lens) => @lens = lens
     :set_families(count) => @family_count = count
-    :pour => self = World { ..World(@seed +% 1), sunlight: @sunlight }
+    :pour => @pour()
+    :start_tour => {
+      @tour.skip()
+      @is_touring = true
+    }
   }
 }
 
+fn World.pour(edit self) {
+  @seed = @seed +% 1
+  (@tray, @hand) = (Tray(@seed), Hand())
+  (@lens, @is_sunny) = (:clay, false)
+}
+
 pub fn World.step(edit self) {
+  if @is_touring {
+    for command in @tour.step(@stage() == :dry) { @carry_out(command) }
+  }
+
   @hand.step(edit @tray)
   @tray.step(@is_sunny)
   @sunlight = eased(@sunlight, @is_sunny)
@@ -84,6 +115,7 @@ pub data Report {
   lens: Lens = :clay,
   family_count: FamilyCount = usual_family_count,
   kin: Kin? = none,
+  is_touring: Bool = false,
   stage: Stage = :wet,
   cracks: Int = 0,
   pieces: Int = 1,
@@ -97,6 +129,7 @@ pub fn World.report(self) -> Report {
     lens: @lens,
     family_count: @family_count,
     kin: if @chosen_piece() is some(piece) { families.kin(@tray.plates, piece) } else { none },
+    is_touring: @is_touring,
     stage: @stage(),
     cracks: @tray.paths.size / 2,
     pieces: @tray.plates.piece_count(),

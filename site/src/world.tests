@@ -1,4 +1,5 @@
 import shading { vec2 }
+import ./designs
 import ./rules/grid
 import ./rules/tray { ticks_per_second }
 
@@ -61,4 +62,30 @@ test "the clay dries only while the sun is on, and fresh clay starts over" {
   expect world.stage() == :dry
   world.obey(:pour)
   expect world.report() == Report {}
+}
+
+test "the tour finishes a mosaic of each design, and then starts again" {
+  set_time_limit(5m)
+  var world = World(1), finished = 0, was_dry = false
+  world.obey(:start_tour)
+  for _ in 0..600 {
+    world.run(1)
+    is_dry = world.stage() == :dry
+    if is_dry { expect world.report().pieces > 100 }
+    if was_dry and not is_dry { finished += 1 }
+    was_dry = is_dry
+  }
+
+  expect finished > designs.Design.all.size
+}
+
+test "hovering leaves the tour running, and a touch takes over with fresh clay" {
+  var world = World(1)
+  world.obey(:start_tour)
+  world.run(3)
+  world.obey(:point(vec2(10, 10), false))
+  expect world.is_touring and world.grain_at(144, 110).length() > 0.5
+  world.obey(:point(vec2(10, 10), true))
+  world.run(20)
+  expect world.report() == Report {} and world.grain_at(144, 110) == Vec2.zero()
 }

@@ -1,0 +1,66 @@
+// The demonstration that runs until a visitor takes over. It gives the commands that they could.
+import ./designs { Design, Stroke }
+import ./rules/tray { ticks_per_second }
+import ./world { Command }
+
+type Cue = give(Command) | pause(ticks: Int) | wait_until_dry
+
+// `shown` counts the designs that have been started.
+pub type Tour { cues: Deque<Cue> = Deque(), shown: Size = 0, paused_for: Int = 0 }
+
+pub fn Tour.new() -> Tour { Tour {} }
+
+// Drops what's left of this design, so that the next step begins another.
+pub fn Tour.skip(edit self) { self = Tour { shown: @shown } }
+
+// The commands for one tick.
+pub fn Tour.step(edit self, is_dry: Bool) -> List<Command> {
+  var commands = List<Command>()
+  @paused_for = max(@paused_for - 1, 0)
+  while @paused_for == 0 {
+    match @cues.pop_front() {
+      some(:give(command)) => commands.push(command)
+      some(:pause(ticks)) => @paused_for = ticks
+      some(:wait_until_dry) if is_dry => {}
+      some(:wait_until_dry) => {
+        @cues.push_front(:wait_until_dry)
+        @paused_for = 1
+      }
+      none => @plan_next_design()
+    }
+  }
+
+  commands
+}
+
+fn Tour.plan_next_design(edit self) {
+  for cue in script(Design.all[@shown % Design.all.size]) { @cues.push_back(cue) }
+  @shown += 1
+}
+
+fn script(design: Design) -> List<Cue> {
+  var cues: List<Cue> = [:give(:pour)]
+  for stroke in design.strokes() { cues += cues_for(stroke) }
+  cues + [
+    seconds(1),
+    :give(:set_sun(true)),
+    seconds(22),
+    :give(:look(:stress)),
+    seconds(8),
+    :give(:look(:clay)),
+    :wait_until_dry,
+    seconds(4),
+    :give(:look(:memory)),
+    seconds(6),
+    :give(:look(:families)),
+    seconds(10),
+  ]
+}
+
+fn cues_for(stroke: Stroke) -> List<Cue> {
+  var cues: List<Cue> = [:give(:choose(stroke.tool))]
+  for place in stroke.places { cues += [:give(:point(place, true)), :pause(1)] }
+  cues + [:give(:leave)]
+}
+
+fn seconds(count: Int) -> Cue { :pause(count * ticks_per_second) }
