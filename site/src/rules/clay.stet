@@ -39,7 +39,7 @@ pub fn Clay.comb(edit self, place: Vec2, radius: F32, motion: Vec2) {
   firmness = min(motion.length() * 0.25, 1)
   for cell in grid.cells_near(place, radius) {
     if not @is_workable(cell) { continue }
-    nearness = smoothstep(radius, radius * 0.3, (grid.center(cell) - place).length())
+    nearness = smoothstep(radius, radius * 0.4, (grid.center(cell) - place).length())
     @grains[cell] = @grains[cell].mix(stroke, nearness * firmness)
   }
 }
@@ -71,7 +71,9 @@ pub fn Clay.heap(edit self, place: Vec2, radius: F32, height: F32) {
 pub fn Clay.dry(edit self, cell: Cell, heat: F32) -> F32 {
   before = @dryness[cell]
   @dryness[cell] = min(before + heat * (usual_depth / @depths[cell]).sqrt(), 1)
-  shrinkage(@dryness[cell]) - shrinkage(before)
+
+  // Particles that are lined up pack closer, so the first cracks tend to open in the strokes.
+  (shrinkage(@dryness[cell]) - shrinkage(before)) * (1 + 0.3 * @grains[cell].length_squared())
 }
 
 // It comes quickly as the clay sets, slows, and then gathers pace. At about 1, held clay breaks.

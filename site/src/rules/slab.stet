@@ -69,7 +69,7 @@ pub fn Slab.forbid_cracks_near(edit self, place: Vec2) {
 
 // The way that a crack would rather run here. Where the clay is held evenly, its grain decides.
 pub fn Slab.easiest_axis(self, cell: Cell) -> Axis {
-  @grips[cell].tearing_axis() + @clay.grains[cell] * 0.6
+  @grips[cell].tearing_axis() + @clay.grains[cell] * 1.1
 }
 
 // Tries to pay for a millimeter of crack, out of the stress beside it in its own plate.
@@ -82,7 +82,7 @@ pub fn Slab.pay_for_crack(edit self, place: Vec2, heading: Vec2, plates: Plates)
 
   // The grain is like fibers. Parting them is cheap and frees a narrow band, and cutting through
   // them is dear and frees a wide one. So combed clay breaks into long, thin plates.
-  section = @clay.depths[cell] * exp(-0.55 * @clay.grains[cell].dot(axis.along(heading)))
+  section = @clay.depths[cell] * exp(-0.7 * @clay.grains[cell].dot(axis.along(heading)))
   cost = (toughness * section).to_int_clamped(1, unbreakable)
 
   loosened = @grips_after_crack(place, heading, reach_per_depth * section, plates)

@@ -86,7 +86,7 @@ fn Tray.grow(edit self, arm: ArmId) {
 fn Tray.steer(edit self, arm: ArmId) -> Vec2 {
   (tip, heading) = (@paths[arm].tip(), @paths[arm].heading)
   easiest = @slab.easiest_axis(grid.cell_at(tip + heading * 2))
-  turn = axis.along(heading).cross(easiest) * 0.22 + F32(@rng.normal()) * 0.045
+  turn = axis.along(heading).cross(easiest) * 0.18 + F32(@rng.normal()) * 0.045
   heading.rotate(direction(clamp(turn, -0.3, 0.3))).normalize_or_zero()
 }
 

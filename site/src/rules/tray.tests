@@ -141,3 +141,14 @@ test "a crack waits at the edge of wet clay, and goes on once that has dried" {
   tray.bake(15)
   expect tray.paths[0].points.size > length
 }
+
+test "the first crack runs down a lone stroke" {
+  var tray = Tray(6)
+  for k in 0..100 {
+    tray.slab.clay.comb(vec2(44 + 2 * F32(k), 60), 15, vec2(2, 0))
+  }
+
+  tray.bake(14)
+  points = tray.paths[0].points + tray.paths[1].points
+  expect points.count(point => (point.at.y - 60).abs() < 12) > 100
+}
