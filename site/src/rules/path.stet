@@ -9,8 +9,10 @@ const longest_stride: F32 = 4
 // `dryness` is the clay's, and `tick` the tray's, when the crack got here.
 pub data Point { at: Vec2, dryness: F32, tick: Int }
 
-// An arm doesn't try to move before the tick `rests_until`.
-pub data Path { points: List<Point>, heading: Vec2, rests_until: Int = 0 } where points.size > 0
+// When an arm last couldn't pay, and how much stress drying had built by then.
+pub data Stall { tick: Int, built: Int }
+
+pub data Path { points: List<Point>, heading: Vec2, stall: Stall? = none } where points.size > 0
 
 pub fn Path.tip(self) -> Vec2 { @points[@points.size - 1].at }
 

@@ -5,7 +5,7 @@ import ./axis
 import ./cuts { Corner, Way }
 import ./grid { cell_count }
 import ./network { ArmId, Network }
-import ./path { Path, Point }
+import ./path { Path, Point, Stall }
 import ./plates { Plates }
 import ./slab { Slab }
 
@@ -41,7 +41,7 @@ pub fn Tray.step(edit self, is_sunny: Bool) {
   if is_sunny { @shine() }
   if @tick >= @next_break { @start_crack() }
   for arm in copy @growing {
-    if @tick >= @paths[arm].rests_until { @grow(arm) }
+    if @is_ready(arm) { @grow(arm) }
   }
 
   @growing.retain(arm => @network.arms[arm].ending is none)
@@ -72,12 +72,17 @@ fn Tray.start_crack(edit self) {
 }
 
 // An arm that can't pay for its next millimeter waits for the clay to dry further.
+fn Tray.is_ready(self, arm: ArmId) -> Bool {
+  stall = @paths[arm].stall else return true
+  @tick - stall.tick >= ticks_per_second / 2 and @slab.stress.built > stall.built
+}
+
 fn Tray.grow(edit self, arm: ArmId) {
   heading = @steer(arm)
   if @slab.pay_for_crack(@paths[arm].tip(), heading, @plates) {
     @advance(arm, heading)
   } else {
-    @paths[arm].rests_until = @tick + 20
+    @paths[arm].stall = Stall { tick: @tick, built: @slab.stress.built }
   }
 }
 

@@ -152,3 +152,11 @@ test "the first crack runs down a lone stroke" {
   points = tray.paths[0].points + tray.paths[1].points
   expect points.count(point => (point.at.y - 60).abs() < 12) > 100
 }
+
+test "a finished mosaic stays as it is" {
+  var tray = scribbled(3)
+  tray.bake(75)
+  finished = copy tray.paths
+  tray.bake(30)
+  expect tray.paths == finished
+}
