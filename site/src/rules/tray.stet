@@ -37,6 +37,9 @@ pub fn Tray.new(seed: Int) -> Tray {
 }
 
 pub fn Tray.step(edit self, is_sunny: Bool) {
+  // A crack only moves when the latest payment went through.
+  claim before Network.extend { last Slab.pay_for_crack returned true }
+
   @tick += 1
   if is_sunny { @shine() }
   if @tick >= @next_break { @start_crack() }
@@ -78,6 +81,10 @@ fn Tray.is_ready(self, arm: ArmId) -> Bool {
 }
 
 fn Tray.grow(edit self, arm: ArmId) {
+  // One payment buys one stride.
+  claim before Tray.advance { last Slab.pay_for_crack returned true }
+  claim Tray.advance.calls.size <= 1
+
   heading = @steer(arm)
   if @slab.pay_for_crack(@paths[arm].tip(), heading, @plates) {
     @advance(arm, heading)
