@@ -56,6 +56,7 @@ canvas { width: 100%; height: 100%; touch-action: none; cursor: crosshair; }
 .choices .sun[aria-pressed="true"]:enabled { background: #f5b640; box-shadow: 0 0 1.2rem #f5b64066; }
 
 .panel label { display: flex; align-items: center; gap: 0.8rem; margin-top: 0.4rem; white-space: nowrap; }
+.panel input { flex: 1; }
 
 .figures { display: flex; gap: 1.5rem; margin: auto 0 0; }
 .figures div { display: block; }
@@ -76,8 +77,9 @@ canvas { width: 100%; height: 100%; touch-action: none; cursor: crosshair; }
   .choices button { justify-content: center; gap: 0.25rem; padding-inline: 0; font-size: 0.75rem; }
 }
 
-@media (max-height: 560px) {
+@media (max-height: 690px) and (orientation: landscape) {
   hgroup { padding-top: 0.8rem; }
   hgroup p { display: none; }
-  .caption { font-size: 0.85rem; }
+  .panel { gap: 0.7rem; padding-block: 0.8rem; }
+  .caption { font-size: 0.95rem; }
 }

@@ -180,6 +180,15 @@ fn hue_count(tab: BrowserTab) -> Int {
   counts.count((_, count) => count >= 3)
 }
 
+// How far down the tray to go, to be in the middle of a piece.
+fn clear_of_cracks(tab: BrowserTab, x: F64) -> F64 {
+  for y in 60..140 by 3 {
+    if contrast(colors_below(tab, x, F64(y) - 3.0, 12)) < 8 { return F64(y) }
+  }
+
+  panic("no piece is 6 mm across")
+}
+
 test "the families are glazed, and pointing at a piece lights it and adds up its parent" {
   set_time_limit(5m)
   tab = open_exhibit()
@@ -188,17 +197,18 @@ test "the families are glazed, and pointing at a piece lights it and adds up its
   tab.click("Sun")
   tab.click("Families")
   look_after(tab, 1s)
-  expect caption(tab).starts_with("Each color is one of 12 plates that were once whole.")
+  expect caption(tab).starts_with("Each color is one of 18 plates that were once whole.")
   expect hue_count(tab) > 2
 
   tab.type("Parent plates", "2")
   look_after(tab, 0s)
   expect hue_count(tab) == 2
 
-  unlit = color_at(tab, 150.0, 90.0)
-  point_at(tab, 150.0, 90.0)
+  y = clear_of_cracks(tab, 150.0)
+  unlit = color_at(tab, 150.0, y)
+  point_at(tab, 150.0, y)
   look_after(tab, 0s)
-  expect color_at(tab, 150.0, 90.0).b > unlit.b + 40
+  expect color_at(tab, 150.0, y).b > unlit.b + 40
   areas = caption(tab).replace(",", "").split(' ').list().filter_map(word => word.to_int())
   expect areas.size == 3 and areas[0] > 0 and areas[0] + areas[1] == areas[2]
 }

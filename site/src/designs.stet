@@ -28,7 +28,7 @@ fn stroke(tool: Tool, ticks: Size, place: fn(F32) -> Vec2) -> Stroke {
 
 fn spiral() -> List<Stroke> {
   [stroke(:comb, 480, along => {
-    turns = along.pow(0.7) * 7.5
+    turns = along.pow(0.7) * 6.5
     middle + direction(turns * tau) * (5 + turns * 21)
   })]
 }

@@ -44,7 +44,7 @@ fn script(design: Design) -> List<Cue> {
   cues + [
     seconds(1),
     :give(:set_sun(true)),
-    seconds(22),
+    seconds(17),
     :give(:look(:stress)),
     seconds(8),
     :give(:look(:clay)),

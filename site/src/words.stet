@@ -36,8 +36,8 @@ pub fn caption(report: Report) -> Text {
 
 fn families_caption(report: Report) -> Text {
   if report.kin is some(kin) {
-    return "This piece has {area(kin.piece)}. With the {area(kin.sibling)} that it broke from, "
-      + "that makes its parent's {area(kin.parent)}."
+    return "This piece's {area(kin.piece)} and its sibling's {area(kin.sibling)} "
+      + "add up to their parent's {area(kin.parent)}."
   }
 
   if report.pieces == 1 { return "The clay is still one plate. Dry it, and watch it divide." }

@@ -8,7 +8,7 @@ import ./rules/plates { PlateId }
 import ./rules/tray { Tray }
 import ./tour { Tour }
 
-const usual_family_count = 12
+const usual_family_count = 18
 
 // The ways of looking at the clay.
 pub type Lens = clay | stress | memory | families

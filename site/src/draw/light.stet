@@ -20,7 +20,7 @@ pub fn Light.mirrored(self, place: Vec2, slope: Vec2) -> Rgb {
   aim = (place - grid.size / 2) / 650 - slope * 2
   from_window = (aim - vec2(-0.21, -0.2)).rotate(vec2(0.94, 0.34))
   in_pane = (from_window.abs() - vec2(0.075, 0)).abs()
-  window = smoothstep(0.072, 0.058, in_pane.x) * smoothstep(0.062, 0.048, in_pane.y)
+  window = smoothstep(0.085, 0.045, in_pane.x) * smoothstep(0.08, 0.035, in_pane.y)
   daylight = window * (0.1 - from_window.y) + exp(-from_window.length() * 6) * 0.07
   glint = exp(-(aim - toward_lamp * 0.8).length_squared() * 22)
   rgb(0.85, 0.95, 1) * daylight + rgb(1, 0.9, 0.7) * (glint * (0.45 + @sun * 0.4))

@@ -9,7 +9,7 @@ import ../world { World }
 
 const thread_count = 7000
 const lifetime = 4 * ticks_per_second
-const backdrop = rgb(0.03, 0.04, 0.075)
+const backdrop = rgb(0.012, 0.022, 0.065)
 
 pub type MemoryLens { map: Texture }
 

@@ -71,7 +71,8 @@ fn Scene.clay_at(self, place: Vec2) -> Rgb {
     .on_piece(@pieces.at(clear), @ground.dryness(place), @lenses.families)
     .lit(place, @light)
   coverage = smoothstep(-@blur, @blur, @gaps.to_edge(torn))
-  surface.floor_at(torn, @gaps, @light).mix(@through_lenses(top, place), coverage) + spark_color * @gaps.glow(torn)
+  floor = surface.floor_at(torn, @gaps, @light) * (1 - max(@lenses.stress, @lenses.memory))
+  floor.mix(@through_lenses(top, place), coverage) + spark_color * @gaps.glow(torn)
 }
 
 fn Scene.through_lenses(self, plain: Rgb, place: Vec2) -> Rgb {

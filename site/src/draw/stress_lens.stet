@@ -26,6 +26,6 @@ pub fn StressLens.draw(edit frame: Frame, world: World) -> StressLens {
 pub fn StressLens.color_at(self, place: Vec2) -> Rgb {
   load = @map.sample(place / grid.size).r
   var color = ramp[0]
-  for k in 1..ramp.size { color = color.mix(ramp[k], saturate(load * 4.8 - F32(k - 1))) }
-  color * (0.92 + cos(load * 60) * 0.08)
+  for k in 1..ramp.size { color = color.mix(ramp[k], saturate(load * load * 3.7 - F32(k - 1))) }
+  color * (0.95 + cos(load * 60) * 0.05)
 }
