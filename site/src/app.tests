@@ -9,6 +9,7 @@ fn open_on_tour(width: Int = 860, height: Int = 460) -> BrowserTab {
   tab.set_frame_rate(10)
   tab.visit("/")
   tab.set_gpu_drawing(false)
+  wait(300ms)
   tab
 }
 
@@ -139,13 +140,16 @@ fn hold(tab: BrowserTab, tool: Str, x: F64, y: F64, time: Duration) {
 test "a mound is lit on the lamp's side, a hollow on the other, and the dryer pales a spot" {
   set_time_limit(5m)
   tab = open_exhibit()
-  hold(tab, "Dryer", 60.0, 120.0, 4s)
+  hold(tab, "Dryer", 60.0, 120.0, 5s)
   hold(tab, "Thicken", 150.0, 120.0, 1s)
   hold(tab, "Thin", 230.0, 60.0, 1s)
   look_after(tab, 0s)
   expect color_at(tab, 138.0, 104.0).r > color_at(tab, 159.0, 132.0).r + 15
   expect color_at(tab, 216.0, 41.0).r < color_at(tab, 244.0, 79.0).r - 5
-  expect colors_below(tab, 60.0, 115.0, 20).count(color => color.g > 140) > 10
+
+  // These are spread out, since a crack could run right down one column.
+  dried = List.filled_by(20, k => color_at(tab, 56.0 + F64(k % 5) * 2.0, 117.0 + F64(k / 5) * 2.0))
+  expect dried.count(color => color.g > 140) > 10
 
   // The ring shows how far the tool reaches.
   expect colors_below(tab, 230.0, 37.0, 8).any(color => color.b > 100)
@@ -252,4 +256,22 @@ test "the page starts on a tour, which a touch ends and a button brings back" {
   tab.click("Show me")
   wait(300ms)
   expect tab.is_visible(invitation)
+}
+
+test "the mosaic outlasts a lost GPU, and fresh clay clears it" {
+  set_time_limit(5m)
+  tab = open_exhibit()
+  hold(tab, "Dryer", 200.0, 100.0, 6s)
+  tab.hover("Sun")
+  look_after(tab, 4s)
+  before = colors_below(tab, 200.0, 75.0, 90)
+  expect dark_lines(before) >= 2
+
+  tab.lose_gpu(missing_for: 1s)
+  look_after(tab, 4s)
+  expect colors_below(tab, 200.0, 75.0, 90) == before
+
+  tab.click("Fresh clay")
+  look_after(tab, 0s)
+  expect dark_lines(colors_below(tab, 200.0, 75.0, 90)) == 0
 }

@@ -2,8 +2,7 @@
 import browser
 import gpu
 import graphics
-import ./draw/grit { Grit }
-import ./draw/scene
+import ./draw/scene { Painter }
 import ./rules/tray { ticks_per_second }
 import ./world { Command, Report, World }
 
@@ -14,19 +13,21 @@ pub var lacks_gpu = false
 
 var commands: List<Command> = [:start_tour]
 
-// This is all that's kept on the GPU between frames, so the clay outlasts a lost GPU.
-var textures: Grit? = none
+// The GPU has a new number each time that it's started, and none while it's lost.
+var gpu_number: Int? = none
 
 pub fn send(command: Command) { @commands.push(command) }
 
 // A browser may take its GPU away, as after a long sleep, and then have none for a while.
 task find_gpu {
+  var starts = 0
   loop {
     @lacks_gpu = not await gpu.start()
     if not @lacks_gpu {
-      @textures = Grit()
+      starts += 1
+      @gpu_number = starts
       await gpu.lost()
-      @textures = none
+      @gpu_number = none
     }
 
     await sleep(2s)
@@ -35,15 +36,24 @@ task find_gpu {
 
 pub fn play(canvas: HTMLCanvasElement) {
   var world = World(Random.below(1_000_000))
+  loop {
+    _ = await Window.next_frame()
+    if @gpu_number is some(number) { await play_on_gpu(number, canvas, edit world) }
+  }
+}
+
+// Returns if this GPU is lost. The world is all on the CPU, so the visitor's clay is safe.
+fn play_on_gpu(number: Int, canvas: HTMLCanvasElement, edit world: World) {
+  var painter = Painter()
   var last_frame = await Window.next_frame(), unspent = step_seconds / 4.0
   loop {
     now = await Window.next_frame()
+    if @gpu_number != number { return }
     for command in replace(edit @commands, []) { world.obey(command) }
 
     // Steps are all the same length. A hidden tab gets no frames, so the gap is limited.
     unspent = min(unspent + (now - last_frame) / 1000.0, 6.25 * step_seconds)
     last_frame = now
-    grit = @textures else continue
     while unspent >= step_seconds {
       world.step()
       unspent -= step_seconds
@@ -51,6 +61,6 @@ pub fn play(canvas: HTMLCanvasElement) {
 
     @report = world.report()
     graphics.resize_to_display(canvas)
-    scene.draw(canvas, world, grit)
+    painter.paint(canvas, world)
   }
 }

@@ -37,7 +37,8 @@ pub type World {
   is_sunny: Bool = false,
   tour: Tour = Tour(),
   is_touring: Bool = false,
-  seed: Int,
+  // Each tray that's poured has the next seed.
+  pub readonly seed: Int,
 }
 
 pub fn World.new(seed: Int) -> World { World { tray: Tray(seed), hand: Hand(), seed } }

@@ -1,68 +1,59 @@
 // Turns the cracks into a map of distances, from which the other shaders cut and light the plates.
 import gpu
-import graphics { Frame, Texture }
+import graphics { Frame, RenderPass, Texture }
 import shading { Quad, Rgba, Vec2, exp, mix, rgba, saturate, smoothstep, transparent, vec2 }
 import ../rules/clay
 import ../rules/grid
-import ../rules/tray { Tray, ticks_per_second }
+import ../rules/tray { Tray }
 import ./ground { Ground }
+import ./stretches { Stretch, Stretches }
 
 // The map is right out to this many millimeters from a gap.
 pub const reach: F32 = 4.5
 
-// `glow` fades from 1 after the crack passes.
-data Knot { at: Vec2, half_width: F32, glow: F32 }
-data Stretch { from: Knot, to: Knot }
+// A stretch of crack as it looks in this frame.
+data End { at: Vec2, half_width: F32, glow: F32 }
+data Gap { from: End, to: End }
 
 // Each crack is drawn with the blend :max, so distances are kept negated and the nearest wins.
 pub type Gaps { map: Texture }
 
-pub fn Gaps.draw(edit frame: Frame, tray: Tray, ground: Ground, pixels_per_mm: Int) -> Gaps {
+pub fn Gaps.draw(edit frame: Frame, tray: Tray, cracks: Stretches, ground: Ground, pixels_per_mm: Int) -> Gaps {
+  (closing, now) = (stretches.closing_points(tray), u32.wrap(tray.tick))
+  var batches = cracks.batches.map(batch => opened(batch, ground, closing, now))
+  batches.push(opened(cracks.newest(tray), ground, closing, now))
+
   (width, height) = (grid.columns * pixels_per_mm, grid.rows * pixels_per_mm)
   map = frame.render_to_texture(width, height, transparent, (edit pass) => {
     pass.camera = shading.Camera2d { top_left: Vec2.zero(), size: grid.size }
     pass.fill_with_alpha(:replace, pixel => rim_distances(pixel.position_2d(), ground))
-    pass.draw_quads(
-      gpu.Buffer.of(stretches(tray)),
-      :max,
-      stretch => Quad.stroke(stretch.from.at, stretch.to.at, reach + stretch.from.half_width),
-      (pixel, stretch) => stretch.distances(pixel.position_2d()),
-    )
+    for batch in batches { draw_gaps(edit pass, batch) }
   })
 
   Gaps { map }
 }
 
-fn stretches(tray: Tray) -> List<Stretch> {
-  var all = List<Stretch>()
-  for arm, path in tray.paths {
-    var from = knot(tray, arm, 0)
-
-    // Every other point is enough for a smooth line.
-    for k in 2..path.points.size + 1 by 2 {
-      to = knot(tray, arm, min(k, path.points.size - 1))
-      all.push(Stretch { from, to })
-      from = to
+fn opened(batch: gpu.Buffer<Stretch>, ground: Ground, closing: gpu.Buffer<F32>, now: u32) -> gpu.Buffer<Gap> {
+  gpu.Buffer.filled_by(batch.size, k => {
+    Stretch { from, to, arm } = batch.items()[k]
+    closes_at = closing.items()[arm]
+    Gap {
+      from: End { at: from.at, half_width: from.half_width(ground, closes_at), glow: from.glow(now) },
+      to: End { at: to.at, half_width: to.half_width(ground, closes_at), glow: to.glow(now) },
     }
-  }
-
-  all
+  })
 }
 
-// A gap opens as the clay goes on shrinking, so the oldest cracks end up the widest. One that
-// hasn't met anything narrows to a point.
-fn knot(tray: Tray, arm: Int, index: Int) -> Knot {
-  points = tray.paths[arm].points
-  cell = grid.cell_at(points[index].at)
-  seconds = F32(tray.tick - points[index].tick) / F32(ticks_per_second)
-  dried_since = tray.slab.clay.dryness[cell] - points[index].dryness
-  opening = 0.15 + (0.07 * dried_since + 0.16 * dried_since.powi(3)) * tray.slab.clay.depths[cell]
-  is_growing = tray.network.arms[arm].ending is none
-  taper: F32 = if is_growing { min(F32(points.size - 1 - index) / 9, 1) } else { 1 }
-  Knot { at: points[index].at, half_width: opening * taper, glow: max(1 - seconds / 0.7, 0) }
+fn draw_gaps(edit pass: RenderPass, all: gpu.Buffer<Gap>) {
+  pass.draw_quads(
+    all,
+    :max,
+    gap => Quad.stroke(gap.from.at, gap.to.at, reach + gap.from.half_width),
+    (pixel, gap) => gap.distances(pixel.position_2d()),
+  )
 }
 
-fn Stretch.distances(self, place: Vec2) -> Rgba {
+fn Gap.distances(self, place: Vec2) -> Rgba {
   span = @to.at - @from.at
   along = saturate((place - @from.at).dot(span) / (span.length_squared() + 1e-6))
   distance = (place - @from.at - span * along).length()

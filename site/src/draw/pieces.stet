@@ -11,11 +11,20 @@ pub data Piece { tilt: Vec2, glaze: Rgb }
 
 pub type Pieces { owners: gpu.Buffer<u32>, looks: gpu.Buffer<Piece> }
 
-pub fn Pieces.of(world: World) -> Pieces {
+pub fn Pieces.new() -> Pieces { Pieces { owners: gpu.Buffer.of(List<u32>()), looks: gpu.Buffer.of(List<Piece>()) } }
+
+pub fn Pieces.catch_up(edit self, world: World) {
   plates = world.tray.plates
+
+  // Cells only change hands when a plate breaks.
+  if @looks.size != plates.all.size { @owners = gpu.Buffer.of(plates.owners.map(id => u32(id))) }
+  @looks = gpu.Buffer.of(looks_of(plates, world))
+}
+
+fn looks_of(plates: Plates, world: World) -> List<Piece> {
   chosen = world.chosen_piece()
   colors = families.colors(plates, world.family_count)
-  looks = List.filled_by(plates.all.size, id => {
+  List.filled_by(plates.all.size, id => {
     seed = 3 * families.founder(plates, id)
     glaze = colors[id] * (0.66 + random(seed) * 0.4)
     Piece {
@@ -23,8 +32,6 @@ pub fn Pieces.of(world: World) -> Pieces {
       glaze: if chosen is some(piece) { spotlit(glaze, plates, id, piece) } else { glaze },
     }
   })
-
-  Pieces { owners: gpu.Buffer.of(plates.owners.map(id => u32(id))), looks: gpu.Buffer.of(looks) }
 }
 
 // The chosen piece is whitened, the rest of its parent stays lit, and all else is dimmed.

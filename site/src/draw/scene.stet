@@ -14,6 +14,7 @@ import ./memory_lens { MemoryLens }
 import ./pieces { Pieces }
 import ./rim
 import ./stress_lens { StressLens }
+import ./stretches { Stretches }
 import ./surface { Surface }
 
 const spark_color = rgb(1.6, 0.95, 0.4)
@@ -21,7 +22,19 @@ const spark_color = rgb(1.6, 0.95, 0.4)
 // `blur` is half a pixel's width, in millimeters.
 data Scene { ground: Ground, gaps: Gaps, grit: Grit, grooves: Grooves, pieces: Pieces, stress: StressLens, memory: MemoryLens, lenses: Lenses, light: Light, blur: F32 }
 
-pub fn draw(canvas: HTMLCanvasElement, world: World, grit: Grit) {
+// What's kept on the GPU between frames. `seed` says which tray it's for.
+pub type Painter { grit: Grit, stretches: Stretches, pieces: Pieces, seed: Int? = none }
+
+pub fn Painter.new() -> Painter { Painter { grit: Grit(), stretches: Stretches(), pieces: Pieces() } }
+
+pub fn Painter.paint(edit self, canvas: HTMLCanvasElement, world: World) {
+  if @seed != world.seed { (@stretches, @pieces, @seed) = (Stretches(), Pieces(), world.seed) }
+  @stretches.catch_up(world.tray)
+  @pieces.catch_up(world)
+  @draw(canvas, world)
+}
+
+fn Painter.draw(self, canvas: HTMLCanvasElement, world: World) {
   var frame = Frame.new(canvas)
   framing = Framing(vec2(F32(frame.width), F32(frame.height)))
   pixel_size = framing.extent.x / F32(frame.width)
@@ -30,10 +43,10 @@ pub fn draw(canvas: HTMLCanvasElement, world: World, grit: Grit) {
   ground = Ground.draw(edit frame, world.tray.slab.clay)
   scene = Scene {
     ground,
-    gaps: Gaps.draw(edit frame, world.tray, ground, pixels_per_mm),
-    grit,
+    gaps: Gaps.draw(edit frame, world.tray, @stretches, ground, pixels_per_mm),
+    grit: @grit,
     grooves: Grooves.draw(edit frame, world.hand, world.tray.tick),
-    pieces: Pieces.of(world),
+    pieces: @pieces,
     stress: StressLens.draw(edit frame, world),
     memory: MemoryLens.draw(edit frame, world, pixels_per_mm),
     lenses: world.lenses,

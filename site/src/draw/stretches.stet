@@ -1,0 +1,95 @@
+// The cracks as short, straight stretches for the GPU. A stretch never changes once it's complete,
+// so each is sent once, and the shaders work out how wide it has opened since.
+import gpu
+import shading { Vec2, saturate }
+import ../rules/path { Path }
+import ../rules/tray { Tray, ticks_per_second }
+import ./ground { Ground }
+
+const batch_size = 512
+
+// A crack that hasn't met anything narrows to a point over this many millimeters.
+const taper_length = 9
+
+// `along` is the distance from the start of the arm.
+pub data Knot { at: Vec2, along: F32, dryness: F32, tick: u32 }
+pub data Stretch { from: Knot, to: Knot, arm: u32 }
+
+// `covered` has the last point that each arm's complete stretches reach.
+pub type Stretches {
+  pub readonly batches: List<gpu.Buffer<Stretch>> = [],
+  unsent: List<Stretch> = [],
+  covered: List<Int> = [],
+}
+
+pub fn Stretches.new() -> Stretches { Stretches {} }
+
+// Every other point is enough for a smooth line.
+pub fn Stretches.catch_up(edit self, tray: Tray) {
+  @covered.grow_by(tray.paths.size - @covered.size, 0)
+  for arm, path in tray.paths {
+    last = path.points.size - 1
+    complete = if tray.network.arms[arm].ending is none { last - last % 2 } else { last }
+    while @covered[arm] < complete {
+      next = min(@covered[arm] + 2, complete)
+      @unsent.push(stretch(arm, path, @covered[arm], next))
+      @covered[arm] = next
+    }
+  }
+
+  if @unsent.size >= batch_size { @batches.push(gpu.Buffer.of(replace(edit @unsent, []))) }
+}
+
+// All that isn't in a batch yet, out to the tips of the growing arms.
+pub fn Stretches.newest(self, tray: Tray) -> gpu.Buffer<Stretch> {
+  tips = tray.growing.map(arm => {
+    stretch(arm, tray.paths[arm], @covered[arm], tray.paths[arm].points.size - 1)
+  })
+
+  gpu.Buffer.of(@unsent + tips)
+}
+
+fn stretch(arm: Int, path: Path, from: Int, to: Int) -> Stretch {
+  Stretch { from: knot(path, from), to: knot(path, to), arm: u32(arm) }
+}
+
+fn knot(path: Path, index: Int) -> Knot {
+  point = path.points[index]
+  Knot { at: point.at, along: F32(index), dryness: point.dryness, tick: u32.wrap(point.tick) }
+}
+
+// How far along each arm its gap closes. For an arm that has ended, that's well past its end.
+pub fn closing_points(tray: Tray) -> gpu.Buffer<F32> {
+  gpu.Buffer.of(List.filled_by(tray.paths.size, arm => {
+    beyond = if tray.network.arms[arm].ending is none { 0 } else { taper_length }
+    F32(tray.paths[arm].points.size - 1 + beyond)
+  }))
+}
+
+// A gap opens as the clay goes on shrinking, so the oldest cracks end up the widest.
+pub fn Knot.half_width(self, ground: Ground, closing_point: F32) -> F32 {
+  dried_since = ground.dryness(@at) - @dryness
+  opening = 0.15 + (0.07 * dried_since + 0.14 * dried_since.powi(3)) * ground.depth(@at)
+  opening * saturate((closing_point - @along) / F32(taper_length))
+}
+
+// It fades from 1 after the crack passes.
+pub fn Knot.glow(self, now: u32) -> F32 {
+  saturate(1 - F32(now -% @tick) / F32(ticks_per_second) / 0.7)
+}
+
+test "the stretches cover every arm once, however they're batched" {
+  var tray = Tray(1), stretches = Stretches()
+  for _ in 0..20 * ticks_per_second {
+    tray.step(true)
+    stretches.catch_up(tray)
+  }
+
+  var lengths = List<F32>.filled(tray.paths.size, 0)
+  for batch in stretches.batches + [stretches.newest(tray)] {
+    for part in batch.items() { lengths[part.arm] += part.to.along - part.from.along }
+  }
+
+  expect stretches.batches.size > 1
+  expect lengths == tray.paths.map(path => F32(path.points.size - 1))
+}
