@@ -48,6 +48,8 @@ fn families_caption(report: Report) -> Text {
 fn area(square_millimeters: Int) -> Text { "{square_millimeters.with_commas()} mm²" }
 
 fn clay_caption(report: Report) -> Text {
+  if report.is_too_stiff { return "This clay has hardened. Choose Fresh clay to start again." }
+
   match report.stage {
     :wet if report.is_touring and not report.is_sunny => "The marks sink away, but the wet clay remembers how it was moved."
     :dry if report.is_touring => "What the clay remembered has come back as cracks."

@@ -49,8 +49,8 @@ pub fn World.obey(edit self, command: Command) {
     if command is :point(_, false) | :leave { return }
     (@is_touring, @hand) = (false, Hand())
 
-    // Someone who reaches for the clay wants a tray of their own.
-    if command is :point(_, _) { @pour() }
+    // Someone who reaches for the clay or a tool wants a tray of their own.
+    if command is :point(_, _) | :choose(_) { @pour() }
   }
 
   @carry_out(command)
@@ -109,7 +109,7 @@ pub fn World.is_tool_useful(self) -> Bool {
 // The tray counts as wet while any of its clay can still be worked.
 pub type Stage = wet | set | dry
 
-// What the page says about the world.
+// What the page says about the world. `is_too_stiff` means that a tool is being pressed in vain.
 pub data Report {
   tool: Tool = :comb,
   is_sunny: Bool = false,
@@ -117,6 +117,7 @@ pub data Report {
   family_count: FamilyCount = usual_family_count,
   kin: Kin? = none,
   is_touring: Bool = false,
+  is_too_stiff: Bool = false,
   stage: Stage = :wet,
   cracks: Int = 0,
   pieces: Int = 1,
@@ -131,6 +132,7 @@ pub fn World.report(self) -> Report {
     family_count: @family_count,
     kin: if @chosen_piece() is some(piece) { families.kin(@tray.plates, piece) } else { none },
     is_touring: @is_touring,
+    is_too_stiff: @hand.is_pressed and not @is_tool_useful(),
     stage: @stage(),
     cracks: @tray.paths.size / 2,
     pieces: @tray.plates.piece_count(),

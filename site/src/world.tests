@@ -2,6 +2,7 @@ import shading { vec2 }
 import ./designs
 import ./rules/grid
 import ./rules/tray { ticks_per_second }
+import ./words
 
 fn World.run(edit self, seconds: Int) {
   for _ in 0..seconds * ticks_per_second { @step() }
@@ -88,4 +89,17 @@ test "hovering leaves the tour running, and a touch takes over with fresh clay" 
   world.obey(:point(vec2(10, 10), true))
   world.run(20)
   expect world.report() == Report {} and world.grain_at(144, 110) == Vec2.zero()
+}
+
+test "choosing a tool during the tour brings wet clay, and combing hard clay is explained" {
+  var world = World(1)
+  world.obey(:start_tour)
+  world.run(20)
+  world.obey(:choose(:thin))
+  expect world.report() == Report { tool: :thin }
+
+  world.obey(:set_sun(true))
+  world.run(10)
+  world.obey(:point(vec2(10, 10), true))
+  expect words.caption(world.report()).starts_with("This clay has hardened.")
 }
