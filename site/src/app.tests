@@ -1,4 +1,4 @@
-import test_tabs { BrowserTab, TestColor, css, open_blank_tab, open_tab, wait }
+import test_tabs { BrowserTab, TestColor, becomes_true, css, open_blank_tab, open_tab, wait }
 
 with test_tabs
 
@@ -274,4 +274,53 @@ test "the mosaic outlasts a lost GPU, and fresh clay clears it" {
   tab.click("Fresh clay")
   look_after(tab, 0s)
   expect dark_lines(colors_below(tab, 200.0, 75.0, 90)) == 0
+}
+
+test "a crack glows as it runs, and the dried stroke shows as cracks that lie along it" {
+  set_time_limit(5m)
+  tab = open_exhibit()
+  point_at(tab, 2.0, 130.0)
+  tab.pointer_down()
+  point_at(tab, 286.0, 130.0)
+  tab.pointer_up()
+  tab.click("Dryer")
+  point_at(tab, 200.0, 130.0)
+  tab.pointer_down()
+  expect becomes_true(5s, () => tab.texts(css(".figures dd"))[0] == "1")
+  tab.pointer_up()
+  tab.hover("Sun")
+  look_after(tab, 0s)
+  expect [188.0, 192.0, 208.0, 212.0].any(
+    x => colors_below(tab, x, 120.0, 36).any(color => color.r > 215)
+  )
+
+  tab.set_gpu_drawing(false)
+  tab.click("Sun")
+  look_after(tab, 35s)
+  var down = 0, along = 0
+  for k in 0..6 {
+    (x, y) = (30.0 + F64(k) * 22.0, 126.0 + F64(k) * 1.5)
+    down += dark_lines(colors_below(tab, x, 120.0, 36))
+    along += dark_lines(List.filled_by(36, step => color_at(tab, x + F64(step) * 0.55, y)))
+  }
+
+  expect down >= 12 and down > 2 * along
+}
+
+test "on a phone the tray is turned, the controls fit, and only the first finger combs" {
+  set_time_limit(5m)
+  (tab, canvas) = (open_exhibit(390, 700), css("canvas"))
+  for box in tab.bounding_boxes(css("button")) {
+    expect box.x >= 0.0 and box.x + box.width <= 390.0 and box.y + box.height <= 700.0
+  }
+
+  tab.finger_down(canvas, 120.0, 60.0)
+  tab.finger_down(canvas, 120.0, 380.0, finger: 2)
+  tab.finger_move(canvas, 270.0, 380.0, finger: 2)
+  tab.finger_move(canvas, 270.0, 60.0)
+  tab.finger_up(finger: 2)
+  tab.finger_up()
+  look_after(tab, 0s)
+  expect contrast(List.filled_by(12, k => tab.color_at(canvas, 195.0, 54.0 + F64(k)))) > 30
+  expect contrast(List.filled_by(12, k => tab.color_at(canvas, 195.0, 374.0 + F64(k)))) < 15
 }
