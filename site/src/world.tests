@@ -1,3 +1,4 @@
+import random
 import shading { vec2 }
 import ./designs
 import ./rules/grid
@@ -102,4 +103,21 @@ test "choosing a tool during the tour brings wet clay, and combing hard clay is 
   world.run(10)
   world.obey(:point(vec2(10, 10), true))
   expect words.caption(world.report()).starts_with("This clay has hardened.")
+}
+
+test "a visitor who does anything at any time still ends up with a mosaic" {
+  set_time_limit(5m)
+  seed = each(0..4)
+  var world = World(seed), rng = random.new(seed)
+  for _ in 0..300 {
+    place = (vec2(F32(rng.float()), F32(rng.float())) * 1.2 - 0.1) * grid.size
+    world.obey(:point(place, rng.chance(0.8)))
+    if rng.chance(0.1) { world.obey(:choose(Tool.all[rng.below(Tool.all.size)])) }
+    if rng.chance(0.02) { world.obey(:set_sun(rng.chance(0.4))) }
+    for _ in 0..rng.below(30) { world.step() }
+  }
+
+  world.obey(:set_sun(true))
+  world.run(70)
+  expect world.stage() == :dry and world.report().pieces > 40
 }

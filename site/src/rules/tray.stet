@@ -107,6 +107,7 @@ fn Tray.advance(edit self, arm: ArmId, heading: Vec2) {
   var to = from + heading
   while path.way_to_follow(@network.arms[arm].tip(), from, to) is some(way) {
     @network.extend(arm, way)
+    @slab.forbid_cracks_near(cuts.place_of(@network.arms[arm].tip()))
     if @network.arms[arm].ending is some(ending) {
       to = @meeting_place(arm, ending, to)
 
@@ -117,7 +118,6 @@ fn Tray.advance(edit self, arm: ArmId, heading: Vec2) {
     }
   }
 
-  @slab.forbid_cracks_near(to)
   @paths[arm].points.push(@point_at(to))
   @paths[arm].heading = heading
 }
