@@ -27,10 +27,12 @@ fn stroke(tool: Tool, ticks: Size, place: fn(F32) -> Vec2) -> Stroke {
 }
 
 fn spiral() -> List<Stroke> {
-  [stroke(:comb, 480, along => {
-    turns = along.pow(0.7) * 6.5
-    middle + direction(turns * tau) * (5 + turns * 21)
-  })]
+  [
+    stroke(:comb, 480, along => {
+      turns = along.pow(0.7) * 6.5
+      middle + direction(turns * tau) * (5 + turns * 21)
+    }),
+  ]
 }
 
 fn waves(height: F32) -> List<Stroke> {

@@ -15,9 +15,9 @@ table tool_icon(tool: Tool) -> icons.Drawing {
 }
 
 table lens_icon(lens: Lens) -> icons.Drawing {
-  :clay => icons.eye
-  :stress => icons.zap
-  :memory => icons.fingerprint
+  :clay     => icons.eye
+  :stress   => icons.zap
+  :memory   => icons.fingerprint
   :families => icons.palette
 }
 
@@ -34,7 +34,11 @@ pub view Panel(report: Report) {
     <section aria-labelledby="dry">
       <h2 id="dry">"Dry it"</h2>
       <div class="choices">
-        <button class="sun" aria-pressed={report.is_sunny} on.click={send(:set_sun(not report.is_sunny))}>
+        <button
+          class="sun"
+          aria-pressed={report.is_sunny}
+          on.click={send(:set_sun(not report.is_sunny))}
+        >
           <Icon name={icons.sun}/>"Sun"
         </button>
         <ToolButton tool={:dryer} chosen={report.tool}/>
@@ -46,7 +50,9 @@ pub view Panel(report: Report) {
     </section>
     <Figures report={report}/>
     <div class="choices">
-      <button class="ghost" on.click={send(:pour)}><Icon name={icons.droplets}/>"Fresh clay"</button>
+      <button class="ghost" on.click={send(:pour)}>
+        <Icon name={icons.droplets}/>"Fresh clay"
+      </button>
       <button class="ghost" on.click={send(:start_tour)}>
         <Icon name={icons.play}/>
         if report.is_touring { "Next design" } else { "Show me" }
@@ -72,7 +78,13 @@ view LensChoices(report: Report) {
   if report.lens == :families {
     <label>
       "Parent plates"
-      <input type="range" min="2" max={most_families} value={report.family_count} on.input={send(:set_families(value))}/>
+      <input
+        type="range"
+        min="2"
+        max={most_families}
+        value={report.family_count}
+        on.input={send(:set_families(value))}
+      />
     </label>
   }
 }

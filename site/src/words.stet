@@ -11,9 +11,9 @@ pub table tool_name(tool: Tool) -> Str {
 }
 
 pub table lens_name(lens: Lens) -> Str {
-  :clay => "Clay"
-  :stress => "Stress"
-  :memory => "Memory"
+  :clay     => "Clay"
+  :stress   => "Stress"
+  :memory   => "Memory"
   :families => "Families"
 }
 
@@ -40,23 +40,31 @@ fn families_caption(report: Report) -> Text {
       + "add up to their parent's {area(kin.parent)}."
   }
 
-  if report.pieces == 1 { return "The clay is still one plate. Dry it, and watch it divide." }
-  key = "Each color is one of {min(report.family_count, report.pieces)} plates that were once whole."
+  if report.pieces == 1 {
+    return "The clay is still one plate. Dry it, and watch it divide."
+  }
+
+  key =
+    "Each color is one of {min(report.family_count, report.pieces)} plates that were once whole."
   if report.is_touring { key } else { "{key} Point at a piece to see its parent." }
 }
 
 fn area(square_millimeters: Int) -> Text { "{square_millimeters.with_commas()} mm²" }
 
 fn clay_caption(report: Report) -> Text {
-  if report.is_too_stiff { return "This clay has hardened. Choose Fresh clay to start again." }
+  if report.is_too_stiff {
+    return "This clay has hardened. Choose Fresh clay to start again."
+  }
 
   match report.stage {
-    :wet if report.is_touring and not report.is_sunny => "The marks sink away, but the wet clay remembers how it was moved."
+    :wet if report.is_touring and not report.is_sunny =>
+      "The marks sink away, but the wet clay remembers how it was moved."
     :dry if report.is_touring => "What the clay remembered has come back as cracks."
     :dry => "The mosaic is finished. Choose Families to see where each piece came from."
     :wet if not report.is_sunny => tool_hint(report.tool)
     :set if report.tool == :dryer and not report.is_sunny => tool_hint(:dryer)
-    :set if not report.is_sunny => "This clay is too stiff to work. Dry it further, or pour fresh clay."
+    :set if not report.is_sunny =>
+      "This clay is too stiff to work. Dry it further, or pour fresh clay."
     else => drying_caption(report.cracks)
   }
 }

@@ -18,7 +18,13 @@ data Gap { from: End, to: End }
 // Each crack is drawn with the blend :max, so distances are kept negated and the nearest wins.
 pub type Gaps { map: Texture }
 
-pub fn Gaps.draw(edit frame: Frame, tray: Tray, cracks: Stretches, ground: Ground, pixels_per_mm: Int) -> Gaps {
+pub fn Gaps.draw(
+  edit frame: Frame,
+  tray: Tray,
+  cracks: Stretches,
+  ground: Ground,
+  pixels_per_mm: Int,
+) -> Gaps {
   (closing, now) = (stretches.closing_points(tray), u32.wrap(tray.tick))
   var batches = cracks.batches.map(batch => opened(batch, ground, closing, now))
   batches.push(opened(cracks.newest(tray), ground, closing, now))
@@ -33,12 +39,21 @@ pub fn Gaps.draw(edit frame: Frame, tray: Tray, cracks: Stretches, ground: Groun
   Gaps { map }
 }
 
-fn opened(batch: gpu.Buffer<Stretch>, ground: Ground, closing: gpu.Buffer<F32>, now: u32) -> gpu.Buffer<Gap> {
+fn opened(
+  batch: gpu.Buffer<Stretch>,
+  ground: Ground,
+  closing: gpu.Buffer<F32>,
+  now: u32,
+) -> gpu.Buffer<Gap> {
   gpu.Buffer.filled_by(batch.size, k => {
     Stretch { from, to, arm } = batch.items()[k]
     closes_at = closing.items()[arm]
     Gap {
-      from: End { at: from.at, half_width: from.half_width(ground, closes_at), glow: from.glow(now) },
+      from: End {
+        at: from.at,
+        half_width: from.half_width(ground, closes_at),
+        glow: from.glow(now),
+      },
       to: End { at: to.at, half_width: to.half_width(ground, closes_at), glow: to.glow(now) },
     }
   })

@@ -21,7 +21,10 @@ pub fn Grooves.draw(edit frame: Frame, hand: Hand, tick: Int) -> Grooves {
   sway = hand.sway
   map = frame.render_to_texture(width, height, transparent, (edit pass) => {
     pass.camera = shading.Camera2d { top_left: Vec2.zero(), size: grid.size }
-    if sway.length() > 0.01 { pass.fill_with_alpha(:replace, pixel => ripples(pixel.position_2d(), sway)) }
+    if sway.length() > 0.01 {
+      pass.fill_with_alpha(:replace, pixel => ripples(pixel.position_2d(), sway))
+    }
+
     pass.draw_quads(
       gpu.Buffer.of(hand.furrows.map(furrow => Dab.of(furrow, tick))),
       :alpha,

@@ -21,26 +21,41 @@ pub fn MemoryLens.draw(edit frame: Frame, world: World, pixels_per_mm: Int) -> M
   map = frame.render_to_texture(width, height, transparent, (edit pass) => {
     if world.lenses.memory == 0 { return }
     pass.camera = shading.Camera2d { top_left: Vec2.zero(), size: grid.size }
-    pass.draw_quads(threads(world), :add, thread => thread.quad(), (pixel, thread) => thread.color_at(pixel.uv))
+    pass.draw_quads(
+      threads(world),
+      :add,
+      thread => thread.quad(),
+      (pixel, thread) => thread.color_at(pixel.uv),
+    )
   })
 
   MemoryLens { map }
 }
 
-pub fn MemoryLens.color_at(self, place: Vec2) -> Rgb { backdrop + @map.sample(place / grid.size).rgb() }
+pub fn MemoryLens.color_at(self, place: Vec2) -> Rgb {
+  backdrop + @map.sample(place / grid.size).rgb()
+}
 
 fn threads(world: World) -> gpu.Buffer<Thread> {
   grains = gpu.Buffer.of(world.tray.slab.clay.grains)
   phase = F32(world.tray.tick % lifetime) / F32(lifetime)
   gpu.Buffer.filled_by(thread_count, k => {
     home = vec2(random(3 *% k), random(3 *% k +% 1)) * grid.size
-    Thread { home, grain: grains.items()[grid.cell_at(home)], age: fract(random(3 *% k +% 2) + phase) }
+    Thread {
+      home,
+      grain: grains.items()[grid.cell_at(home)],
+      age: fract(random(3 *% k +% 2) + phase),
+    }
   })
 }
 
 fn Thread.quad(self) -> Quad {
   heading = axis.heading_of(@grain)
-  Quad { center: @home + heading * (@age * 6 - 3), across: heading * 5, down: heading.perpendicular() * 0.45 }
+  Quad {
+    center: @home + heading * (@age * 6 - 3),
+    across: heading * 5,
+    down: heading.perpendicular() * 0.45,
+  }
 }
 
 fn Thread.color_at(self, uv: Vec2) -> Rgba {

@@ -11,7 +11,9 @@ pub data Piece { tilt: Vec2, glaze: Rgb }
 
 pub type Pieces { owners: gpu.Buffer<u32>, looks: gpu.Buffer<Piece> }
 
-pub fn Pieces.new() -> Pieces { Pieces { owners: gpu.Buffer.of(List<u32>()), looks: gpu.Buffer.of(List<Piece>()) } }
+pub fn Pieces.new() -> Pieces {
+  Pieces { owners: gpu.Buffer.of(List<u32>()), looks: gpu.Buffer.of(List<Piece>()) }
+}
 
 pub fn Pieces.catch_up(edit self, world: World) {
   plates = world.tray.plates
@@ -41,4 +43,6 @@ fn spotlit(glaze: Rgb, plates: Plates, piece: PlateId, chosen: PlateId) -> Rgb {
   if plates.came_from(piece, parent) { glaze.mix(shading.white, 0.2) } else { glaze * 0.6 }
 }
 
-pub fn Pieces.at(self, place: Vec2) -> Piece { @looks.items()[@owners.items()[grid.cell_at(place)]] }
+pub fn Pieces.at(self, place: Vec2) -> Piece {
+  @looks.items()[@owners.items()[grid.cell_at(place)]]
+}

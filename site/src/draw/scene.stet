@@ -20,15 +20,31 @@ import ./surface { Surface }
 const spark_color = rgb(1.6, 0.95, 0.4)
 
 // `blur` is half a pixel's width, in millimeters.
-data Scene { ground: Ground, gaps: Gaps, grit: Grit, grooves: Grooves, pieces: Pieces, stress: StressLens, memory: MemoryLens, lenses: Lenses, light: Light, blur: F32 }
+data Scene {
+  ground: Ground,
+  gaps: Gaps,
+  grit: Grit,
+  grooves: Grooves,
+  pieces: Pieces,
+  stress: StressLens,
+  memory: MemoryLens,
+  lenses: Lenses,
+  light: Light,
+  blur: F32,
+}
 
 // What's kept on the GPU between frames. `seed` says which tray it's for.
 pub type Painter { grit: Grit, stretches: Stretches, pieces: Pieces, seed: Int? = none }
 
-pub fn Painter.new() -> Painter { Painter { grit: Grit(), stretches: Stretches(), pieces: Pieces() } }
+pub fn Painter.new() -> Painter {
+  Painter { grit: Grit(), stretches: Stretches(), pieces: Pieces() }
+}
 
 pub fn Painter.paint(edit self, canvas: HTMLCanvasElement, world: World) {
-  if @seed != world.seed { (@stretches, @pieces, @seed) = (Stretches(), Pieces(), world.seed) }
+  if @seed != world.seed {
+    (@stretches, @pieces, @seed) = (Stretches(), Pieces(), world.seed)
+  }
+
   @stretches.catch_up(world.tray)
   @pieces.catch_up(world)
   @draw(canvas, world)
@@ -91,6 +107,9 @@ fn Scene.clay_at(self, place: Vec2) -> Rgb {
 fn Scene.through_lenses(self, plain: Rgb, place: Vec2) -> Rgb {
   var color = plain
   if @lenses.stress > 0 { color = color.mix(@stress.color_at(place), @lenses.stress) }
-  if @lenses.memory > 0 { color = color.mix(@memory.color_at(place) + plain * 0.03, @lenses.memory) }
+  if @lenses.memory > 0 {
+    color = color.mix(@memory.color_at(place) + plain * 0.03, @lenses.memory)
+  }
+
   color
 }

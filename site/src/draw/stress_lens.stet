@@ -7,7 +7,8 @@ import ../rules/slab { least_strength }
 import ../world { World }
 
 const ramp = [
-  srgb(0x0d1238), srgb(0x232a75), srgb(0x6a2c8c), srgb(0xc43c6c), srgb(0xf5823c), srgb(0xffd878), srgb(0xfff3d0),
+  srgb(0x0d1238), srgb(0x232a75), srgb(0x6a2c8c), srgb(0xc43c6c), srgb(0xf5823c), srgb(0xffd878),
+  srgb(0xfff3d0),
 ]
 
 pub type StressLens { map: Texture }
@@ -26,6 +27,9 @@ pub fn StressLens.draw(edit frame: Frame, world: World) -> StressLens {
 pub fn StressLens.color_at(self, place: Vec2) -> Rgb {
   load = @map.sample(place / grid.size).r
   var color = ramp[0]
-  for k in 1..ramp.size { color = color.mix(ramp[k], saturate(load * load * 3.7 - F32(k - 1))) }
+  for k in 1..ramp.size {
+    color = color.mix(ramp[k], saturate(load * load * 3.7 - F32(k - 1)))
+  }
+
   color * (0.95 + cos(load * 60) * 0.05)
 }

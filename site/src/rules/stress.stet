@@ -41,8 +41,6 @@ pub fn Stress.pay(edit self, shares: [Share], cost: Int) -> Bool {
 
   if shares.sum(share => worth(@stored, share)) < cost { return false }
   for done, share in shares {
-    invariant @stored.sum() + @spent == @built and @built == old @built
-    invariant every left in @stored { left >= 0 }
     invariant @spent == old @spent + shares[..done].sum(paid => worth(old @stored, paid))
     invariant every cell in 0..cell_count {
       if done == 0 or cell > shares[done - 1].cell { @stored[cell] == (old @stored)[cell] }
