@@ -324,3 +324,14 @@ test "on a phone the tray is turned, the controls fit, and only the first finger
   expect contrast(List.filled_by(12, k => tab.color_at(canvas, 195.0, 54.0 + F64(k)))) > 30
   expect contrast(List.filled_by(12, k => tab.color_at(canvas, 195.0, 374.0 + F64(k)))) < 15
 }
+
+test "the dryer casts a warm glow before it's pressed" {
+  set_time_limit(5m)
+  tab = open_exhibit()
+  tab.click("Dryer")
+  look_after(tab, 0s)
+  unlit = color_at(tab, 200.0, 100.0)
+  point_at(tab, 200.0, 100.0)
+  look_after(tab, 0s)
+  expect color_at(tab, 200.0, 100.0).r > unlit.r + 15
+}
