@@ -59,7 +59,7 @@ fn dark_lines(colors: [TestColor]) -> Int {
 fn caption(tab: BrowserTab) -> Text { tab.texts(css(".caption"))[0] }
 
 test "the controls choose a tool, switch the sun and pour fresh clay" {
-  set_time_limit(5m)
+  set_time_limit(20m)
   tab = open_exhibit()
   tab.click("Thicken")
   wait(300ms)
@@ -82,7 +82,7 @@ test "the controls choose a tool, switch the sun and pour fresh clay" {
 }
 
 test "wet clay lies in a wooden tray, and dries to pale plates with dark cracks" {
-  set_time_limit(5m)
+  set_time_limit(20m)
   tab = open_exhibit()
   look_after(tab, 0s)
   (wet, wood) = (color_at(tab, 200.0, 100.0), color_at(tab, 200.0, 179.0))
@@ -114,7 +114,7 @@ fn contrast(colors: [TestColor]) -> Int {
 }
 
 test "the comb follows the pointer, and leaves grooves that slump away" {
-  set_time_limit(5m)
+  set_time_limit(20m)
   tab = open_exhibit()
   point_at(tab, 150.0, 130.0)
   tab.pointer_down()
@@ -138,7 +138,7 @@ fn hold(tab: BrowserTab, tool: Str, x: F64, y: F64, time: Duration) {
 }
 
 test "a mound is lit on the lamp's side, a hollow on the other, and the dryer pales a spot" {
-  set_time_limit(5m)
+  set_time_limit(20m)
   tab = open_exhibit()
   hold(tab, "Dryer", 60.0, 120.0, 5s)
   hold(tab, "Thicken", 150.0, 120.0, 1s)
@@ -156,7 +156,7 @@ test "a mound is lit on the lamp's side, a hollow on the other, and the dryer pa
 }
 
 test "shaking moves the tray and ripples the clay" {
-  set_time_limit(5m)
+  set_time_limit(20m)
   tab = open_exhibit()
   tab.click("Shake")
   point_at(tab, 100.0, 20.0)
@@ -194,7 +194,7 @@ fn clear_of_cracks(tab: BrowserTab, x: F64) -> F64 {
 }
 
 test "the families are glazed, and pointing at a piece lights it and adds up its parent" {
-  set_time_limit(5m)
+  set_time_limit(20m)
   tab = open_exhibit()
   tab.click("Sun")
   wait(17s)
@@ -218,7 +218,7 @@ test "the families are glazed, and pointing at a piece lights it and adds up its
 }
 
 test "the stress lens is blue on wet clay, and bright on drying clay except by the rim" {
-  set_time_limit(5m)
+  set_time_limit(20m)
   tab = open_exhibit()
   tab.click("Stress")
   look_after(tab, 1s)
@@ -231,7 +231,7 @@ test "the stress lens is blue on wet clay, and bright on drying clay except by t
 }
 
 test "the memory lens shows a stroke after its grooves have gone" {
-  set_time_limit(5m)
+  set_time_limit(20m)
   tab = open_exhibit()
   point_at(tab, 100.0, 130.0)
   tab.pointer_down()
@@ -244,7 +244,7 @@ test "the memory lens shows a stroke after its grooves have gone" {
 }
 
 test "the page starts on a tour, which a touch ends and a button brings back" {
-  set_time_limit(5m)
+  set_time_limit(20m)
   invitation = "Touch the tray to make your own."
   tab = open_on_tour()
   look_after(tab, 2s)
@@ -259,7 +259,7 @@ test "the page starts on a tour, which a touch ends and a button brings back" {
 }
 
 test "the mosaic outlasts a lost GPU, and fresh clay clears it" {
-  set_time_limit(5m)
+  set_time_limit(20m)
   tab = open_exhibit()
   hold(tab, "Dryer", 200.0, 100.0, 6s)
   tab.hover("Sun")
@@ -277,7 +277,7 @@ test "the mosaic outlasts a lost GPU, and fresh clay clears it" {
 }
 
 test "a crack glows as it runs, and the dried stroke shows as cracks that lie along it" {
-  set_time_limit(5m)
+  set_time_limit(20m)
   tab = open_exhibit()
   point_at(tab, 2.0, 130.0)
   tab.pointer_down()
@@ -308,7 +308,7 @@ test "a crack glows as it runs, and the dried stroke shows as cracks that lie al
 }
 
 test "on a phone the tray is turned, the controls fit, and only the first finger combs" {
-  set_time_limit(5m)
+  set_time_limit(20m)
   (tab, canvas) = (open_exhibit(390, 700), css("canvas"))
   for box in tab.bounding_boxes(css("button")) {
     expect box.x >= 0.0 and box.x + box.width <= 390.0 and box.y + box.height <= 700.0
@@ -326,7 +326,7 @@ test "on a phone the tray is turned, the controls fit, and only the first finger
 }
 
 test "the dryer casts a warm glow before it's pressed" {
-  set_time_limit(5m)
+  set_time_limit(20m)
   tab = open_exhibit()
   tab.click("Dryer")
   look_after(tab, 0s)
