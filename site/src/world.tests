@@ -2,6 +2,7 @@ import random
 import shading { vec2 }
 import ./designs
 import ./rules/grid
+import ./rules/inspection { expect_sound }
 import ./rules/tray { ticks_per_second }
 import ./words
 
@@ -74,6 +75,7 @@ test "the tour finishes a mosaic of each design, and then starts again" {
     world.run(1)
     is_dry = world.stage() == :dry
     if is_dry { expect world.report().pieces > 100 }
+    if is_dry and not was_dry { expect_sound(world.tray) }
     if was_dry and not is_dry { finished += 1 }
     was_dry = is_dry
   }
@@ -120,4 +122,5 @@ test "a visitor who does anything at any time still ends up with a mosaic" {
   world.obey(:set_sun(true))
   world.run(70)
   expect world.stage() == :dry and world.report().pieces > 40
+  expect_sound(world.tray)
 }

@@ -1,4 +1,6 @@
 import math
+import ./inspection { expect_sound }
+import ./samples { Drying, Work }
 
 fn Tray.bake(edit self, seconds: Int) {
   for _ in 0..seconds * ticks_per_second { @step(true) }
@@ -17,47 +19,19 @@ fn scribbled(seed: Int) -> Tray {
   tray
 }
 
-// The flood from each plate's first cell has to cover that plate, and nothing else.
-fn expect_plates_match_cuts(tray: Tray) {
-  owners = tray.plates.owners
-  for id, plate in tray.plates.all {
-    if plate.first_child is not none { continue }
-    inside = owners.find(id) else panic("a plate has no area")
-    outside = owners.find_where(owner => owner != id) else panic("the clay didn't break")
-    expect tray.network.cuts.piece_apart(inside, outside) == owners.map(owner => owner == id)
-  }
-}
-
-fn straddles(line: (Vec2, Vec2), other: (Vec2, Vec2)) -> Bool {
-  heading = (other.1 - other.0).normalize_or_zero()
-  (from, to) = (heading.cross(line.0 - other.0), heading.cross(line.1 - other.0))
-  min(from, to) < -0.01 and max(from, to) > 0.01
-}
-
-fn crossings(tray: Tray) -> Int {
-  var lines = List<(Vec2, Vec2)>(), count = 0
-  for arm in tray.paths {
-    for k in 1..arm.points.size { lines.push((arm.points[k - 1].at, arm.points[k].at)) }
-  }
-
-  lines.sort_by(line => min(line.0.x, line.1.x))
-  for k, line in lines {
-    for other in lines[k + 1..] {
-      if min(other.0.x, other.1.x) > max(line.0.x, line.1.x) { break }
-      if straddles(line, other) and straddles(other, line) { count += 1 }
-    }
-  }
-
-  count
-}
-
 test "a dried tray is a mosaic of real pieces, whose cracks don't cross" {
   set_time_limit(2m)
   var tray = scribbled(each(0..8))
   tray.bake(70)
   expect 150 < tray.plates.piece_count() < 900
-  expect crossings(tray) == 0
-  expect_plates_match_cuts(tray)
+  expect_sound(tray)
+}
+
+test "the mosaic is sound however the clay was worked, by the sun or the dryer" {
+  set_time_limit(5m)
+  tray = samples.dried(each(Work.all), each(Drying.all), each(0, 1))
+  expect tray.plates.piece_count() > 40
+  expect_sound(tray)
 }
 
 // The part of the cracks' length that's within 25 degrees of a heading.

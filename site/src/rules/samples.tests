@@ -1,0 +1,54 @@
+// Trays as visitors might leave them, for other tests to look at.
+import math
+import random { Rng }
+import shading { Vec2, direction, vec2 }
+import ../hand { Hand }
+import ./grid
+import ./tray { Tray, ticks_per_second }
+
+// All but `scribbled` are worked the same way all over.
+pub type Work = untouched | scribbled | combed | shaken | thin | thin_and_shaken | thick
+
+// The dryer is held over a dozen spots, and the sun finishes what it leaves.
+pub type Drying = sun | dryer
+
+fn anywhere(edit rng: Rng) -> Vec2 { vec2(F32(rng.float()), F32(rng.float())) * grid.size }
+
+fn any_heading(edit rng: Rng) -> Vec2 { direction(F32(rng.float()) * math.tau) }
+
+pub fn worked(work: Work, seed: Int) -> Tray {
+  var tray = Tray(seed), rng = random.new(seed)
+  edit clay = tray.slab.clay
+  if work is :thin | :thin_and_shaken { clay.heap(grid.size / 2, 900, -99) }
+  if work is :thick { clay.heap(grid.size / 2, 900, 99) }
+  if work is :shaken | :thin_and_shaken { clay.shake(any_heading(edit rng) * 90) }
+  if work is :combed { clay.comb(grid.size / 2, 900, any_heading(edit rng) * 9) }
+  if work is :scribbled {
+    for _ in 0..16 {
+      (start, motion) = (anywhere(edit rng), any_heading(edit rng) * 3)
+      for k in 0..30 { clay.comb(start + motion * F32(k), 14, motion) }
+      clay.heap(start, 30, F32(rng.normal()) * 5)
+    }
+  }
+
+  tray
+}
+
+pub fn dried(work: Work, drying: Drying, seed: Int) -> Tray {
+  var tray = worked(work, seed)
+  if drying == :dryer { dry_in_spots(edit tray, seed) }
+  for _ in 0..75 * ticks_per_second { tray.step(true) }
+  tray
+}
+
+fn dry_in_spots(edit tray: Tray, seed: Int) {
+  var held = Hand(), rng = random.new(seed + 1)
+  held.tool = :dryer
+  for _ in 0..12 {
+    held.point(anywhere(edit rng), true, edit tray)
+    for _ in 0..30 + rng.below(240) {
+      held.step(edit tray)
+      tray.step(false)
+    }
+  }
+}
