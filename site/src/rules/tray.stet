@@ -63,9 +63,11 @@ fn Tray.start_crack(edit self) {
     return
   }
 
-  corner = cuts.top_left(cell)
   chance = vec2(F32(@rng.normal()), F32(@rng.normal())) * 0.03
-  heading = axis.heading_of(@slab.easiest_axis(cell) + chance)
+  @open_crack(cuts.top_left(cell), axis.heading_of(@slab.easiest_axis(cell) + chance))
+}
+
+fn Tray.open_crack(edit self, corner: Corner, heading: Vec2) {
   @network.start(corner)
   @slab.forbid_cracks_near(cuts.place_of(corner))
   for outward in [heading, heading * -1] {
@@ -105,21 +107,33 @@ fn Tray.steer(edit self, arm: ArmId) -> Vec2 {
 fn Tray.advance(edit self, arm: ArmId, heading: Vec2) {
   from = @paths[arm].tip()
   var to = from + heading
-  while path.way_to_follow(@network.arms[arm].tip(), from, to) is some(way) {
-    @network.extend(arm, way)
-    @slab.forbid_cracks_near(cuts.place_of(@network.arms[arm].tip()))
-    if @network.arms[arm].ending is some(ending) {
-      to = @meeting_place(arm, ending, to)
+  @cut_along(arm, from, to)
 
-      // Another arm may have joined at nearly the same place, and be in the way.
-      for other in @paths { to = other.cut_short(from, to) }
-      @split_if_loose(@network.arms[arm].tip(), way)
-      break
-    }
+  // A stride that stretched to a meeting may have left its arm's corners, so that the grid doesn't
+  // stop this one from crossing it. Cutting on to that arm's tip ends this one too.
+  if @paths.find_where(other => other.last_stride_blocks(from, to)) is some(met) {
+    @cut_along(arm, to, cuts.place_of(@network.arms[met].tip()))
+  }
+
+  if @network.arms[arm].ending is some(ending) {
+    to = @meeting_place(arm, ending, to)
+
+    // Another arm may have joined at nearly the same place, and be in the way.
+    for other in @paths { to = other.cut_short(from, to) }
   }
 
   @paths[arm].points.push(@point_at(to))
   @paths[arm].heading = heading
+}
+
+// Has an arm cut from corner to corner beside a line, unless it ends on the way.
+fn Tray.cut_along(edit self, arm: ArmId, from: Vec2, to: Vec2) {
+  while @network.arms[arm].ending is none {
+    way = path.way_to_follow(@network.arms[arm].tip(), from, to) else return
+    @network.extend(arm, way)
+    @slab.forbid_cracks_near(cuts.place_of(@network.arms[arm].tip()))
+    if @network.arms[arm].ending is not none { @split_if_loose(@network.arms[arm].tip(), way) }
+  }
 }
 
 // Where an arm that was making for `goal` joins the rim, or the line of the crack that it has met.

@@ -34,6 +34,42 @@ test "the mosaic is sound however the clay was worked, by the sun or the dryer" 
   expect_sound(tray)
 }
 
+// Cracks that pay nothing, and start, turn and wait by chance. They meet at odd angles and in tight
+// corners far more often than drying makes them.
+fn crowded(seed: Int) -> Tray {
+  var tray = Tray(seed), rng = random.new(seed)
+  for _ in 0..12_000 {
+    cell = grid.cell_at(vec2(F32(rng.float()), F32(rng.float())) * 100)
+    if rng.chance(0.3) and tray.slab.strengths[cell] < 200_000 {
+      tray.open_crack(cuts.top_left(cell), direction(F32(rng.float()) * math.tau))
+    }
+
+    if tray.growing.is_empty() { continue }
+    arm = tray.growing[rng.below(tray.growing.size)]
+    tray.advance(arm, tray.paths[arm].heading.rotate(direction(F32(rng.float()) * 0.6 - 0.3)))
+    tray.growing.retain(id => tray.network.arms[id].ending is none)
+  }
+
+  tray
+}
+
+test "cracks in a crowd stop at each other" (seed: u16) {
+  set_time_limit(2m)
+  tray = crowded(seed)
+  expect tray.plates.piece_count() > 200
+  expect_sound(tray)
+}
+
+// Each of these trays once had a crossing.
+test "a crack stops at a stride that left its own corners to reach a meeting" {
+  set_time_limit(2m)
+  for seed in [70, 219, 458, 670, 872, 885, 960, 1010, 1155, 1248, 1413, 1498] {
+    expect_sound(crowded(seed))
+  }
+
+  for seed in [6, 12] { expect_sound(samples.dried(:combed, :sun, seed)) }
+}
+
 // The part of the cracks' length that's within 25 degrees of a heading.
 fn part_along(tray: Tray, heading: Vec2) -> F32 {
   var aligned = 0, total = 0
