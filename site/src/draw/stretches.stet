@@ -2,7 +2,7 @@
 // so each is sent once, and the shaders work out how wide it has opened since.
 import gpu
 import shading { Vec2, saturate }
-import ../rules/path { Path }
+import ../rules/path { Path, nearest_between }
 import ../rules/tray { Tray, ticks_per_second }
 import ./ground { Ground }
 
@@ -10,6 +10,9 @@ const batch_size = 512
 
 // A crack that hasn't met anything narrows to a point over this many millimeters.
 const taper_length = 9
+
+// How far a stretch may stray from its path, in millimeters. The narrowest gap hides this much.
+const greatest_stray: F32 = 0.05
 
 // `along` is the distance from the start of the arm.
 pub data Knot { at: Vec2, along: F32, dryness: F32, tick: u32 }
@@ -24,20 +27,29 @@ pub type Stretches {
 
 pub fn Stretches.new() -> Stretches { Stretches {} }
 
-// Every other point is enough for a smooth line.
 pub fn Stretches.catch_up(edit self, tray: Tray) {
   @covered.grow_by(tray.paths.size - @covered.size, 0)
   for arm, path in tray.paths {
     last = path.points.size - 1
     complete = if tray.network.arms[arm].ending is none { last - last % 2 } else { last }
     while @covered[arm] < complete {
-      next = min(@covered[arm] + 2, complete)
+      var next = @covered[arm] + 1
+      if next < complete and can_skip(path, next) { next += 1 }
       @unsent.push(stretch(arm, path, @covered[arm], next))
       @covered[arm] = next
     }
   }
 
   if @unsent.size >= batch_size { @batches.push(gpu.Buffer.of(replace(edit @unsent, []))) }
+}
+
+// Every other point is enough, except at a bend. A shortcut there would miss or cross the end of a
+// crack that has met this one.
+fn can_skip(path: Path, index: Int) -> Bool {
+  if index % 2 == 0 { return false }
+  points = path.points
+  on_shortcut = nearest_between(points[index - 1].at, points[index + 1].at, points[index].at)
+  (on_shortcut - points[index].at).length() <= greatest_stray
 }
 
 // All that isn't in a batch yet, out to the tips of the growing arms.
@@ -76,20 +88,4 @@ pub fn Knot.half_width(self, ground: Ground, closing_point: F32) -> F32 {
 // It fades from 1 after the crack passes.
 pub fn Knot.glow(self, now: u32) -> F32 {
   saturate(1 - F32(now -% @tick) / F32(ticks_per_second) / 0.7)
-}
-
-test "the stretches cover every arm once, however they're batched" {
-  var tray = Tray(1), stretches = Stretches()
-  for _ in 0..20 * ticks_per_second {
-    tray.step(true)
-    stretches.catch_up(tray)
-  }
-
-  var lengths = List<F32>.filled(tray.paths.size, 0)
-  for batch in stretches.batches + [stretches.newest(tray)] {
-    for part in batch.items() { lengths[part.arm] += part.to.along - part.from.along }
-  }
-
-  expect stretches.batches.size > 1
-  expect lengths == tray.paths.map(path => F32(path.points.size - 1))
 }

@@ -19,11 +19,14 @@ pub fn Path.tip(self) -> Vec2 { @points[@points.size - 1].at }
 // The place on this line that's nearest to a goal.
 pub fn nearest_on(points: [Point], goal: Vec2) -> Vec2? {
   places = List.filled_by(points.size, k => {
-    (from, to) = (points[max(k - 1, 0)].at, points[k].at)
-    from.mix(to, saturate((goal - from).dot(to - from) / ((to - from).length_squared() + 1e-9)))
+    nearest_between(points[max(k - 1, 0)].at, points[k].at, goal)
   })
 
   places.min_by(place => (place - goal).length())
+}
+
+pub fn nearest_between(from: Vec2, to: Vec2, goal: Vec2) -> Vec2 {
+  from.mix(to, saturate((goal - from).dot(to - from) / ((to - from).length_squared() + 1e-9)))
 }
 
 // How far a stride gets before it runs into this path. That's `to` if it never does.
