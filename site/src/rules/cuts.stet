@@ -39,6 +39,12 @@ pub fn cells_beside(corner: Corner, way: Way) -> (Cell, Cell) {
   (cell, if way is :left | :right { cell - columns } else { cell - 1 })
 }
 
+// Of the four cells around a corner, the one that a heading points into.
+pub fn cell_ahead(corner: Corner, heading: Vec2) -> Cell {
+  (below, above) = cells_beside(corner, if heading.x < 0 { :left } else { :right })
+  if heading.y < 0 { above } else { below }
+}
+
 // For each corner, whether a cut runs to the right from it, and whether one runs down.
 pub type Cuts { rightward: List<Bool>, downward: List<Bool> }
 
@@ -71,6 +77,12 @@ pub fn Cuts.piece_apart(self, start: Cell, other: Cell) -> List<Bool>? {
   }
 
   is_reached
+}
+
+test "a heading points into one of a corner's four cells" {
+  heading = vec2(F32(each(-0.5, 0.5)), F32(each(-0.5, 0.5)))
+  corner = top_left(grid.cell_at(vec2(40, 30)))
+  expect grid.center(cell_ahead(corner, heading)) == vec2(40, 30) + heading
 }
 
 test "a cell comes loose when the last of its four sides is cut" {

@@ -5,7 +5,7 @@ import ./axis { Axis }
 import ./clay { Clay }
 import ./grid { Cell, cell_count }
 import ./grip { Grip }
-import ./plates { Plates }
+import ./plates { PlateId, Plates }
 import ./stress { Share, Stress, whole_share }
 
 // The stress that breaks the weakest clay. Everything else here is measured against it.
@@ -73,7 +73,13 @@ pub fn Slab.easiest_axis(self, cell: Cell) -> Axis {
 }
 
 // Tries to pay for a millimeter of crack, out of the stress beside it in its own plate.
-pub fn Slab.pay_for_crack(edit self, place: Vec2, heading: Vec2, plates: Plates) -> Bool {
+pub fn Slab.pay_for_crack(
+  edit self,
+  place: Vec2,
+  heading: Vec2,
+  plates: Plates,
+  plate: PlateId,
+) -> Bool {
   claim if result { @stress.spent > old @stress.spent } else { identical(self, old self) }
 
   // Paste that hasn't set just flows, however stressed the clay is on either side.
@@ -85,7 +91,7 @@ pub fn Slab.pay_for_crack(edit self, place: Vec2, heading: Vec2, plates: Plates)
   section = @clay.depths[cell] * exp(-0.7 * @clay.grains[cell].dot(axis.along(heading)))
   cost = (toughness * section).to_int_clamped(1, unbreakable)
 
-  loosened = @grips_after_crack(place, heading, reach_per_depth * section, plates)
+  loosened = @grips_after_crack(place, heading, reach_per_depth * section, plates, plate)
   shares = loosened.map(((beside, grip)) => share_freed(beside, @grips[beside], grip))
   if not @stress.pay(shares, cost) { return false }
   for (beside, grip) in loosened { @grips[beside] = grip }
@@ -98,8 +104,8 @@ fn Slab.grips_after_crack(
   heading: Vec2,
   reach: F32,
   plates: Plates,
+  plate: PlateId,
 ) -> List<(Cell, Grip)> {
-  plate = plates.owners[grid.cell_at(place)]
   var loosened = List<(Cell, Grip)>()
   for cell in grid.cells_across(place, heading, reach, strip_half_width) {
     if plates.owners[cell] != plate { continue }

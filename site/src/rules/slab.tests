@@ -12,7 +12,7 @@ fn Slab.stress_at(self, x: F32, y: F32) -> Int { @stress.stored[grid.cell_at(vec
 test "wet clay has no stress, and can't pay for a crack" {
   var slab = warmed(0.1)
   expect slab.stress.built == 0 and slab.breaking_point() is none
-  expect not slab.pay_for_crack(vec2(100, 80), eastward, Plates())
+  expect not slab.pay_for_crack(vec2(100, 80), eastward, Plates(), 0)
 }
 
 test "a crack spends the stress beside it, and turns later cracks toward itself" {
@@ -20,7 +20,7 @@ test "a crack spends the stress beside it, and turns later cracks toward itself"
   var slab = copy before
   expect slab.breaking_point() is not none
   for x in 90..110 {
-    expect slab.pay_for_crack(vec2(F32(x), 80), eastward, Plates())
+    expect slab.pay_for_crack(vec2(F32(x), 80), eastward, Plates(), 0)
   }
 
   expect slab.stress_at(100, 80) < before.stress_at(100, 80) / 2
@@ -34,7 +34,7 @@ test "a crack can't spend another plate's stress" {
   var plates = Plates()
   plates.split(0, List.filled_by(cell_count, cell => grid.center(cell).y > 84))
   var slab = warmed(0.4)
-  expect slab.pay_for_crack(vec2(100, 80), eastward, plates)
+  expect slab.pay_for_crack(vec2(100, 80), eastward, plates, plates.owners[0])
   expect slab.stress_at(100, 83) < warmed(0.4).stress_at(100, 83)
   expect slab.stress_at(100, 84) == warmed(0.4).stress_at(100, 84)
 }

@@ -88,7 +88,10 @@ fn Tray.grow(edit self, arm: ArmId) {
   claim Tray.advance.calls.size <= 1
 
   heading = @steer(arm)
-  if @slab.pay_for_crack(@paths[arm].tip(), heading, @plates) {
+
+  // If another crack has met this one at its tip, the clay behind may be another plate by now.
+  plate = @plates.owners[cuts.cell_ahead(@network.arms[arm].tip(), heading)]
+  if @slab.pay_for_crack(@paths[arm].tip(), heading, @plates, plate) {
     @advance(arm, heading)
   } else {
     @paths[arm].stall = Stall { tick: @tick, built: @slab.stress.built }

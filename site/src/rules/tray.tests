@@ -6,6 +6,10 @@ fn Tray.bake(edit self, seconds: Int) {
   for _ in 0..seconds * ticks_per_second { @step(true) }
 }
 
+fn Tray.warm_all(edit self, heat: F32) {
+  for cell in 0..cell_count { @slab.warm(cell, heat) }
+}
+
 // A tray with scribbled strokes, heaps and hollows, as a visitor might leave it.
 fn scribbled(seed: Int) -> Tray {
   var tray = Tray(seed), rng = random.new(seed)
@@ -130,7 +134,7 @@ test "thick clay breaks into larger plates" {
 
 test "each crack starts at the cell that's most overloaded" {
   var tray = Tray(4)
-  for cell in 0..cell_count { tray.slab.warm(cell, 0.5) }
+  tray.warm_all(0.5)
   while tray.paths.size < 40 {
     (count, weakest) = (tray.paths.size, tray.slab.breaking_point() else panic("the clay held"))
     tray.step(false)
@@ -150,6 +154,29 @@ test "a crack waits at the edge of wet clay, and goes on once that has dried" {
   length = tray.paths[0].points.size
   tray.bake(15)
   expect tray.paths[0].points.size > length
+}
+
+fn Tray.run_straight(edit self, arm: ArmId) {
+  while @network.arms[arm].ending is none { @advance(arm, @paths[arm].heading) }
+}
+
+test "a crack whose waiting tip was met goes on at the cost of the plate ahead, not the one behind" {
+  heading = each(vec2(1, 0), vec2(-1, 0), vec2(0, 1), vec2(0, -1))
+  (tip, side) = (vec2(100, 80), heading.perpendicular() * F32(each(1, -1)))
+  var tray = Tray(5)
+  tray.warm_all(0.4)
+  tray.open_crack(cuts.top_left(grid.cell_at(tip)), heading)
+  tray.open_crack(cuts.top_left(grid.cell_at(tip + side * 20)), side)
+  for arm in 1..4 { tray.run_straight(arm) }
+  expect tray.plates.piece_count() == 2
+
+  before = copy tray.slab.stress.stored
+  tray.grow(0)
+  ahead = tray.plates.owners[grid.cell_at(tip + heading * 5)]
+  expect tray.paths[0].points.size == 2
+  for cell, owner in tray.plates.owners {
+    expect owner == ahead or tray.slab.stress.stored[cell] == before[cell]
+  }
 }
 
 test "the first crack runs down a lone stroke" {
