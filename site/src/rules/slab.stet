@@ -72,6 +72,15 @@ pub fn Slab.easiest_axis(self, cell: Cell) -> Axis {
   @grips[cell].tearing_axis() + @clay.grains[cell] * 1.1
 }
 
+// How much clay a crack has to part, in millimeters of depth. The grain is like fibers. Parting
+// them is cheap and frees a narrow band, and cutting through them is dear and frees a wide one. So
+// combed clay breaks into long, thin plates.
+fn Slab.section(self, cell: Cell, heading: Vec2) -> F32 {
+  @clay.depths[cell] * exp(-0.7 * @clay.grains[cell].dot(axis.along(heading)))
+}
+
+fn price(section: F32) -> Int { (toughness * section).to_int_clamped(1, unbreakable) }
+
 // Tries to pay for a millimeter of crack, out of the stress beside it in its own plate.
 pub fn Slab.pay_for_crack(
   edit self,
@@ -86,14 +95,10 @@ pub fn Slab.pay_for_crack(
   cell = grid.cell_at(place)
   if @clay.is_workable(cell) { return false }
 
-  // The grain is like fibers. Parting them is cheap and frees a narrow band, and cutting through
-  // them is dear and frees a wide one. So combed clay breaks into long, thin plates.
-  section = @clay.depths[cell] * exp(-0.7 * @clay.grains[cell].dot(axis.along(heading)))
-  cost = (toughness * section).to_int_clamped(1, unbreakable)
-
+  section = @section(cell, heading)
   loosened = @grips_after_crack(place, heading, reach_per_depth * section, plates, plate)
   shares = loosened.map(((beside, grip)) => share_freed(beside, @grips[beside], grip))
-  if not @stress.pay(shares, cost) { return false }
+  if not @stress.pay(shares, price(section)) { return false }
   for (beside, grip) in loosened { @grips[beside] = grip }
   true
 }

@@ -156,6 +156,28 @@ test "a crack waits at the edge of wet clay, and goes on once that has dried" {
   expect tray.paths[0].points.size > length
 }
 
+test "a crack in set clay halts for want of stress, and goes on once there's enough" {
+  // This much heat sets all of the clay, and leaves it a fifth of the stress that would break it.
+  var tray = samples.worked(:thin, 5)
+  tray.warm_all(0.0893)
+  for cell in grid.cells_near(grid.size / 2, 30) { tray.slab.warm(cell, 0.2) }
+  for _ in 0..600 { tray.step(false) }
+  halted = copy tray.paths
+  expect halted.all(arm => (arm.tip() - grid.size / 2).length() < 36)
+  expect (halted[0].tip() - grid.size / 2).length() > 29 and tray.growing.has(0)
+  expect not tray.slab.clay.is_workable(grid.cell_at(halted[0].tip()))
+
+  // A little more has it try again, in vain.
+  tray.warm_all(0.0001)
+  for _ in 0..ticks_per_second { tray.step(false) }
+  expect tray.paths[0].points.size == halted[0].points.size
+    and tray.paths[0].stall != halted[0].stall
+
+  tray.warm_all(0.01)
+  for _ in 0..ticks_per_second { tray.step(false) }
+  expect tray.paths[0].points.size > halted[0].points.size + 20
+}
+
 fn Tray.run_straight(edit self, arm: ArmId) {
   while @network.arms[arm].ending is none { @advance(arm, @paths[arm].heading) }
 }
