@@ -102,21 +102,46 @@ test "cracks run along combing and across shaking, at any angle" {
   expect part_along(shaken, heading.perpendicular()) > 0.65
 }
 
+fn arms_of(tray: Tray) -> List<ArmId> { List.filled_by(tray.paths.size, arm => arm) }
+
 // How far from square an arm's ending is, as the sine of the angle. It's none at the rim.
-fn slant(tray: Tray, arm: ArmId) -> F32? {
+fn slant(tray: Tray, arm: ArmId, approach: Vec2) -> F32? {
   crack = try tray.network.crack_at[try tray.network.arms[arm].ending]
   met = tray.paths[2 * crack].points.reversed() + tray.paths[2 * crack + 1].points
   nearby = met.filter(point => (point.at - tray.paths[arm].tip()).length() < 2)
   span = (try nearby.last()).at - (try nearby.first()).at
-  (try span.normalize()).dot(tray.paths[arm].heading).abs()
+  (try span.normalize()).dot(try approach.normalize()).abs()
 }
 
 test "nine cracks in ten meet another within 15 degrees of square" {
   var tray = Tray(2)
   tray.bake(50)
-  slants = List.filled_by(tray.paths.size, arm => arm).filter_map(arm => slant(tray, arm))
+  slants = arms_of(tray).filter_map(arm => slant(tray, arm, tray.paths[arm].heading))
   expect slants.size > 200
   expect slants.count(sine => sine < 0.26) * 10 > slants.size * 9
+}
+
+// The least and the most that README.md gives. A grain fights a crack's last turn.
+table percent_square(work: Work) -> (Int, Int) {
+  :untouched or :thick => (90, 100)
+  :thin                => (85, 100)
+  :scribbled           => (70, 85)
+  :combed or :shaken   => (40, 65)
+  :thin_and_shaken     => (0, 15)
+}
+
+test "over their last two strides, fewer cracks meet squarely the more grain the clay has" {
+  set_time_limit(5m)
+  work = each(Work.all)
+  tray = samples.dried(work, each(Drying.all), each(2, 3))
+  slants = arms_of(tray).filter_map(arm => {
+    points = tray.paths[arm].points
+    slant(tray, arm, tray.paths[arm].tip() - points[max(points.size - 3, 0)].at)
+  })
+
+  (least, most) = percent_square(work)
+  expect slants.size > 100
+  expect least <= 100 * slants.count(sine => sine < 0.26) / slants.size <= most
 }
 
 test "thick clay breaks into larger plates" {
