@@ -47,6 +47,34 @@ pub fn cell_ahead(corner: Corner, heading: Vec2) -> Cell {
 
 // For each corner, whether a cut runs to the right from it, and whether one runs down.
 pub type Cuts { rightward: List<Bool>, downward: List<Bool> }
+  where rightward.size == corner_count and downward.size == corner_count
+  // The end of a row is never joined to the start of the next.
+  claim every corner in 0..corner_count {
+    if corner % corners_across % columns == 0 { @downward[corner] }
+  }
+
+// Whether two cells share a side that hasn't been cut.
+pub spec fn Cuts.joins(self, one: Cell, other: Cell) -> Bool {
+  (first, second) = (min(one, other), max(one, other))
+  (second == first + 1 and not @downward[top_left(second)])
+    or (second == first + columns and not @rightward[top_left(second)])
+}
+
+// Whether the marked cells could be lifted out of the tray without tearing any clay.
+pub spec fn Cuts.is_loose(self, part: [Bool]) -> Bool {
+  part.size == cell_count and every one: Cell {
+    every other: Cell {
+      if @joins(one, other) { part[one] == part[other] }
+    }
+  }
+}
+
+// Two cells are in one piece if there's no way to lift out one without the other.
+pub spec fn Cuts.in_one_piece(self, one: Cell, other: Cell) -> Bool {
+  every part: List<Bool> {
+    if @is_loose(part) { part[one] == part[other] }
+  }
+}
 
 // The clay starts out cut all around the rim, and nowhere else.
 pub fn Cuts.new() -> Cuts {
@@ -63,20 +91,56 @@ pub fn Cuts.cut(edit self, corner: Corner, way: Way) {
 
 // Marks the cells that are still joined to `start`, or gives none if `other` is one of them.
 pub fn Cuts.piece_apart(self, start: Cell, other: Cell) -> List<Bool>? {
+  claim (result is none) == @in_one_piece(start, other)
+  claim if result is some(piece) {
+    @is_loose(piece) and every cell: Cell { piece[cell] == @in_one_piece(start, cell) }
+  }
+
   var is_reached = List.filled(cell_count, false)
   var waiting: List<Cell> = [start]
   while waiting.pop() is some(cell) {
+    invariant is_reached.size == cell_count and not is_reached[other]
+    invariant is_reached[start] or waiting.has(start)
+    invariant every found in waiting { @in_one_piece(start, found) }
+    invariant every found: Cell {
+      if is_reached[found] { @in_one_piece(start, found) }
+    }
+
+    invariant every found: Cell {
+      every next: Cell {
+        if is_reached[found] and @joins(found, next) { is_reached[next] or waiting.has(next) }
+      }
+    }
+
     if cell == other { return none }
     if is_reached[cell] { continue }
     is_reached[cell] = true
     corner = top_left(cell)
+    proof neighbors(self, start, cell)
     if not @downward[corner] { waiting.push(cell - 1) }
     if not @downward[corner + 1] { waiting.push(cell + 1) }
     if not @rightward[corner] { waiting.push(cell - columns) }
     if not @rightward[corner + corners_across] { waiting.push(cell + columns) }
   }
 
+  prove @is_loose(is_reached)
   is_reached
+}
+
+// The four sides that the flood looks at are the only ways out of a cell.
+proof fn neighbors(cuts: Cuts, start: Cell, cell: Cell) {
+  spec corner = top_left(cell)
+  claim every next: Cell {
+    cuts.joins(cell, next)
+      == ((next == cell - 1 and not cuts.downward[corner])
+        or (next == cell + 1 and not cuts.downward[corner + 1])
+        or (next == cell - columns and not cuts.rightward[corner])
+        or (next == cell + columns and not cuts.rightward[corner + corners_across]))
+  }
+
+  claim every next: Cell {
+    if cuts.in_one_piece(start, cell) and cuts.joins(cell, next) { cuts.in_one_piece(start, next) }
+  }
 }
 
 test "a heading points into one of a corner's four cells" {
