@@ -3,6 +3,8 @@
 import shading { Vec2, vec2 }
 import ./grid { Cell, cell_count, columns, rows }
 
+part proofs/cuts
+
 const corners_across = columns + 1
 pub const corner_count = corners_across * (rows + 1)
 
@@ -34,6 +36,9 @@ pub fn next_corner(corner: Corner, way: Way) -> Corner {
 
 // The two cells that a cut from this corner would pass between.
 pub fn cells_beside(corner: Corner, way: Way) -> (Cell, Cell) {
+  require not is_on_rim(corner)
+  claim never panics
+
   start = min(corner, next_corner(corner, way))
   cell = start - start / corners_across
   (cell, if way is :left | :right { cell - columns } else { cell - 1 })
@@ -76,8 +81,46 @@ pub spec fn Cuts.in_one_piece(self, one: Cell, other: Cell) -> Bool {
   }
 }
 
+// Whether the side that runs this way from a corner is still whole.
+pub spec fn Cuts.is_whole(self, corner: Corner, way: Way) -> Bool {
+  require not is_on_rim(corner)
+
+  (one, other) = cells_beside(corner, way)
+  @joins(one, other)
+}
+
+// Whether all four sides that meet at a corner are.
+pub spec fn Cuts.is_intact(self, corner: Corner) -> Bool {
+  not is_on_rim(corner)
+    and @is_whole(corner, :left)
+    and @is_whole(corner, :right)
+    and @is_whole(corner, :up)
+    and @is_whole(corner, :down)
+}
+
+// Whether these are the earlier cuts and the one that runs this way from a corner.
+pub spec fn Cuts.adds_cut(self, earlier: Cuts, corner: Corner, way: Way) -> Bool {
+  require not is_on_rim(corner)
+
+  parted = cells_beside(corner, way)
+  every one: Cell {
+    every other: Cell {
+      @joins(one, other)
+        == (earlier.joins(one, other) and (one, other) != parted and (other, one) != parted)
+    }
+  }
+}
+
 // The clay starts out cut all around the rim, and nowhere else.
 pub fn Cuts.new() -> Cuts {
+  claim every corner: Corner { is_on_rim(corner) or result.is_intact(corner) }
+  claim every one: Cell {
+    every other: Cell { result.in_one_piece(one, other) }
+  } by {
+    joined_to_first(result, one)
+    joined_to_first(result, other)
+  }
+
   Cuts {
     rightward: List.filled_by(corner_count, corner => corner / corners_across % rows == 0),
     downward: List.filled_by(corner_count, corner => corner % corners_across % columns == 0),
@@ -85,6 +128,9 @@ pub fn Cuts.new() -> Cuts {
 }
 
 pub fn Cuts.cut(edit self, corner: Corner, way: Way) {
+  require not is_on_rim(corner)
+  claim @adds_cut(old self, corner, way)
+
   start = min(corner, next_corner(corner, way))
   if way is :left | :right { @rightward[start] = true } else { @downward[start] = true }
 }
@@ -125,22 +171,6 @@ pub fn Cuts.piece_apart(self, start: Cell, other: Cell) -> List<Bool>? {
 
   prove @is_loose(is_reached)
   is_reached
-}
-
-// The four sides that the flood looks at are the only ways out of a cell.
-proof fn neighbors(cuts: Cuts, start: Cell, cell: Cell) {
-  spec corner = top_left(cell)
-  claim every next: Cell {
-    cuts.joins(cell, next)
-      == ((next == cell - 1 and not cuts.downward[corner])
-        or (next == cell + 1 and not cuts.downward[corner + 1])
-        or (next == cell - columns and not cuts.rightward[corner])
-        or (next == cell + columns and not cuts.rightward[corner + corners_across]))
-  }
-
-  claim every next: Cell {
-    if cuts.in_one_piece(start, cell) and cuts.joins(cell, next) { cuts.in_one_piece(start, next) }
-  }
 }
 
 test "a heading points into one of a corner's four cells" {

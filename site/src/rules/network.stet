@@ -24,6 +24,18 @@ pub type Network {
   claim every id, arm in @arms {
     every corner in arm.trail { @crack_at[corner] == id / 2 and not is_on_rim(corner) }
   }
+  // Nothing is cut at a corner that no crack has reached.
+  claim every corner: Corner {
+    @crack_at[corner] is not none or is_on_rim(corner) or @cuts.is_intact(corner)
+  }
+  // Each step of a trail is a cut.
+  claim every arm in @arms {
+    every k in 1..arm.trail.size {
+      any way: Way {
+        next_corner(arm.trail[k], way) == arm.trail[k - 1] and not @cuts.is_whole(arm.trail[k], way)
+      }
+    }
+  }
 
 // No two cracks ever pass through the same corner.
 pub proof fn cracks_never_cross(network: Network, one: ArmId, other: ArmId) {
@@ -64,17 +76,24 @@ pub fn Network.extend(edit self, id: ArmId, way: Way) {
     }
   }
 
+  claim if arm.ending is none { @cuts.adds_cut(old @cuts, arm.tip(), way) }
+  claim if @arms[id].ending is none {
+    (old self).is_unbroken(goal) or not (old @cuts).is_whole(arm.tip(), way)
+  }
+
   claim if arm.ending is not none { identical(self, old self) }
   claim every other, before in old @arms { other == id or @arms[other] == before }
 
   if @arms[id].ending is not none { return }
   tip = @arms[id].tip()
   next = next_corner(tip, way)
-  @cuts.cut(tip, way)
   if @is_unbroken(next) or @arms[id].has_just_left(next) {
     @crack_at[next] = id / 2
     @arms[id].trail.push(next)
   } else {
     @arms[id].ending = next
   }
+
+  @cuts.cut(tip, way)
+  proof cuts.cut_spares_other_corners(old @cuts, @cuts, tip, way)
 }

@@ -27,6 +27,8 @@ pub type Plates { pub readonly all: List<Plate>, pub readonly owners: List<Plate
   claim every id, plate in @all {
     if plate.first_child is none { plate.area == area_of(@owners, id) }
   }
+  // No plate is empty.
+  claim every plate in @all { plate.area > 0 }
 
 fn area_of(owners: [PlateId], id: Int) -> Size { owners.count(owner => owner == id) }
 
@@ -40,11 +42,14 @@ pub fn Plates.piece_count(self) -> Int { (@all.size + 1) / 2 }
 // Breaks the plate that `place` is in. Its marked cells become one child, and the rest the other.
 pub fn Plates.split(edit self, place: Cell, is_marked: [Bool]) {
   require is_marked.size == cell_count
+  proved require any cell, owner in @owners { owner == @owners[place] and is_marked[cell] }
+  proved require any cell, owner in @owners { owner == @owners[place] and not is_marked[cell] }
   claim @all.size == (old @all).size + 2
   claim every id, plate in old @all { @all[id].area == plate.area }
   claim every cell, owner in old @owners {
     if owner == (old @owners)[place] {
       @all[@owners[cell]].parent == owner
+        and @owners[cell] == (old @all).size + (if is_marked[cell] { 0 } else { 1 })
     } else {
       @owners[cell] == owner
     }
@@ -64,7 +69,7 @@ fn reassign(edit owners: [PlateId], parent: PlateId, first: PlateId, is_marked: 
   for cell in 0..owners.size {
     invariant every k in 0..owners.size {
       if k < cell and (old owners)[k] == parent {
-        first <= owners[k] <= first + 1
+        owners[k] == (if is_marked[k] { first } else { first + 1 })
       } else {
         owners[k] == (old owners)[k]
       }

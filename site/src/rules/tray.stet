@@ -2,9 +2,10 @@
 import random { Rng }
 import shading { Vec2, clamp, direction, vec2 }
 import ./axis
-import ./cuts { Corner, Way }
+import ./cuts { Corner }
 import ./grid { cell_count }
 import ./network { ArmId, Network }
+import ./parting
 import ./path { Path, Point, Stall }
 import ./plates { Plates }
 import ./slab { Slab }
@@ -29,6 +30,7 @@ pub type Tray {
   next_break: Int = 0,
   rng: Rng,
 }
+  claim parting.plates_are_pieces(@plates, @network.cuts)
 
 pub fn Tray.new(seed: Int) -> Tray {
   var rng = random.new(seed)
@@ -133,9 +135,8 @@ fn Tray.advance(edit self, arm: ArmId, heading: Vec2) {
 fn Tray.cut_along(edit self, arm: ArmId, from: Vec2, to: Vec2) {
   while @network.arms[arm].ending is none {
     way = path.way_to_follow(@network.arms[arm].tip(), from, to) else return
-    @network.extend(arm, way)
+    parting.extend(edit @network, edit @plates, arm, way)
     @slab.forbid_cracks_near(cuts.place_of(@network.arms[arm].tip()))
-    if @network.arms[arm].ending is not none { @split_if_loose(@network.arms[arm].tip(), way) }
   }
 }
 
@@ -150,14 +151,6 @@ fn Tray.meeting_place(self, arm: ArmId, ending: Corner, goal: Vec2) -> Vec2 {
   })
 
   places.min_by(place => (place - goal).length()) else panic("one of the two arms has a point")
-}
-
-// The last cut of an arm frees a piece, unless the clay still joins up around some other crack's
-// tip.
-fn Tray.split_if_loose(edit self, corner: Corner, way: Way) {
-  (one, other) = cuts.cells_beside(corner, way)
-  if @plates.owners[one] != @plates.owners[other] { return }
-  if @network.cuts.piece_apart(one, other) is some(piece) { @plates.split(one, piece) }
 }
 
 fn Tray.point_at(self, at: Vec2) -> Point {

@@ -1,0 +1,104 @@
+// What one more cut does to the pieces of the clay.
+part of cuts
+
+// The four sides that the flood looks at are the only ways out of a cell.
+proof fn neighbors(cuts: Cuts, start: Cell, cell: Cell) {
+  spec corner = top_left(cell)
+  claim every next: Cell {
+    cuts.joins(cell, next)
+      == ((next == cell - 1 and not cuts.downward[corner])
+        or (next == cell + 1 and not cuts.downward[corner + 1])
+        or (next == cell - columns and not cuts.rightward[corner])
+        or (next == cell + columns and not cuts.rightward[corner + corners_across]))
+  }
+
+  claim every next: Cell {
+    if cuts.in_one_piece(start, cell) and cuts.joins(cell, next) { cuts.in_one_piece(start, next) }
+  }
+}
+
+// A cut touches only the two corners at its ends.
+pub proof fn cut_spares_other_corners(earlier: Cuts, later: Cuts, corner: Corner, way: Way) {
+  require not is_on_rim(corner) and later.adds_cut(earlier, corner, way)
+  claim every spared: Corner {
+    if earlier.is_intact(spared) and spared != corner and spared != next_corner(corner, way) {
+      later.is_intact(spared)
+    }
+  }
+}
+
+// After a cut to a corner that had none, the clay still joins up around that corner.
+pub proof fn clay_joins_around_tip(earlier: Cuts, later: Cuts, corner: Corner, way: Way) {
+  require not is_on_rim(corner) and later.adds_cut(earlier, corner, way)
+  require earlier.is_intact(next_corner(corner, way))
+  claim later.in_one_piece(cells_beside(corner, way).0, cells_beside(corner, way).1)
+
+  tip = next_corner(corner, way)
+  prove earlier.is_whole(tip, :left) and earlier.is_whole(tip, :right)
+  prove earlier.is_whole(tip, :up) and earlier.is_whole(tip, :down)
+}
+
+// A cut frees nothing if it was there already, or if its two sides are still in one piece.
+pub proof fn cut_frees_nothing(earlier: Cuts, later: Cuts, corner: Corner, way: Way) {
+  require not is_on_rim(corner) and later.adds_cut(earlier, corner, way)
+  require not earlier.is_whole(corner, way)
+    or later.in_one_piece(cells_beside(corner, way).0, cells_beside(corner, way).1)
+  claim every one: Cell {
+    every other: Cell {
+      later.in_one_piece(one, other) == earlier.in_one_piece(one, other)
+    }
+  }
+
+  prove every part: List<Bool> { later.is_loose(part) == earlier.is_loose(part) }
+}
+
+// Otherwise it frees the piece on one side, and parts no other cells.
+pub proof fn cut_frees_one_piece(
+  earlier: Cuts,
+  later: Cuts,
+  corner: Corner,
+  way: Way,
+  piece: List<Bool>,
+  one: Cell,
+  other: Cell,
+) {
+  require not is_on_rim(corner) and later.adds_cut(earlier, corner, way)
+  require later.is_loose(piece) and not piece[cells_beside(corner, way).1]
+  require every cell: Cell {
+    piece[cell] == later.in_one_piece(cells_beside(corner, way).0, cell)
+  }
+
+  claim later.in_one_piece(one, other)
+    == (earlier.in_one_piece(one, other) and piece[one] == piece[other])
+
+  (inside, outside) = cells_beside(corner, way)
+  prove piece[inside]
+  prove every part: List<Bool> {
+    if earlier.is_loose(part) { later.is_loose(part) }
+  }
+
+  prove every part: List<Bool> {
+    if later.is_loose(part) and earlier.in_one_piece(one, other) and piece[one] == piece[other] {
+      part[one] == part[other]
+    }
+  } by {
+    // With the piece stuck back across the cut, this part was loose before too.
+    mended =
+      range_list(0, cell_count).map(cell => if piece[cell] { part[outside] } else { part[cell] })
+    prove earlier.is_loose(mended)
+    prove mended[one] == mended[other]
+  }
+}
+
+// Each cell is joined to an earlier one, and so to the first.
+proof fn joined_to_first(cuts: Cuts, last: Cell) {
+  require every cell in 1..cell_count {
+    cuts.joins(cell, if cell < columns { cell - 1 } else { cell - columns })
+  }
+
+  claim cuts.in_one_piece(0, last)
+
+  if last > 0 {
+    joined_to_first(cuts, if last < columns { last - 1 } else { last - columns })
+  }
+}
