@@ -50,7 +50,7 @@ fn Hand.pull_comb(edit self, goal: Vec2, edit tray: Tray) {
     @heading = (goal - @comb_at).normalize_or_zero()
     @comb_at += @heading * comb_stride
     if @is_pressed and @tool == :comb {
-      tray.slab.clay.comb(@comb_at, @tool.radius, @heading * comb_stride)
+      tray.comb(@comb_at, @tool.radius, @heading * comb_stride)
       @furrows.push(Furrow { at: @comb_at, heading: @heading, tick: tray.tick })
     }
   }
@@ -62,15 +62,15 @@ pub fn Hand.step(edit self, edit tray: Tray) {
   @sway *= 0.85
   motion = replace(edit @moved, Vec2.zero())
   if @tool == :shake and motion.length() > 0 {
-    tray.slab.clay.shake(motion)
+    tray.shake(motion)
     @sway = (@sway + motion * 0.2) / max((@sway + motion * 0.2).length() / 4, 1)
   }
 
   place = @at else return
   if not @is_pressed { return }
   match @tool {
-    :thicken => tray.slab.clay.heap(place, @tool.radius, 0.16)
-    :thin => tray.slab.clay.heap(place, @tool.radius, -0.2)
+    :thicken => tray.heap(place, @tool.radius, 0.16)
+    :thin => tray.heap(place, @tool.radius, -0.2)
     :dryer => blow_dry(edit tray, place)
     :comb | :shake => {}
   }
@@ -79,6 +79,6 @@ pub fn Hand.step(edit self, edit tray: Tray) {
 fn blow_dry(edit tray: Tray, place: Vec2) {
   for cell in grid.cells_near(place, Tool.dryer.radius) {
     nearness = smoothstep(Tool.dryer.radius, 0, (grid.center(cell) - place).length())
-    tray.slab.warm(cell, nearness * 0.004)
+    tray.warm(cell, nearness * 0.004)
   }
 }

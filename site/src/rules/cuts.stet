@@ -15,8 +15,13 @@ pub type Way = left | right | up | down
 
 pub fn top_left(cell: Cell) -> Corner { cell + cell / columns }
 
+pub fn column_and_row(corner: Corner) -> (Int, Int) {
+  (corner % corners_across, corner / corners_across)
+}
+
 pub fn place_of(corner: Corner) -> Vec2 {
-  vec2(F32(corner % corners_across), F32(corner / corners_across))
+  (column, row) = column_and_row(corner)
+  vec2(F32(column), F32(row))
 }
 
 pub fn is_on_rim(corner: Corner) -> Bool {

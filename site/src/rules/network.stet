@@ -24,6 +24,10 @@ pub type Network {
   claim every id, arm in @arms {
     every corner in arm.trail { @crack_at[corner] == id / 2 and not is_on_rim(corner) }
   }
+  // A corner counts as cracked only if an arm has passed through it.
+  claim every corner: Corner {
+    @crack_at[corner] is none or any arm in @arms { arm.trail.has(corner) }
+  }
   // Nothing is cut at a corner that no crack has reached.
   claim every corner: Corner {
     @crack_at[corner] is not none or is_on_rim(corner) or @cuts.is_intact(corner)
@@ -76,13 +80,16 @@ pub fn Network.extend(edit self, id: ArmId, way: Way) {
     }
   }
 
+  claim if arm.ending is not none { identical(self, old self) }
+  claim every other, before in old @arms { other == id or @arms[other] == before }
+  claim @arms.size == (old @arms).size
+  claim @crack_at == (old @crack_at).with_item_at(@arms[id].tip(), id / 2)
+
+  // It makes one cut, and only goes on if that leads into unbroken clay or was there already.
   claim if arm.ending is none { @cuts.adds_cut(old @cuts, arm.tip(), way) }
   claim if @arms[id].ending is none {
     (old self).is_unbroken(goal) or not (old @cuts).is_whole(arm.tip(), way)
   }
-
-  claim if arm.ending is not none { identical(self, old self) }
-  claim every other, before in old @arms { other == id or @arms[other] == before }
 
   if @arms[id].ending is not none { return }
   tip = @arms[id].tip()

@@ -19,6 +19,8 @@ pub fn extend(edit network: Network, edit plates: Plates, arm: ArmId, way: Way) 
   require arm < network.arms.size and network.arms[arm].ending is none
   proved require plates_are_pieces(plates, network.cuts)
   claim plates_are_pieces(plates, network.cuts)
+  claim network.arms.size == (old network).arms.size
+  claim network.crack_at == (old network).crack_at.with_item_at(network.arms[arm].tip(), arm / 2)
 
   spec earlier = network.cuts
   tip = network.arms[arm].tip()

@@ -18,16 +18,15 @@ fn any_heading(edit rng: Rng) -> Vec2 { direction(F32(rng.float()) * math.tau) }
 
 pub fn worked(work: Work, seed: Int) -> Tray {
   var tray = Tray(seed), rng = random.new(seed)
-  edit clay = tray.slab.clay
-  if work is :thin | :thin_and_shaken { clay.heap(grid.size / 2, 900, -99) }
-  if work is :thick { clay.heap(grid.size / 2, 900, 99) }
-  if work is :shaken | :thin_and_shaken { clay.shake(any_heading(edit rng) * 90) }
-  if work is :combed { clay.comb(grid.size / 2, 900, any_heading(edit rng) * 9) }
+  if work is :thin | :thin_and_shaken { tray.heap(grid.size / 2, 900, -99) }
+  if work is :thick { tray.heap(grid.size / 2, 900, 99) }
+  if work is :shaken | :thin_and_shaken { tray.shake(any_heading(edit rng) * 90) }
+  if work is :combed { tray.comb(grid.size / 2, 900, any_heading(edit rng) * 9) }
   if work is :scribbled {
     for _ in 0..16 {
       (start, motion) = (anywhere(edit rng), any_heading(edit rng) * 3)
-      for k in 0..30 { clay.comb(start + motion * F32(k), 14, motion) }
-      clay.heap(start, 30, F32(rng.normal()) * 5)
+      for k in 0..30 { tray.comb(start + motion * F32(k), 14, motion) }
+      tray.heap(start, 30, F32(rng.normal()) * 5)
     }
   }
 

@@ -3,7 +3,8 @@ import random { Rng }
 import shading { Vec2, exp, vec2 }
 import ./axis { Axis }
 import ./clay { Clay }
-import ./grid { Cell, cell_count }
+import ./cuts { Corner }
+import ./grid { Cell, cell_count, columns, rows }
 import ./grip { Grip }
 import ./plates { PlateId, Plates }
 import ./stress { Share, Stress, whole_share }
@@ -12,7 +13,10 @@ import ./stress { Share, Stress, whole_share }
 pub const least_strength: F32 = 100_000
 
 // The strength of a cell where no crack can start, as there's one beside it already.
-const unbreakable = 1_000_000_000
+pub const unbreakable = 1_000_000_000
+
+// No crack starts within this many millimeters of another, or of the rim.
+const clearance = 2
 
 // What a millimeter of crack costs, for each millimeter of the clay's depth.
 const toughness: F32 = 0.9 * least_strength
@@ -24,19 +28,34 @@ const reach_per_depth: F32 = 7
 // overlap, so that the grid leaves no mark on the stress.
 const strip_half_width: F32 = 2
 
+pub spec fn is_within_2_mm_of_rim(cell: Int) -> Bool {
+  not (2 <= cell % columns < columns - 2 and 2 <= cell / columns < rows - 2)
+}
+
+// Whether all of a cell is within 2 mm of a corner, both across the tray and down it.
+pub spec fn is_within_2_mm(cell: Cell, corner: Corner) -> Bool {
+  -2 <= cell % columns - corner % (columns + 1) < 2
+    and -2 <= cell / columns - corner / (columns + 1) < 2
+}
+
 pub type Slab {
   pub clay: Clay,
   pub readonly stress: Stress,
   grips: List<Grip>,
   pub readonly strengths: List<Size>,
-}
+} where strengths.size == cell_count
+  claim every strength in @strengths { 100_000 <= strength <= 120_000 or strength == unbreakable }
 
 pub fn Slab.new(edit rng: Rng) -> Slab {
+  claim every cell: Cell {
+    (result.strengths[cell] == unbreakable) == is_within_2_mm_of_rim(cell)
+  }
+
   Slab {
     clay: Clay(rng.below(1_000_000)),
     stress: Stress(),
     grips: List.filled_by(cell_count, cell => grip_in_tray(grid.center(cell))),
-    strengths: List.filled_by(cell_count, cell => random_strength(grid.center(cell), edit rng)),
+    strengths: random_strengths(edit rng),
   }
 }
 
@@ -46,10 +65,35 @@ fn grip_in_tray(place: Vec2) -> Grip {
   Grip {}.loosened(vec2(0, 1), 1 - freed.x, 1).loosened(vec2(1, 0), 1 - freed.y, 1)
 }
 
+fn random_strengths(edit rng: Rng) -> List<Size> {
+  claim result.size == cell_count and is_fresh(result)
+
+  var strengths = List<Size>()
+  for cell in 0..cell_count {
+    invariant strengths.size == cell and is_fresh(strengths)
+
+    (column, row) = (cell % columns, cell / columns)
+    to_rim = min(min(column, columns - 1 - column), min(row, rows - 1 - row))
+    strengths.push(if to_rim < clearance { unbreakable } else { random_strength(edit rng) })
+  }
+
+  strengths
+}
+
+spec fn is_fresh(strengths: [Size]) -> Bool {
+  every cell, strength in strengths {
+    if is_within_2_mm_of_rim(cell) {
+      strength == unbreakable
+    } else {
+      100_000 <= strength <= 120_000
+    }
+  }
+}
+
 // Most of the clay is sound, and a few cells have flaws.
-fn random_strength(place: Vec2, edit rng: Rng) -> Size {
-  to_rim = grid.distances_to_rim(place)
-  if min(to_rim.x, to_rim.y) < 2 { return unbreakable }
+fn random_strength(edit rng: Rng) -> Size {
+  claim 100_000 <= result <= 120_000
+
   (least_strength * (1 + 0.2 * F32(rng.float()).sqrt())).to_int_clamped(0, unbreakable)
 }
 
@@ -63,8 +107,27 @@ pub fn Slab.warm(edit self, cell: Cell, heat: F32) {
 
 pub fn Slab.breaking_point(self) -> Cell? { @stress.most_overloaded(@strengths) }
 
-pub fn Slab.forbid_cracks_near(edit self, place: Vec2) {
-  for cell in grid.cells_near(place, 2.2) { @strengths[cell] = unbreakable }
+pub fn Slab.forbid_cracks_near(edit self, corner: Corner) {
+  claim every cell: Cell {
+    @strengths[cell]
+      == if is_within_2_mm(cell, corner) { unbreakable } else { (old @strengths)[cell] }
+  }
+
+  (x, y) = cuts.column_and_row(corner)
+  for row in max(y - clearance, 0)..min(y + clearance, rows) {
+    invariant @strengths.size == cell_count
+    invariant every cell: Cell {
+      @strengths[cell]
+        == if is_within_2_mm(cell, corner) and cell / columns < row {
+          unbreakable
+        } else {
+          (old @strengths)[cell]
+        }
+    }
+
+    (left, right) = (max(x - clearance, 0), min(x + clearance, columns))
+    @strengths[row * columns + left..row * columns + right].fill(unbreakable)
+  }
 }
 
 // The way that a crack would rather run here. Where the clay is held evenly, its grain decides.
@@ -89,6 +152,7 @@ pub fn Slab.pay_for_crack(
   plates: Plates,
   plate: PlateId,
 ) -> Bool {
+  claim @strengths == old @strengths
   claim if result { @stress.spent > old @stress.spent } else { identical(self, old self) }
 
   // Paste that hasn't set just flows, however stressed the clay is on either side.

@@ -2,13 +2,13 @@
 import random { Rng }
 import shading { Vec2, clamp, direction, vec2 }
 import ./axis
-import ./cuts { Corner }
-import ./grid { cell_count }
+import ./cuts { Corner, Way }
+import ./grid { Cell, cell_count }
 import ./network { ArmId, Network }
 import ./parting
 import ./path { Path, Point, Stall }
 import ./plates { Plates }
-import ./slab { Slab }
+import ./slab { Slab, is_within_2_mm, is_within_2_mm_of_rim, unbreakable }
 
 pub const ticks_per_second = 60
 
@@ -21,7 +21,7 @@ const bands = 8
 // Each of the network's arms has the path with the same number. `growing` lists those that haven't
 // ended.
 pub type Tray {
-  pub slab: Slab,
+  pub readonly slab: Slab,
   pub readonly plates: Plates,
   pub readonly network: Network,
   pub readonly paths: List<Path> = [],
@@ -31,12 +31,35 @@ pub type Tray {
   rng: Rng,
 }
   claim parting.plates_are_pieces(@plates, @network.cuts)
+  // The only clay that's too strong to start a crack is within 2 mm of one, or of the rim.
+  claim every cell: Cell {
+    (@slab.strengths[cell] == unbreakable) == is_by_an_edge(@network, cell)
+  }
+
+spec fn is_by_an_edge(network: Network, cell: Cell) -> Bool {
+  is_within_2_mm_of_rim(cell) or any corner: Corner {
+    network.crack_at[corner] is not none and is_within_2_mm(cell, corner)
+  }
+}
 
 pub fn Tray.new(seed: Int) -> Tray {
   var rng = random.new(seed)
   slab = Slab(edit rng)
   Tray { slab, plates: Plates(), network: Network(), rng }
 }
+
+// These four are all that a tool can do to the slab.
+pub fn Tray.comb(edit self, place: Vec2, radius: F32, motion: Vec2) {
+  @slab.clay.comb(place, radius, motion)
+}
+
+pub fn Tray.shake(edit self, motion: Vec2) { @slab.clay.shake(motion) }
+
+pub fn Tray.heap(edit self, place: Vec2, radius: F32, height: F32) {
+  @slab.clay.heap(place, radius, height)
+}
+
+pub fn Tray.warm(edit self, cell: Cell, heat: F32) { @slab.warm(cell, heat) }
 
 pub fn Tray.step(edit self, is_sunny: Bool) {
   // A crack only moves when the latest payment went through.
@@ -71,7 +94,7 @@ fn Tray.start_crack(edit self) {
 
 fn Tray.open_crack(edit self, corner: Corner, heading: Vec2) {
   @network.start(corner)
-  @slab.forbid_cracks_near(cuts.place_of(corner))
+  @slab.forbid_cracks_near(corner)
   for outward in [heading, heading * -1] {
     @growing.push(@paths.size)
     @paths.push(Path { points: [@point_at(cuts.place_of(corner))], heading: outward })
@@ -135,9 +158,13 @@ fn Tray.advance(edit self, arm: ArmId, heading: Vec2) {
 fn Tray.cut_along(edit self, arm: ArmId, from: Vec2, to: Vec2) {
   while @network.arms[arm].ending is none {
     way = path.way_to_follow(@network.arms[arm].tip(), from, to) else return
-    parting.extend(edit @network, edit @plates, arm, way)
-    @slab.forbid_cracks_near(cuts.place_of(@network.arms[arm].tip()))
+    @cut(arm, way)
   }
+}
+
+fn Tray.cut(edit self, arm: ArmId, way: Way) {
+  parting.extend(edit @network, edit @plates, arm, way)
+  @slab.forbid_cracks_near(@network.arms[arm].tip())
 }
 
 // Where an arm that was making for `goal` joins the rim, or the line of the crack that it has met.

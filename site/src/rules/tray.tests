@@ -7,7 +7,7 @@ fn Tray.bake(edit self, seconds: Int) {
 }
 
 fn Tray.warm_all(edit self, heat: F32) {
-  for cell in 0..cell_count { @slab.warm(cell, heat) }
+  for cell in 0..cell_count { @warm(cell, heat) }
 }
 
 // A tray with scribbled strokes, heaps and hollows, as a visitor might leave it.
@@ -16,8 +16,8 @@ fn scribbled(seed: Int) -> Tray {
   for _ in 0..seed % 4 * 8 {
     start = vec2(F32(rng.float()), F32(rng.float())) * grid.size
     motion = direction(F32(rng.float()) * math.tau) * 3
-    for k in 0..30 { tray.slab.clay.comb(start + motion * F32(k), 14, motion) }
-    tray.slab.clay.heap(start, 30, F32(rng.normal()) * 5)
+    for k in 0..30 { tray.comb(start + motion * F32(k), 14, motion) }
+    tray.heap(start, 30, F32(rng.normal()) * 5)
   }
 
   tray
@@ -92,8 +92,8 @@ test "cracks run along combing and across shaking, at any angle" {
   set_time_limit(2m)
   heading = direction(F32(each(0.0, 0.5, 2.3)))
   var plain = Tray(1), combed = Tray(1), shaken = Tray(1)
-  combed.slab.clay.comb(grid.size / 2, 900, heading * 9)
-  shaken.slab.clay.shake(heading * 90)
+  combed.comb(grid.size / 2, 900, heading * 9)
+  shaken.shake(heading * 90)
   plain.bake(50)
   combed.bake(50)
   shaken.bake(50)
@@ -147,8 +147,8 @@ test "over their last two strides, fewer cracks meet squarely the more grain the
 test "thick clay breaks into larger plates" {
   (thick, thin) = (vec2(70, 88), vec2(218, 88))
   var tray = Tray(3)
-  tray.slab.clay.heap(thick, 70, 30)
-  tray.slab.clay.heap(thin, 70, -30)
+  tray.heap(thick, 70, 30)
+  tray.heap(thin, 70, -30)
   tray.bake(70)
   [few, many] = [thick, thin].map(place => {
     Set.of(grid.cells_near(place, 45).map(cell => tray.plates.owners[cell])).size
@@ -169,9 +169,29 @@ test "each crack starts at the cell that's most overloaded" {
   }
 }
 
+test "a crack can start just over 2 mm from the rim or from another, and no nearer" {
+  (edge, away) = each(
+    (vec2(0, 40.5), vec2(1, 0)),
+    (vec2(288, 40.5), vec2(-1, 0)),
+    (vec2(40.5, 0), vec2(0, 1)),
+    (vec2(40.5, 176), vec2(0, -1)),
+    (vec2(40.5, 80), vec2(0, 1)),
+    (vec2(40.5, 80), vec2(0, -1)),
+  )
+
+  var tray = Tray(4)
+  tray.open_crack(cuts.top_left(grid.cell_at(vec2(100, 80))), vec2(-1, 0))
+  tray.run_straight(0)
+  distance = F32(each(0.5, 1.5, 2.5))
+  tray.warm(grid.cell_at(edge + away * distance), 2)
+  expect tray.slab.stress.built > 120_000
+  tray.step(false)
+  expect tray.paths.size / 2 == if distance > 2 { 2 } else { 1 }
+}
+
 test "a crack waits at the edge of wet clay, and goes on once that has dried" {
   var tray = Tray(5)
-  for cell in grid.cells_near(grid.size / 2, 30) { tray.slab.warm(cell, 0.4) }
+  for cell in grid.cells_near(grid.size / 2, 30) { tray.warm(cell, 0.4) }
   for _ in 0..600 { tray.step(false) }
   expect tray.paths.all(arm => (arm.tip() - grid.size / 2).length() < 33)
   expect (tray.paths[0].tip() - grid.size / 2).length() > 25 and tray.growing.has(0)
@@ -185,7 +205,7 @@ test "a crack in set clay halts for want of stress, and goes on once there's eno
   // This much heat sets all of the clay, and leaves it a fifth of the stress that would break it.
   var tray = samples.worked(:thin, 5)
   tray.warm_all(0.0893)
-  for cell in grid.cells_near(grid.size / 2, 30) { tray.slab.warm(cell, 0.2) }
+  for cell in grid.cells_near(grid.size / 2, 30) { tray.warm(cell, 0.2) }
   for _ in 0..600 { tray.step(false) }
   halted = copy tray.paths
   expect halted.all(arm => (arm.tip() - grid.size / 2).length() < 36)
@@ -228,9 +248,7 @@ test "a crack whose waiting tip was met goes on at the cost of the plate ahead, 
 
 test "the first crack runs down a lone stroke" {
   var tray = Tray(6)
-  for k in 0..100 {
-    tray.slab.clay.comb(vec2(44 + 2 * F32(k), 60), 15, vec2(2, 0))
-  }
+  for k in 0..100 { tray.comb(vec2(44 + 2 * F32(k), 60), 15, vec2(2, 0)) }
 
   tray.bake(14)
   points = tray.paths[0].points + tray.paths[1].points
