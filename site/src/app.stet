@@ -4,7 +4,15 @@ import shading { vec2 }
 import ./exhibit
 import ./framing { Framing }
 import ./panel { Panel }
+import ./rules/network { Network }
+import ./rules/stress { Stress }
+import ./rules/tray { Tray }
 import ./words
+
+// Nothing on the page gets around the claims of Tray.step.
+claim never uses Network.start except [Tray.step]
+claim never uses Network.extend except [Tray.step]
+claim never uses Stress.pay except [Tray.step]
 
 // Only the first finger that's down holds the tool, or the comb would leap between fingers.
 var held_by: Int? = none

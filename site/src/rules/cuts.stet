@@ -13,7 +13,11 @@ pub type Corner = Int where 0 <= it < corner_count
 
 pub type Way = left | right | up | down
 
-pub fn top_left(cell: Cell) -> Corner { cell + cell / columns }
+pub fn top_left(cell: Cell) -> Corner {
+  claim column_and_row(result) == (cell % columns, cell / columns)
+
+  cell + cell / columns
+}
 
 pub fn column_and_row(corner: Corner) -> (Int, Int) {
   (corner % corners_across, corner / corners_across)

@@ -105,6 +105,12 @@ pub fn Slab.warm(edit self, cell: Cell, heat: F32) {
   @stress.build(cell, load.to_int_clamped(0, unbreakable))
 }
 
+pub spec fn Slab.overload(self, cell: Cell) -> Int { @stress.stored[cell] - @strengths[cell] }
+
+pub spec fn Slab.is_most_overloaded(self, cell: Cell) -> Bool {
+  @overload(cell) > 0 and every other: Cell { @overload(other) <= @overload(cell) }
+}
+
 pub fn Slab.breaking_point(self) -> Cell? { @stress.most_overloaded(@strengths) }
 
 pub fn Slab.forbid_cracks_near(edit self, corner: Corner) {

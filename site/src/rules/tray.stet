@@ -4,7 +4,7 @@ import shading { Vec2, clamp, direction, vec2 }
 import ./axis
 import ./cuts { Corner, Way }
 import ./grid { Cell, cell_count }
-import ./network { ArmId, Network }
+import ./network { Arm, ArmId, Network }
 import ./parting
 import ./path { Path, Point, Stall }
 import ./plates { Plates }
@@ -35,6 +35,8 @@ pub type Tray {
   claim every cell: Cell {
     (@slab.strengths[cell] == unbreakable) == is_by_an_edge(@network, cell)
   }
+  // The pause between two looks for a new crack is never much over a second.
+  claim @next_break <= @tick + 62
 
 spec fn is_by_an_edge(network: Network, cell: Cell) -> Bool {
   is_within_2_mm_of_rim(cell) or any corner: Corner {
@@ -65,6 +67,17 @@ pub fn Tray.step(edit self, is_sunny: Bool) {
   // A crack only moves when the latest payment went through.
   claim before Network.extend { last Slab.pay_for_crack returned true }
 
+  // One only starts at a corner of the cell whose stress most exceeds its strength just then.
+  claim never uses Network.start except [Tray.open_crack]
+  claim before Tray.open_crack(tray, corner, _) {
+    any cell: Cell {
+      corner == cuts.top_left(cell) and tray.slab.is_most_overloaded(cell)
+    }
+  }
+
+  claim if @tick >= old @next_break { Tray.start_crack called }
+  claim @tick == old @tick + 1
+
   @tick += 1
   if is_sunny { @shine() }
   if @tick >= @next_break { @start_crack() }
@@ -81,6 +94,11 @@ fn Tray.shine(edit self) {
 }
 
 fn Tray.start_crack(edit self) {
+  // Overloaded clay does crack.
+  claim if any cell: Cell { (old @slab).overload(cell) > 0 } {
+    @network.arms.size == (old @network).arms.size + 2
+  }
+
   // The pause gives each crack time to relieve the clay around it. Early ones have farther to go.
   @next_break = @tick + 2 + 240 / (@paths.size + 4)
   cell = @slab.breaking_point() else {
@@ -93,6 +111,8 @@ fn Tray.start_crack(edit self) {
 }
 
 fn Tray.open_crack(edit self, corner: Corner, heading: Vec2) {
+  claim @network.arms == (old @network).arms + [Arm { trail: [corner] }, Arm { trail: [corner] }]
+
   @network.start(corner)
   @slab.forbid_cracks_near(corner)
   for outward in [heading, heading * -1] {
