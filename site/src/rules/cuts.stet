@@ -53,8 +53,15 @@ pub fn cells_beside(corner: Corner, way: Way) -> (Cell, Cell) {
   (cell, if way is :left | :right { cell - columns } else { cell - 1 })
 }
 
+pub spec fn touches(cell: Cell, corner: Corner) -> Bool {
+  (column, row) = column_and_row(corner)
+  column - 1 <= cell % columns <= column and row - 1 <= cell / columns <= row
+}
+
 // Of the four cells around a corner, the one that a heading points into.
 pub fn cell_ahead(corner: Corner, heading: Vec2) -> Cell {
+  claim touches(result, corner)
+
   (below, above) = cells_beside(corner, if heading.x < 0 { :left } else { :right })
   if heading.y < 0 { above } else { below }
 }

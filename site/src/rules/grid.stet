@@ -41,6 +41,8 @@ pub fn cells_near(place: Vec2, radius: F32) -> List<Cell> {
 // The cells of a strip that lies across a heading, in order. It goes `half_width` ahead of a place
 // and behind it, and at least `reach` to each side.
 pub fn cells_across(place: Vec2, heading: Vec2, reach: F32, half_width: F32) -> List<Cell> {
+  claim every cell in result { distance_ahead(cell, place, heading).abs() < half_width }
+
   extent = vec2(heading.y, heading.x).abs() * reach + half_width
   var cells = List<Cell>()
   for row in row_at(place.y - extent.y)..=row_at(place.y + extent.y) {
@@ -51,6 +53,10 @@ pub fn cells_across(place: Vec2, heading: Vec2, reach: F32, half_width: F32) -> 
   }
 
   cells
+}
+
+pub spec fn distance_ahead(cell: Cell, place: Vec2, heading: Vec2) -> F32 {
+  (center(cell).x - place.x) * heading.x + (center(cell).y - place.y) * heading.y
 }
 
 fn column_at(x: F32) -> Int { x.to_int_clamped(0, columns - 1) }

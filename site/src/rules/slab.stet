@@ -161,6 +161,18 @@ pub fn Slab.pay_for_crack(
   claim @strengths == old @strengths
   claim if result { @stress.spent > old @stress.spent } else { identical(self, old self) }
 
+  // It takes the full price, and only from clay in that plate that's abreast of the place.
+  spec under = grid.cell_at(place)
+  claim if result {
+    @stress.spent >= old @stress.spent + price((old self).section(under, heading))
+      and not (old @clay).is_workable(under)
+  }
+
+  claim every payer: Cell {
+    @stress.stored[payer] == (old @stress).stored[payer]
+      or (plates.owners[payer] == plate and grid.distance_ahead(payer, place, heading).abs() < 2)
+  }
+
   // Paste that hasn't set just flows, however stressed the clay is on either side.
   cell = grid.cell_at(place)
   if @clay.is_workable(cell) { return false }
@@ -181,6 +193,10 @@ fn Slab.grips_after_crack(
   plates: Plates,
   plate: PlateId,
 ) -> List<(Cell, Grip)> {
+  claim every (cell, _) in result {
+    plates.owners[cell] == plate and grid.distance_ahead(cell, place, heading).abs() < 2
+  }
+
   var loosened = List<(Cell, Grip)>()
   for cell in grid.cells_across(place, heading, reach, strip_half_width) {
     if plates.owners[cell] != plate { continue }

@@ -38,12 +38,19 @@ pub fn Stress.pay(edit self, shares: [Share], cost: Int) -> Bool {
   claim result == (shares.sum(share => worth(old @stored, share)) >= cost)
   claim if result { @stored.sum() <= (old @stored).sum() - cost } else { identical(self, old self) }
   claim @built == old @built
+  claim every cell: Cell {
+    @stored[cell] == (old @stored)[cell] or any share in shares { share.cell == cell }
+  }
 
   if shares.sum(share => worth(@stored, share)) < cost { return false }
   for done, share in shares {
     invariant @spent == old @spent + shares[..done].sum(paid => worth(old @stored, paid))
     invariant every cell in 0..cell_count {
       if done == 0 or cell > shares[done - 1].cell { @stored[cell] == (old @stored)[cell] }
+    }
+
+    invariant every cell: Cell {
+      @stored[cell] == (old @stored)[cell] or any paid in shares { paid.cell == cell }
     }
 
     amount = worth(@stored, share)

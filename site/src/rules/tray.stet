@@ -66,6 +66,8 @@ pub fn Tray.warm(edit self, cell: Cell, heat: F32) { @slab.warm(cell, heat) }
 pub fn Tray.step(edit self, is_sunny: Bool) {
   // A crack only moves when the latest payment went through.
   claim before Network.extend { last Slab.pay_for_crack returned true }
+  claim never uses Tray.advance except [Tray.grow]
+  claim never uses Slab.pay_for_crack except [Tray.grow]
 
   // One only starts at a corner of the cell whose stress most exceeds its strength just then.
   claim never uses Network.start except [Tray.open_crack]
@@ -128,9 +130,22 @@ fn Tray.is_ready(self, arm: ArmId) -> Bool {
 }
 
 fn Tray.grow(edit self, arm: ArmId) {
-  // One payment buys one stride.
-  claim before Tray.advance { last Slab.pay_for_crack returned true }
+  // One payment buys one stride, from the place and in the heading that were paid for.
+  claim before Tray.advance(tray, moved, taken) {
+    last Slab.pay_for_crack(_, place, paid_for, _, _) returned true
+      and moved == arm
+      and identical(place, tray.paths[arm].tip())
+      and identical(paid_for, taken)
+  }
+
   claim Tray.advance.calls.size <= 1
+
+  // The plate that pays is one that touches the arm's tip.
+  claim before Slab.pay_for_crack(_, _, _, plates, payer) {
+    plates == old @plates and any cell: Cell {
+      cuts.touches(cell, (old @network).arms[arm].tip()) and plates.owners[cell] == payer
+    }
+  }
 
   heading = @steer(arm)
 
