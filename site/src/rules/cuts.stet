@@ -134,7 +134,6 @@ pub fn Cuts.new() -> Cuts {
     every other: Cell { result.in_one_piece(one, other) }
   } by {
     joined_to_first(result, one)
-    joined_to_first(result, other)
   }
 
   Cuts {
@@ -178,7 +177,6 @@ pub fn Cuts.piece_apart(self, start: Cell, other: Cell) -> List<Bool>? {
     if is_reached[cell] { continue }
     is_reached[cell] = true
     corner = top_left(cell)
-    proof neighbors(self, start, cell)
     if not @downward[corner] { waiting.push(cell - 1) }
     if not @downward[corner + 1] { waiting.push(cell + 1) }
     if not @rightward[corner] { waiting.push(cell - columns) }

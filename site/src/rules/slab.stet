@@ -70,8 +70,6 @@ fn random_strengths(edit rng: Rng) -> List<Size> {
 
   var strengths = List<Size>()
   for cell in 0..cell_count {
-    invariant strengths.size == cell and is_fresh(strengths)
-
     (column, row) = (cell % columns, cell / columns)
     to_rim = min(min(column, columns - 1 - column), min(row, rows - 1 - row))
     strengths.push(if to_rim < clearance { unbreakable } else { random_strength(edit rng) })
@@ -121,16 +119,6 @@ pub fn Slab.forbid_cracks_near(edit self, corner: Corner) {
 
   (x, y) = cuts.column_and_row(corner)
   for row in max(y - clearance, 0)..min(y + clearance, rows) {
-    invariant @strengths.size == cell_count
-    invariant every cell: Cell {
-      @strengths[cell]
-        == if is_within_2_mm(cell, corner) and cell / columns < row {
-          unbreakable
-        } else {
-          (old @strengths)[cell]
-        }
-    }
-
     (left, right) = (max(x - clearance, 0), min(x + clearance, columns))
     @strengths[row * columns + left..row * columns + right].fill(unbreakable)
   }

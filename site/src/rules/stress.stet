@@ -49,10 +49,6 @@ pub fn Stress.pay(edit self, shares: [Share], cost: Int) -> Bool {
       if done == 0 or cell > shares[done - 1].cell { @stored[cell] == (old @stored)[cell] }
     }
 
-    invariant every cell: Cell {
-      @stored[cell] == (old @stored)[cell] or any paid in shares { paid.cell == cell }
-    }
-
     amount = worth(@stored, share)
     @stored[share.cell] -= amount
     @spent += amount

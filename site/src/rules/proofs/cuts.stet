@@ -1,22 +1,6 @@
 // What one more cut does to the pieces of the clay.
 part of cuts
 
-// The four sides that the flood looks at are the only ways out of a cell.
-proof fn neighbors(cuts: Cuts, start: Cell, cell: Cell) {
-  spec corner = top_left(cell)
-  claim every next: Cell {
-    cuts.joins(cell, next)
-      == ((next == cell - 1 and not cuts.downward[corner])
-        or (next == cell + 1 and not cuts.downward[corner + 1])
-        or (next == cell - columns and not cuts.rightward[corner])
-        or (next == cell + columns and not cuts.rightward[corner + corners_across]))
-  }
-
-  claim every next: Cell {
-    if cuts.in_one_piece(start, cell) and cuts.joins(cell, next) { cuts.in_one_piece(start, next) }
-  }
-}
-
 // A cut touches only the two corners at its ends.
 pub proof fn cut_spares_other_corners(earlier: Cuts, later: Cuts, corner: Corner, way: Way) {
   require not is_on_rim(corner) and later.adds_cut(earlier, corner, way)
@@ -32,10 +16,6 @@ pub proof fn clay_joins_around_tip(earlier: Cuts, later: Cuts, corner: Corner, w
   require not is_on_rim(corner) and later.adds_cut(earlier, corner, way)
   require earlier.is_intact(next_corner(corner, way))
   claim later.in_one_piece(cells_beside(corner, way).0, cells_beside(corner, way).1)
-
-  tip = next_corner(corner, way)
-  prove earlier.is_whole(tip, :left) and earlier.is_whole(tip, :right)
-  prove earlier.is_whole(tip, :up) and earlier.is_whole(tip, :down)
 }
 
 // A cut frees nothing if it was there already, or if its two sides are still in one piece.
@@ -48,8 +28,6 @@ pub proof fn cut_frees_nothing(earlier: Cuts, later: Cuts, corner: Corner, way: 
       later.in_one_piece(one, other) == earlier.in_one_piece(one, other)
     }
   }
-
-  prove every part: List<Bool> { later.is_loose(part) == earlier.is_loose(part) }
 }
 
 // Otherwise it frees the piece on one side, and parts no other cells.
@@ -72,10 +50,6 @@ pub proof fn cut_frees_one_piece(
     == (earlier.in_one_piece(one, other) and piece[one] == piece[other])
 
   (inside, outside) = cells_beside(corner, way)
-  prove piece[inside]
-  prove every part: List<Bool> {
-    if earlier.is_loose(part) { later.is_loose(part) }
-  }
 
   prove every part: List<Bool> {
     if later.is_loose(part) and earlier.in_one_piece(one, other) and piece[one] == piece[other] {
@@ -86,7 +60,6 @@ pub proof fn cut_frees_one_piece(
     mended =
       range_list(0, cell_count).map(cell => if piece[cell] { part[outside] } else { part[cell] })
     prove earlier.is_loose(mended)
-    prove mended[one] == mended[other]
   }
 }
 
