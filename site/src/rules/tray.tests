@@ -74,6 +74,20 @@ test "a crack stops at a stride that left its own corners to reach a meeting" {
   for seed in [6, 12] { expect_sound(samples.dried(:combed, :sun, seed)) }
 }
 
+test "an arm that comes around in a loop ends on its own line, and frees the clay inside" {
+  (radius, hand) = (F32(each(4, 9, 30)), F32(each(1, -1)))
+  var tray = Tray(1)
+  tray.open_crack(cuts.top_left(grid.cell_at(grid.size / 2)), direction(F32(each(0..6))))
+  while tray.network.arms[0].ending is none {
+    tray.advance(0, tray.paths[0].heading.rotate(direction(hand / radius)))
+  }
+
+  expect tray.plates.piece_count() == 2
+  inside = F32(min(tray.plates.all[1].area, tray.plates.all[2].area))
+  expect (inside / (math.pi * radius * radius) - 1).abs() < 0.1
+  expect_sound(tray)
+}
+
 // The part of the cracks' length that's within 25 degrees of a heading.
 fn part_along(tray: Tray, heading: Vec2) -> F32 {
   var aligned = 0, total = 0
