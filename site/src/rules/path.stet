@@ -32,21 +32,31 @@ pub fn nearest_between(from: Vec2, to: Vec2, goal: Vec2) -> Vec2 {
 // How far a stride gets before it runs into this path. That's `to` if it never does.
 pub fn Path.cut_short(self, from: Vec2, to: Vec2) -> Vec2 {
   var end = to
-  for k in 1..@points.size { end = @crossing(k, from, end) else end }
+  for k in 1..@points.size {
+    if @is_near(k, from) { end = @crossing(k, from, end) else end }
+  }
+
   end
 }
 
 // A stride that sets out from this path's very tip doesn't cross it.
 pub fn Path.last_stride_blocks(self, from: Vec2, to: Vec2) -> Bool {
-  @points.size > 1
-    and @crossing(@points.size - 1, from, to) is not none
+  last = @points.size - 1
+  last > 0
+    and @is_near(last, from)
+    and @crossing(last, from, to) is not none
     and (@tip() - from).length() > 0.001
+}
+
+// A quick test, which rules out nearly every stride in the tray.
+fn Path.is_near(self, k: Int, place: Vec2) -> Bool {
+  (@points[k].at.x - place.x).abs() <= 2 * longest_stride
+    and (@points[k].at.y - place.y).abs() <= 2 * longest_stride
 }
 
 // Where a stride runs into the one that brought this path to its point number `k`.
 fn Path.crossing(self, k: Int, from: Vec2, to: Vec2) -> Vec2? {
   (start, finish) = (@points[k - 1].at, @points[k].at)
-  if (start.x - from.x).abs() > 2 * longest_stride { return none }
   (before, after) = ((finish - start).cross(from - start), (finish - start).cross(to - start))
   is_in_the_way = (to - from).cross(start - from) * (to - from).cross(finish - from) <= 0
   if is_in_the_way and before * after < 0 { from.mix(to, before / (before - after)) } else { none }
