@@ -13,6 +13,9 @@ const rounding: F32 = 0.01
 pub fn expect_sound(tray: Tray) {
   expect crossings(tray) == 0
   expect_plates_match_cuts(tray)
+
+  // This is a thousandth of what it would take to start a crack beside another.
+  expect tray.slab.stress.stored.all(amount => amount < 1_000_000)
   for arm in 0..tray.paths.size {
     expect_short_strides(tray, arm)
     expect_line_follows_cuts(tray, arm)

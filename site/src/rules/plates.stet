@@ -55,6 +55,15 @@ pub fn Plates.split(edit self, place: Cell, is_marked: [Bool]) {
     }
   }
 
+  // Two cells that shared a plate still do, unless it was this one and only one of them is marked.
+  claim every one: Cell {
+    every other: Cell {
+      (@owners[one] == @owners[other])
+        == ((old @owners)[one] == (old @owners)[other]
+          and ((old @owners)[one] != (old @owners)[place] or is_marked[one] == is_marked[other]))
+    }
+  }
+
   parent = @owners[place]
   first = @all.size
   reassign(edit @owners, parent, first, is_marked)

@@ -44,7 +44,8 @@ pub type Slab {
   grips: List<Grip>,
   pub readonly strengths: List<Size>,
 } where strengths.size == cell_count
-  claim every strength in @strengths { 100_000 <= strength <= 120_000 or strength == unbreakable }
+  // The figures are written out, so that a slip in a constant is noticed.
+  claim every strength in @strengths { 100_000 <= strength <= 120_000 or strength == 1_000_000_000 }
 
 pub fn Slab.new(edit rng: Rng) -> Slab {
   claim every cell: Cell {

@@ -66,6 +66,7 @@ pub fn Tray.warm(edit self, cell: Cell, heat: F32) { @slab.warm(cell, heat) }
 pub fn Tray.step(edit self, is_sunny: Bool) {
   // A crack only moves when the latest payment went through.
   claim before Network.extend { last Slab.pay_for_crack returned true }
+  claim never uses Network.extend except [Tray.advance]
   claim never uses Tray.advance except [Tray.grow]
   claim never uses Slab.pay_for_crack except [Tray.grow]
 
@@ -77,7 +78,9 @@ pub fn Tray.step(edit self, is_sunny: Bool) {
     }
   }
 
+  // It looks for one as soon as the pause is over.
   claim if @tick >= old @next_break { Tray.start_crack called }
+  claim if @tick < old @next_break { @next_break == old @next_break }
   claim @tick == old @tick + 1
 
   @tick += 1
@@ -139,6 +142,7 @@ fn Tray.grow(edit self, arm: ArmId) {
   }
 
   claim Tray.advance.calls.size <= 1
+  claim before Network.extend(_, moved, _) { moved == arm }
 
   // The plate that pays is one that touches the arm's tip.
   claim before Slab.pay_for_crack(_, _, _, plates, payer) {
