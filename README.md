@@ -17,38 +17,75 @@ The page opens on a tour of five designs, until someone touches it. "Show me" br
     stet prove                # proves the claims
     stet test                 # runs the tests, some of which need Chromium
 
+## An open question
+
+SPEC.md has cracks follow the clay's memory, and also curve to meet squarely. In a strong grain they
+can't do both, and here the grain wins: in thin clay that was shaken hard, hardly any meeting is
+square. Should a crack's last turn beat the grain? The figures are under "Only tested", below.
+
 ## The rules
+
+The proofs are about the millimeter grid that cracks cut along, and about calls that return. They
+don't show that the world never panics or hangs. Those about when a crack may start or move trust
+the page's runtime not to do either itself.
 
 **A crack advances only where stored stress can pay for it.**
 - Proved: all the stress that drying has built is either still stored or was spent, and no cell's
-  is ever negative. A payment goes through just when the stress that's offered covers the cost, and
-  one that fails changes nothing. A crack only moves after a payment has gone through, and gets one
-  stride for each.
-- Only tested: that what's offered is the stress beside the crack, in its own plate, and that a
-  crack waits at wet clay and goes on once that has dried. The cost itself was tuned by eye.
+  is ever negative. A payment goes through just when the stress that's offered covers the price, and
+  one that fails changes nothing. A crack only moves after a payment at its own tip has gone
+  through, and gets one stride for each. A tip in wet clay can't pay. What pays is all in one plate,
+  which touches the tip, and is less than 2 mm ahead of the tip or behind it.
+- Only tested: that a stride is a millimeter, or under three if it ends an arm. That what pays is
+  near the crack on each side, and is the plate ahead where two touch the tip. That a crack halts at
+  wet clay or for want of stress, and goes on once the clay has dried further.
+- The price was tuned by eye, and tests hold it. In open clay a crack needs about a quarter of the
+  stress that would start one.
 
 **A crack stops when it meets another.**
-- Proved, on the millimeter grid that cracks cut along: an arm of a crack ends at any corner that
-  another crack has passed through, and never moves again. No two cracks pass through one corner.
-- Only tested: that the smooth lines which are drawn don't cross either.
+- Proved: an arm of a crack ends at any corner that another crack has passed through, and never
+  moves again. No two cracks pass through one corner.
+- Only tested: that the cracks' smooth lines keep to those corners and don't cross, and that an arm
+  which has ended reaches the line that it met, or a third that lay in its way. What's sent to be
+  drawn is within 0.05 mm of those lines.
 
 **New cracks start where stress most exceeds the clay's strength.**
-- Proved: the search finds a cell with the greatest excess, and finds none just when the clay holds
-  everywhere.
-- Only tested: that the crack is then started at that cell.
-- Cracks start one at a time, with a short pause between them. Clay within about 2 mm of a crack or
-  the rim counts as too strong to start one.
+- Proved: every crack starts at the top left corner of an overloaded cell, and no cell has a greater
+  excess just then. The tray looks at least every 62 ticks, which is about a second, and starts one
+  if any cell is overloaded.
+- Proved: the cells within 2 mm of the rim, or of a crack both across the tray and down it, are some
+  ten thousand times as strong as the rest. No others are, and none of those is more than a fifth
+  stronger than another.
+- Only tested: that drying never builds enough stress to break those strong cells. That a crack
+  doesn't start on another, or on the rim, is checked at run time.
+- Cracks start one at a time. Starting is free, so one that can't pay for its first stride is
+  counted before it can be seen.
 
 **The areas of a plate's children add up exactly to the parent's.**
 - Proved: they do, in whole square millimeters, and so do the three areas that are looked up for the
   caption. Every cell is in one unbroken plate, whose area is the number of its cells.
-- Only tested: that the plates are just the pieces that the cracks have cut apart, and none is empty.
+- Proved: two cells are in the same plate just when uncut clay joins them, and no plate is empty.
+  Each move of an arm cuts the one side that it runs along.
 
-These are only tested too: cracks run along combing and across shaking, thick clay makes larger
-plates, and in untouched clay nine cracks in ten meet within 15 degrees of square. A grain fights
-that last turn, so in scribbled trays it was measured at about three in four. Nothing about the
-picture is proved. Page tests look in it for the clay, the rim, the comb, grooves, ripples, mounds,
-cracks and each lens, and read the captions. It has only been run on Chromium's software GPU.
+## Only tested
+
+Cracks run along combing and across shaking, thick clay makes larger plates, and two pieces share a
+glaze just when they're of one family.
+
+The smooth lines are inspected in each kind of tray below, under the sun and under the dryer, and in
+the tour's designs, random visitors' trays and crowds of cracks that are steered at random. A test
+holds these figures in four trays of each kind, measured over an arm's last two strides.
+
+| Clay | Meetings within 15 degrees of square |
+|-|-|
+| Untouched, or thick all over | 90% or more |
+| Thin all over | 85% or more |
+| Scribbled with 16 strokes, heaps and hollows | 70% to 85% |
+| Combed all over, or shaken hard | 40% to 65% |
+| Thin all over, and shaken hard | 15% or less |
+
+Nothing about the picture is proved. Page tests look in it for the clay, the rim, the comb, grooves,
+ripples, mounds, cracks and each lens, and read the captions. It has only been run on Chromium's
+software GPU.
 
 ## The code
 
@@ -56,8 +93,9 @@ It's in site/src. The physics is a sketch of fracture and not an elastic solver:
 strip of clay on each side, mostly in the direction across itself, and the curves, the square
 meetings and the sizes of the plates all follow from that.
 
-- rules/ is the clay, and runs on the CPU. Start at tray.stet. Most of the claims are in
-  stress.stet, network.stet and plates.stet, which use only whole numbers.
+- rules/ is the clay, and runs on the CPU. Start at tray.stet. The claims in stress.stet,
+  network.stet and plates.stet are about one part each, and those in slab.stet, parting.stet and
+  tray.stet join them. inspection.tests has what's expected of any mosaic.
 - world.stet takes commands from the visitor or from tour.stet, and hand.stet has the tools.
 - draw/ has the shaders. Start at scene.stet.
 - app.stet, panel.stet and words.stet are the page, and exhibit.stet runs the world for it.
