@@ -158,6 +158,23 @@ test "over their last two strides, fewer cracks meet squarely the more grain the
   expect least <= 100 * slants.count(sine => sine < 0.26) / slants.size <= most
 }
 
+test "a crack that drifts toward another along a strong grain turns to meet it squarely" {
+  var tray = samples.worked(:thin, 5)
+  tray.shake(vec2(0, 90))
+  tray.warm_all(0.5)
+  tray.open_crack(cuts.top_left(grid.cell_at(vec2(100, 80))), direction(0.25))
+  tray.run_straight(0)
+  tray.open_crack(cuts.top_left(grid.cell_at(vec2(110, 90))), vec2(1, 0))
+  for _ in 0..60 {
+    if tray.network.arms[2].ending is none { tray.grow(2) }
+  }
+
+  points = tray.paths[2].points
+  sine =
+    slant(tray, 2, tray.paths[2].tip() - points[points.size - 3].at) else panic("they didn't meet")
+  expect sine < 0.5
+}
+
 test "thick clay breaks into larger plates" {
   (thick, thin) = (vec2(70, 88), vec2(218, 88))
   var tray = Tray(3)
