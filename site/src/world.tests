@@ -2,7 +2,7 @@ import random
 import shading { vec2 }
 import ./designs
 import ./rules/grid
-import ./rules/inspection { expect_sound }
+import ./rules/inspection { expect_sound, expect_square_meetings }
 import ./rules/tray { ticks_per_second }
 import ./words
 
@@ -75,7 +75,11 @@ test "the tour finishes a mosaic of each design, and then starts again" {
     world.run(1)
     is_dry = world.stage() == :dry
     if is_dry { expect world.report().pieces > 100 }
-    if is_dry and not was_dry { expect_sound(world.tray) }
+    if is_dry and not was_dry {
+      expect_sound(world.tray)
+      expect_square_meetings(world.tray)
+    }
+
     if was_dry and not is_dry { finished += 1 }
     was_dry = is_dry
   }
@@ -123,4 +127,5 @@ test "a visitor who does anything at any time still ends up with a mosaic" {
   world.run(70)
   expect world.stage() == :dry and world.report().pieces > 40
   expect_sound(world.tray)
+  expect_square_meetings(world.tray)
 }

@@ -120,3 +120,38 @@ fn ends_within(distance: F32, tray: Tray, arm: ArmId) -> Bool {
     is_within(distance, tip, line[..if met == arm { line.size - 1 } else { line.size }])
   })
 }
+
+// Nine in ten of the arms that run into a crack's side end within 30 degrees of square.
+pub fn expect_square_meetings(tray: Tray) {
+  slants = List.filled_by(tray.paths.size, arm => arm)
+    .filter(arm => not joins_end_to_end(tray, arm))
+    .filter_map(arm => slant(tray, arm, approach(tray, arm)))
+  expect slants.size > 100
+  expect 100 * slants.count(sine => sine < 0.5) / slants.size >= 90
+}
+
+// Whether an arm ended within 2.5 mm of where the other crack's tip was just then.
+fn joins_end_to_end(tray: Tray, arm: ArmId) -> Bool {
+  crack = tray.network.crack_at[tray.network.arms[arm].ending else return false] else return false
+  last = tray.paths[arm].points[tray.paths[arm].points.size - 1]
+  [2 * crack, 2 * crack + 1].any(met => {
+    tip = tray.paths[met].points.last_where(point => point.tick <= last.tick)
+      else panic("it was met before it started")
+    (tip.at - last.at).length() < 2.5
+  })
+}
+
+// An arm's last two strides.
+pub fn approach(tray: Tray, arm: ArmId) -> Vec2 {
+  points = tray.paths[arm].points
+  tray.paths[arm].tip() - points[max(points.size - 3, 0)].at
+}
+
+// How far from square an arm's ending is, as the sine of the angle. It's none at the rim.
+pub fn slant(tray: Tray, arm: ArmId, heading: Vec2) -> F32? {
+  crack = try tray.network.crack_at[try tray.network.arms[arm].ending]
+  met = tray.paths[2 * crack].points.reversed() + tray.paths[2 * crack + 1].points
+  nearby = met.filter(point => (point.at - tray.paths[arm].tip()).length() < 2)
+  span = (try nearby.last()).at - (try nearby.first()).at
+  (try span.normalize()).dot(try heading.normalize()).abs()
+}

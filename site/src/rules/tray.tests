@@ -1,5 +1,5 @@
 import math
-import ./inspection { expect_sound }
+import ./inspection { approach, expect_sound, expect_square_meetings, slant }
 import ./samples { Drying, Work }
 
 fn Tray.bake(edit self, seconds: Int) {
@@ -36,6 +36,7 @@ test "the mosaic is sound however the clay was worked, by the sun or the dryer" 
   tray = samples.dried(each(Work.all), each(Drying.all), each(0, 1))
   expect tray.plates.piece_count() > 40
   expect_sound(tray)
+  expect_square_meetings(tray)
 }
 
 // Cracks that pay nothing, and start, turn and wait by chance. They meet at odd angles and in tight
@@ -118,15 +119,6 @@ test "cracks run along combing and across shaking, at any angle" {
 
 fn arms_of(tray: Tray) -> List<ArmId> { List.filled_by(tray.paths.size, arm => arm) }
 
-// How far from square an arm's ending is, as the sine of the angle. It's none at the rim.
-fn slant(tray: Tray, arm: ArmId, approach: Vec2) -> F32? {
-  crack = try tray.network.crack_at[try tray.network.arms[arm].ending]
-  met = tray.paths[2 * crack].points.reversed() + tray.paths[2 * crack + 1].points
-  nearby = met.filter(point => (point.at - tray.paths[arm].tip()).length() < 2)
-  span = (try nearby.last()).at - (try nearby.first()).at
-  (try span.normalize()).dot(try approach.normalize()).abs()
-}
-
 test "nine cracks in ten meet another within 15 degrees of square" {
   var tray = Tray(2)
   tray.bake(50)
@@ -148,10 +140,7 @@ test "over their last two strides, fewer cracks meet squarely the more grain the
   set_time_limit(5m)
   work = each(Work.all)
   tray = samples.dried(work, each(Drying.all), each(2, 3))
-  slants = arms_of(tray).filter_map(arm => {
-    points = tray.paths[arm].points
-    slant(tray, arm, tray.paths[arm].tip() - points[max(points.size - 3, 0)].at)
-  })
+  slants = arms_of(tray).filter_map(arm => slant(tray, arm, approach(tray, arm)))
 
   (least, most) = percent_square(work)
   expect slants.size > 100
@@ -169,9 +158,7 @@ test "a crack that drifts toward another along a strong grain turns to meet it s
     if tray.network.arms[2].ending is none { tray.grow(2) }
   }
 
-  points = tray.paths[2].points
-  sine =
-    slant(tray, 2, tray.paths[2].tip() - points[points.size - 3].at) else panic("they didn't meet")
+  sine = slant(tray, 2, approach(tray, 2)) else panic("they didn't meet")
   expect sine < 0.5
 }
 
