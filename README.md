@@ -17,12 +17,6 @@ The page opens on a tour of five designs, until someone touches it. "Show me" br
     stet prove                # proves the claims
     stet test                 # runs the tests, some of which need Chromium
 
-## An open question
-
-SPEC.md has cracks follow the clay's memory, and also curve to meet squarely. In a strong grain they
-can't do both, and here the grain wins: in thin clay that was shaken hard, hardly any meeting is
-square. Should a crack's last turn beat the grain? The figures are under "Only tested", below.
-
 ## The rules
 
 The proofs are about the millimeter grid that cracks cut along, and about calls that return. They
@@ -72,16 +66,18 @@ Cracks run along combing and across shaking, thick clay makes larger plates, and
 glaze just when they're of one family.
 
 The smooth lines are inspected in each kind of tray below, under the sun and under the dryer, and in
-the tour's designs, random visitors' trays and crowds of cracks that are steered at random. A test
-holds these figures in four trays of each kind, measured over an arm's last two strides.
+the tour's designs, random visitors' trays and crowds of cracks that are steered at random. In all
+but the crowds, nine in ten of the cracks that run into another's side end within 30 degrees of
+square. The table also counts tips that join end to end, as many do along a grain. A test holds its
+figures in four trays of each kind, measured over an arm's last two strides.
 
 | Clay | Meetings within 15 degrees of square |
 |-|-|
-| Untouched, or thick all over | 90% or more |
-| Thin all over | 85% or more |
-| Scribbled with 16 strokes, heaps and hollows | 70% to 85% |
-| Combed all over, or shaken hard | 40% to 65% |
-| Thin all over, and shaken hard | 15% or less |
+| Untouched, or thin all over | 95% or more |
+| Thick all over | 90% or more |
+| Scribbled with 16 strokes, heaps and hollows | 85% or more |
+| Combed all over, or shaken hard | 65% or more |
+| Thin all over, and shaken hard | 50% or more |
 
 Nothing about the picture is proved. Page tests look in it for the clay, the rim, the comb, grooves,
 ripples, mounds, cracks and each lens, and read the captions. It has only been run on Chromium's
@@ -90,8 +86,9 @@ software GPU.
 ## The code
 
 It's in site/src. The physics is a sketch of fracture and not an elastic solver: a crack frees a
-strip of clay on each side, mostly in the direction across itself, and the curves, the square
-meetings and the sizes of the plates all follow from that.
+strip of clay on each side, mostly in the direction across itself, and the curves and the sizes of
+the plates follow from that. So do most square meetings, but a crack that's closing on another's
+side also turns straight for it over its last 2.5 mm, whatever the grain.
 
 - rules/ is the clay, and runs on the CPU. Start at tray.stet. The claims in stress.stet,
   network.stet and plates.stet are about one part each, and those in slab.stet, parting.stet and

@@ -101,7 +101,10 @@ fn expect_line_follows_cuts(tray: Tray, arm: ArmId) {
 // An arm that has ended touches what it met, unless a third one lay in its way just short of that.
 fn expect_line_reaches_ending(tray: Tray, arm: ArmId) {
   if tray.network.arms[arm].ending is none or ends_within(rounding, tray, arm) { return }
-  expect ends_within(1.5, tray, arm)
+
+  // If a third crack had already run over its tip, it's stopped a whole stride sooner.
+  last = strides(tray, arm)[tray.paths[arm].points.size - 1]
+  expect ends_within(if (last.to - last.from).length() < rounding { 2.5 } else { 1.5 }, tray, arm)
   expect List.filled_by(tray.paths.size, other => other).any(other => {
     other != arm and is_within(rounding, tray.paths[arm].tip(), strides(tray, other))
   })
@@ -123,7 +126,8 @@ fn ends_within(distance: F32, tray: Tray, arm: ArmId) -> Bool {
 
 // Nine in ten of the arms that run into a crack's side end within 30 degrees of square.
 pub fn expect_square_meetings(tray: Tray) {
-  slants = List.filled_by(tray.paths.size, arm => arm)
+  slants = List
+    .filled_by(tray.paths.size, arm => arm)
     .filter(arm => not joins_end_to_end(tray, arm))
     .filter_map(arm => slant(tray, arm, approach(tray, arm)))
   expect slants.size > 100

@@ -18,6 +18,11 @@ const drying_ticks = 45 * ticks_per_second
 // Each tick's sunshine falls on one band of the tray, which spreads out the work.
 const bands = 8
 
+// A crack that's closing on another turns straight for it from this many millimeters away, by at
+// most this many radians a stride.
+const homing_distance: F32 = 2.5
+const sharpest_turn: F32 = 1
+
 // Each of the network's arms has the path with the same number. `growing` lists those that haven't
 // ended.
 pub type Tray {
@@ -166,9 +171,42 @@ fn Tray.grow(edit self, arm: ArmId) {
 // the clay that it has just relieved itself.
 fn Tray.steer(edit self, arm: ArmId) -> Vec2 {
   (tip, heading) = (@paths[arm].tip(), @paths[arm].heading)
+
+  // A crack along a grain frees too narrow a band to bend another in time, so this comes first.
+  if @way_to_meeting(arm) is some(way) {
+    angle = heading.cross(way).atan2(heading.dot(way))
+    return heading.rotate(direction(clamp(angle, -sharpest_turn, sharpest_turn)))
+      .normalize_or_zero()
+  }
+
   easiest = @slab.easiest_axis(grid.cell_at(tip + heading * 2))
   turn = axis.along(heading).cross(easiest) * 0.18 + F32(@rng.normal()) * 0.045
   heading.rotate(direction(clamp(turn, -0.3, 0.3))).normalize_or_zero()
+}
+
+// The shortest way from an arm's tip to another crack's side, if it's near one and closing on it.
+fn Tray.way_to_meeting(self, arm: ArmId) -> Vec2? {
+  tip = @paths[arm].tip()
+
+  // A line is less than a millimeter from its corners.
+  cells = grid.cells_near(tip + 0.5, homing_distance + 1)
+  cracks = Set.of(cells.filter_map(cell => @network.crack_at[cuts.top_left(cell)]))
+  var ways = List<Vec2>()
+  for crack in cracks {
+    if crack == arm / 2 { continue }
+    place = @nearest_on_crack(crack, arm, tip)
+
+    // A tip has no side to meet squarely, whether it's that crack's or this one's.
+    is_at_tip = [arm, 2 * crack, 2 * crack + 1].any(id => {
+      @network.arms[id].ending is none and (@paths[id].tip() - place).length() < 0.01
+    })
+
+    if not is_at_tip { ways.push(place - tip) }
+  }
+
+  way = try ways.min_by(found => found.length())
+  is_closing = way.dot(@paths[arm].heading) > 0.04 * way.length()
+  if is_closing and way.length() < homing_distance { way } else { none }
 }
 
 fn Tray.advance(edit self, arm: ArmId, heading: Vec2) {
@@ -209,6 +247,11 @@ fn Tray.cut(edit self, arm: ArmId, way: Way) {
 // Where an arm that was making for `goal` joins the rim, or the line of the crack that it has met.
 fn Tray.meeting_place(self, arm: ArmId, ending: Corner, goal: Vec2) -> Vec2 {
   crack = @network.crack_at[ending] else return grid.nearest_on_rim(goal)
+  @nearest_on_crack(crack, arm, goal)
+}
+
+// Of the places where an arm could join a crack's line, the one that's nearest to `goal`.
+fn Tray.nearest_on_crack(self, crack: Size, arm: ArmId, goal: Vec2) -> Vec2 {
   places = [2 * crack, 2 * crack + 1].filter_map(met => {
     points = @paths[met].points
 

@@ -40,8 +40,8 @@ test "the mosaic is sound however the clay was worked, by the sun or the dryer" 
 }
 
 // Cracks that pay nothing, and start, turn and wait by chance. They meet at odd angles and in tight
-// corners far more often than drying makes them.
-fn crowded(seed: Int) -> Tray {
+// corners far more often than drying makes them. If `homes`, they also turn for each other.
+fn crowded(seed: Int, homes: Bool = false) -> Tray {
   var tray = Tray(seed), rng = random.new(seed)
   for _ in 0..12_000 {
     cell = grid.cell_at(vec2(F32(rng.float()), F32(rng.float())) * 100)
@@ -51,16 +51,21 @@ fn crowded(seed: Int) -> Tray {
 
     if tray.growing.is_empty() { continue }
     arm = tray.growing[rng.below(tray.growing.size)]
-    tray.advance(arm, tray.paths[arm].heading.rotate(direction(F32(rng.float()) * 0.6 - 0.3)))
+    if homes and tray.way_to_meeting(arm) is not none {
+      tray.advance(arm, tray.steer(arm))
+    } else {
+      tray.advance(arm, tray.paths[arm].heading.rotate(direction(F32(rng.float()) * 0.6 - 0.3)))
+    }
+
     tray.growing.retain(id => tray.network.arms[id].ending is none)
   }
 
   tray
 }
 
-test "cracks in a crowd stop at each other" (seed: u16) {
+test "cracks in a crowd stop at each other" (seed: u16, homes: Bool) {
   set_time_limit(2m)
-  tray = crowded(seed)
+  tray = crowded(seed, homes: homes)
   expect tray.plates.piece_count() > 200
   expect_sound(tray)
 }
@@ -127,24 +132,23 @@ test "nine cracks in ten meet another within 15 degrees of square" {
   expect slants.count(sine => sine < 0.26) * 10 > slants.size * 9
 }
 
-// The least and the most that README.md gives. A grain fights a crack's last turn.
-table percent_square(work: Work) -> (Int, Int) {
-  :untouched or :thick => (90, 100)
-  :thin                => (85, 100)
-  :scribbled           => (70, 85)
-  :combed or :shaken   => (40, 65)
-  :thin_and_shaken     => (0, 15)
+// The figures that README.md gives. They include tips that join end to end along a grain.
+table least_percent_square(work: Work) -> Int {
+  :untouched or :thin => 95
+  :thick              => 90
+  :scribbled          => 85
+  :combed or :shaken  => 65
+  :thin_and_shaken    => 50
 }
 
-test "over their last two strides, fewer cracks meet squarely the more grain the clay has" {
+test "over their last two strides, each kind of tray has its share of square meetings" {
   set_time_limit(5m)
   work = each(Work.all)
   tray = samples.dried(work, each(Drying.all), each(2, 3))
   slants = arms_of(tray).filter_map(arm => slant(tray, arm, approach(tray, arm)))
 
-  (least, most) = percent_square(work)
   expect slants.size > 100
-  expect least <= 100 * slants.count(sine => sine < 0.26) / slants.size <= most
+  expect 100 * slants.count(sine => sine < 0.26) / slants.size >= least_percent_square(work)
 }
 
 test "a crack that drifts toward another along a strong grain turns to meet it squarely" {
