@@ -67,6 +67,26 @@ test "the clay dries only while the sun is on, and fresh clay starts over" {
   expect world.report() == Report {}
 }
 
+fn World.run_until_called_finished(edit self) {
+  for _ in 0..120 * ticks_per_second {
+    if words.caption(@report()).starts_with("The mosaic is finished.") { return }
+    @step()
+  }
+
+  panic("the mosaic was never finished")
+}
+
+test "thin clay, which dries before it has done cracking, isn't called finished until then" {
+  set_time_limit(2m)
+  var world = World(1)
+  world.tray.heap(grid.size / 2, 900, -99)
+  world.obey(:set_sun(true))
+  world.run_until_called_finished()
+  pieces = world.report().pieces
+  world.run(30)
+  expect world.report().pieces == pieces
+}
+
 test "the tour finishes a mosaic of each design, and then starts again" {
   set_time_limit(5m)
   var world = World(1), finished = 0, was_dry = false
