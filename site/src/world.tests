@@ -3,6 +3,7 @@ import shading { vec2 }
 import ./designs
 import ./rules/grid
 import ./rules/inspection { expect_sound, expect_square_meetings }
+import ./rules/samples { Work }
 import ./rules/tray { ticks_per_second }
 import ./words
 
@@ -85,6 +86,21 @@ test "thin clay, which dries before it has done cracking, isn't called finished 
   pieces = world.report().pieces
   world.run(30)
   expect world.report().pieces == pieces
+}
+
+test "once any kind of tray is called finished, no crack starts or moves, whatever's done to it" {
+  set_time_limit(5m)
+  var world = World { ..World(1), tray: samples.worked(each(Work.all), 1) }
+  world.obey(:set_sun(true))
+  world.run_until_called_finished()
+  finished = copy world.tray.paths
+  for tool in Tool.all {
+    world.obey(:choose(tool))
+    world.drag(vec2(20, 50), vec2(200, 120))
+    world.obey(:point(vec2(200, 120), true))
+    world.run(1)
+    expect world.tray.paths.map(path => path.points) == finished.map(path => path.points)
+  }
 }
 
 test "the tour finishes a mosaic of each design, and then starts again" {
