@@ -51,6 +51,8 @@ the page's runtime not to do either itself.
   stronger than another.
 - Only tested: that drying never builds enough stress to break those strong cells. That a crack
   doesn't start on another, or on the rim, is checked at run time.
+- Proved: once the tray says that it's at rest, no crack starts or moves until it's dried further.
+  That the caption only calls a mosaic finished when it will never change is tested.
 - Cracks start one at a time. Starting is free, so one that can't pay for its first stride is
   counted before it can be seen.
 

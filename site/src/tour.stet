@@ -3,7 +3,7 @@ import ./designs { Design, Stroke }
 import ./rules/tray { ticks_per_second }
 import ./world { Command }
 
-type Cue = give(Command) | pause(ticks: Int) | wait_until_dry
+type Cue = give(Command) | pause(ticks: Int) | wait_until_finished
 
 // `shown` counts the designs that have been started.
 pub type Tour { cues: Deque<Cue> = Deque(), shown: Size = 0, paused_for: Int = 0 }
@@ -14,16 +14,16 @@ pub fn Tour.new() -> Tour { Tour {} }
 pub fn Tour.skip(edit self) { self = Tour { shown: @shown } }
 
 // The commands for one tick.
-pub fn Tour.step(edit self, is_dry: Bool) -> List<Command> {
+pub fn Tour.step(edit self, is_finished: Bool) -> List<Command> {
   var commands = List<Command>()
   @paused_for = max(@paused_for - 1, 0)
   while @paused_for == 0 {
     match @cues.pop_front() {
       some(:give(command)) => commands.push(command)
       some(:pause(ticks)) => @paused_for = ticks
-      some(:wait_until_dry) if is_dry => {}
-      some(:wait_until_dry) => {
-        @cues.push_front(:wait_until_dry)
+      some(:wait_until_finished) if is_finished => {}
+      some(:wait_until_finished) => {
+        @cues.push_front(:wait_until_finished)
         @paused_for = 1
       }
       none => @plan_next_design()
@@ -48,7 +48,7 @@ fn script(design: Design) -> List<Cue> {
     :give(:look(:stress)),
     seconds(8),
     :give(:look(:clay)),
-    :wait_until_dry,
+    :wait_until_finished,
     seconds(4),
     :give(:look(:memory)),
     seconds(6),

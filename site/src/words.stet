@@ -59,8 +59,8 @@ fn clay_caption(report: Report) -> Text {
   match report.stage {
     :wet if report.is_touring and not report.is_sunny =>
       "The marks sink away, but the wet clay remembers how it was moved."
-    :dry if report.is_touring => "What the clay remembered has come back as cracks."
-    :dry => "The mosaic is finished. Choose Families to see where each piece came from."
+    :finished if report.is_touring => "What the clay remembered has come back as cracks."
+    :finished => "The mosaic is finished. Choose Families to see where each piece came from."
     :wet if not report.is_sunny => tool_hint(report.tool)
     :set if report.tool == :dryer and not report.is_sunny => tool_hint(:dryer)
     :set if not report.is_sunny =>

@@ -80,7 +80,7 @@ fn World.pour(edit self) {
 
 pub fn World.step(edit self) {
   if @is_touring {
-    for command in @tour.step(@stage() == :dry) { @carry_out(command) }
+    for command in @tour.step(@stage() == :finished) { @carry_out(command) }
   }
 
   @hand.step(edit @tray)
@@ -103,11 +103,12 @@ pub fn World.chosen_piece(self) -> PlateId? {
 }
 
 pub fn World.is_tool_useful(self) -> Bool {
-  if @hand.tool == :dryer { @stage() != :dry } else { @stage() == :wet }
+  if @hand.tool == :dryer { @stage() != :finished } else { @stage() == :wet }
 }
 
-// The tray counts as wet while any of its clay can still be worked.
-pub type Stage = wet | set | dry
+// The tray counts as wet while any of its clay can still be worked. It's finished once it's dry and
+// has stopped cracking, which in thin clay is much later.
+pub type Stage = wet | set | finished
 
 // What the page says about the world. `is_too_stiff` means that a tool is being pressed in vain.
 pub data Report {
@@ -143,5 +144,5 @@ pub fn World.report(self) -> Report {
 fn World.stage(self) -> Stage {
   dryness = @tray.slab.clay.dryness
   if dryness.any(level => level < clay.setting_dryness) { return :wet }
-  if dryness.any(level => level < 1) { :set } else { :dry }
+  if dryness.all(level => level >= 1) and @tray.is_at_rest() { :finished } else { :set }
 }

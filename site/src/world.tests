@@ -63,7 +63,7 @@ test "the clay dries only while the sun is on, and fresh clay starts over" {
   world.run(15)
   expect world.stage() == :set and world.report().pieces > 1
   world.run(40)
-  expect world.stage() == :dry
+  expect world.stage() == :finished
   world.obey(:pour)
   expect world.report() == Report {}
 }
@@ -105,19 +105,19 @@ test "once any kind of tray is called finished, no crack starts or moves, whatev
 
 test "the tour finishes a mosaic of each design, and then starts again" {
   set_time_limit(5m)
-  var world = World(1), finished = 0, was_dry = false
+  var world = World(1), finished = 0, was_finished = false
   world.obey(:start_tour)
   for _ in 0..600 {
     world.run(1)
-    is_dry = world.stage() == :dry
-    if is_dry { expect world.report().pieces > 100 }
-    if is_dry and not was_dry {
+    is_finished = world.stage() == :finished
+    if is_finished { expect world.report().pieces > 100 }
+    if is_finished and not was_finished {
       expect_sound(world.tray)
       expect_square_meetings(world.tray)
     }
 
-    if was_dry and not is_dry { finished += 1 }
-    was_dry = is_dry
+    if was_finished and not is_finished { finished += 1 }
+    was_finished = is_finished
   }
 
   expect finished > designs.Design.all.size
@@ -161,7 +161,7 @@ test "a visitor who does anything at any time still ends up with a mosaic" {
 
   world.obey(:set_sun(true))
   world.run(70)
-  expect world.stage() == :dry and world.report().pieces > 40
+  expect world.stage() == :finished and world.report().pieces > 40
   expect_sound(world.tray)
   expect_square_meetings(world.tray)
 }

@@ -88,10 +88,17 @@ pub fn Tray.step(edit self, is_sunny: Bool) {
   claim if @tick < old @next_break { @next_break == old @next_break }
   claim @tick == old @tick + 1
 
+  // In a tray that's at rest, no crack starts or moves without more drying.
+  claim if (old self).is_at_rest() and not is_sunny { @network.arms == (old @network).arms }
+
   @tick += 1
   if is_sunny { @shine() }
   if @tick >= @next_break { @start_crack() }
   for arm in copy @growing {
+    invariant if (old self).is_at_rest() and not is_sunny {
+      @is_at_rest() and @growing == old @growing and @network.arms == (old @network).arms
+    }
+
     if @is_ready(arm) { @grow(arm) }
   }
 
@@ -135,6 +142,13 @@ fn Tray.open_crack(edit self, corner: Corner, heading: Vec2) {
 fn Tray.is_ready(self, arm: ArmId) -> Bool {
   stall = @paths[arm].stall else return true
   @tick - stall.tick >= ticks_per_second / 2 and @slab.stress.built > stall.built
+}
+
+// Whether the cracks have spent all that they can, so that none moves without more drying.
+pub fn Tray.is_at_rest(self) -> Bool {
+  @slab.breaking_point() is none and @growing.all(arm => {
+    @paths[arm].stall is some(stall) and stall.built == @slab.stress.built
+  })
 }
 
 fn Tray.grow(edit self, arm: ArmId) {
