@@ -147,6 +147,18 @@ test "choosing a tool during the tour brings wet clay, and combing hard clay is 
   expect words.caption(world.report()).starts_with("This clay has hardened.")
 }
 
+test "combing clay that has set is explained, even while a mound is still wet" {
+  var world = World(1)
+  world.tray.heap(vec2(240, 130), 30, 5)
+  world.obey(:set_sun(true))
+  world.run(7)
+  world.obey(:set_sun(false))
+  world.obey(:point(vec2(20, 50), true))
+  world.obey(:point(vec2(200, 50), true))
+  expect world.stage() == :wet and world.grain_at(110, 50) == Vec2.zero()
+  expect words.caption(world.report()).contains("has hardened")
+}
+
 test "a visitor who does anything at any time still ends up with a mosaic" {
   set_time_limit(5m)
   seed = each(0..4)
