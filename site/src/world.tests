@@ -159,6 +159,34 @@ test "combing clay that has set is explained, even while a mound is still wet" {
   expect words.caption(world.report()).contains("has hardened")
 }
 
+test "a press is called in vain just when it leaves the clay under it as it was" {
+  set_time_limit(5m)
+  tool = each(Tool.comb, Tool.thicken, Tool.thin)
+  var patchy = World(1), rng = random.new(1), in_vain = 0
+  patchy.obey(:choose(:dryer))
+  for _ in 0..12 {
+    patchy.obey(:point(vec2(F32(rng.float()), F32(rng.float())) * grid.size, true))
+    patchy.run(2)
+  }
+
+  patchy.obey(:leave)
+  patchy.obey(:choose(tool))
+  for _ in 0..100 {
+    place = vec2(F32(rng.float()), F32(rng.float())) * grid.size
+    var world = copy patchy
+    world.obey(:point(place - vec2(9, 0), true))
+    world.obey(:point(place, true))
+    world.step()
+    (before, after, cell) = (patchy.tray.slab.clay, world.tray.slab.clay, grid.cell_at(place))
+    is_same =
+      before.grains[cell] == after.grains[cell] and before.depths[cell] == after.depths[cell]
+    expect words.caption(world.report()).contains("has hardened") == is_same
+    if is_same { in_vain += 1 }
+  }
+
+  expect 20 < in_vain < 80
+}
+
 test "a visitor who does anything at any time still ends up with a mosaic" {
   set_time_limit(5m)
   seed = each(0..4)
