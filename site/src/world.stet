@@ -102,8 +102,17 @@ pub fn World.chosen_piece(self) -> PlateId? {
   @tray.plates.owners[grid.cell_at(place)]
 }
 
+// Whether the tool would work anywhere in the tray.
 pub fn World.is_tool_useful(self) -> Bool {
   if @hand.tool == :dryer { @stage() != :finished } else { @stage() == :wet }
+}
+
+fn World.is_pressing_in_vain(self) -> Bool {
+  place = @hand.at else return false
+  @hand.is_pressed and match @hand.tool {
+    :comb | :thicken | :thin => not @tray.slab.clay.is_workable(grid.cell_at(place))
+    :shake | :dryer => not @is_tool_useful()
+  }
 }
 
 // The tray counts as wet while any of its clay can still be worked. It's finished once it's dry and
@@ -133,7 +142,7 @@ pub fn World.report(self) -> Report {
     family_count: @family_count,
     kin: if @chosen_piece() is some(piece) { families.kin(@tray.plates, piece) } else { none },
     is_touring: @is_touring,
-    is_too_stiff: @hand.is_pressed and not @is_tool_useful(),
+    is_too_stiff: @is_pressing_in_vain(),
     stage: @stage(),
     cracks: @tray.paths.size / 2,
     pieces: @tray.plates.piece_count(),
