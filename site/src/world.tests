@@ -187,6 +187,14 @@ test "a press is called in vain just when it leaves the clay under it as it was"
   expect 20 < in_vain < 80
 }
 
+test "a crack that can't pay for its first stride isn't counted" {
+  var world = World(1)
+  world.tray.warm(grid.cell_at(vec2(100, 80)), 2)
+  world.run(1)
+  expect world.tray.paths.map(path => path.points.size) == [1, 1]
+  expect world.report().cracks == 0
+}
+
 test "a visitor who does anything at any time still ends up with a mosaic" {
   set_time_limit(5m)
   seed = each(0..4)
