@@ -195,6 +195,26 @@ test "a crack that can't pay for its first stride isn't counted" {
   expect world.report().cracks == 0
 }
 
+test "all through a drying, the figures count the cracks that have cut clay, and the plates in it" {
+  set_time_limit(5m)
+  var world = World {
+    ..World(1),
+    tray: samples.worked(each(Work.scribbled, Work.combed), each(0..3)),
+  }
+
+  world.obey(:set_sun(true))
+  for _ in 0..75 {
+    world.run(1)
+    var cutting = Set<Int>()
+    for id, arm in world.tray.network.arms {
+      if arm.trail.size > 1 or arm.ending is not none { cutting.add(id / 2) }
+    }
+
+    expect world.report().cracks == cutting.size
+    expect world.report().pieces == Set.of(world.tray.plates.owners).size
+  }
+}
+
 test "a visitor who does anything at any time still ends up with a mosaic" {
   set_time_limit(5m)
   seed = each(0..4)
