@@ -53,8 +53,8 @@ the page's runtime not to do either itself.
   doesn't start on another, or on the rim, is checked at run time.
 - Proved: once the tray says that it's at rest, no crack starts or moves until it's dried further.
   That the caption only calls a mosaic finished when it will never change is tested.
-- Cracks start one at a time. Starting is free, so one that can't pay for its first stride is
-  counted before it can be seen.
+- Cracks start one at a time. Starting is free, but one isn't seen or counted until it has paid for
+  a stride.
 
 **The areas of a plate's children add up exactly to the parent's.**
 - Proved: they do, in whole square millimeters, and so do the three areas that are looked up for the

@@ -144,7 +144,7 @@ pub fn World.report(self) -> Report {
     is_touring: @is_touring,
     is_too_stiff: @is_pressing_in_vain(),
     stage: @stage(),
-    cracks: @tray.paths.size / 2,
+    cracks: @tray.crack_count(),
     pieces: @tray.plates.piece_count(),
     percent_spent: 100 * @tray.slab.stress.spent / max(@tray.slab.stress.built, 1),
   }

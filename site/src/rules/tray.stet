@@ -68,6 +68,11 @@ pub fn Tray.heap(edit self, place: Vec2, radius: F32, height: F32) {
 
 pub fn Tray.warm(edit self, cell: Cell, heat: F32) { @slab.warm(cell, heat) }
 
+// This leaves out any that couldn't pay for a first stride, since there's nothing of them to see.
+pub fn Tray.crack_count(self) -> Int {
+  @paths.chunks(2).list().count(arms => arms.any(arm => arm.points.size > 1))
+}
+
 pub fn Tray.step(edit self, is_sunny: Bool) {
   // A crack only moves when the latest payment went through.
   claim before Network.extend { last Slab.pay_for_crack returned true }
