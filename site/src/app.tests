@@ -128,6 +128,20 @@ test "the comb follows the pointer, and leaves grooves that slump away" {
   expect contrast(colors_below(tab, 200.0, 126.0, 12)) < 15
 }
 
+test "clay that has only just set takes no grooves" {
+  set_time_limit(20m)
+  tab = open_exhibit()
+  tab.click("Sun")
+  wait(6s)
+  tab.click("Sun")
+  point_at(tab, 150.0, 130.0)
+  tab.pointer_down()
+  point_at(tab, 250.0, 130.0)
+  look_after(tab, 0s)
+  expect caption(tab).starts_with("This clay has hardened.")
+  expect contrast(colors_below(tab, 200.0, 126.0, 12)) < 15
+}
+
 fn hold(tab: BrowserTab, tool: Str, x: F64, y: F64, time: Duration) {
   tab.set_gpu_drawing(false)
   tab.click(tool)
