@@ -142,6 +142,36 @@ test "clay that has only just set takes no grooves" {
   expect contrast(colors_below(tab, 200.0, 126.0, 12)) < 15
 }
 
+test "no tool marks the picture of clay that has set" {
+  set_time_limit(20m)
+  tab = open_exhibit()
+  tab.click("Sun")
+  wait(6s)
+  tab.click("Sun")
+  look_after(tab, 1s)
+  unmarked = colors_below(tab, 200.0, 100.0, 24)
+  for tool in ["Shake", "Comb", "Thicken", "Thin"] {
+    tab.set_gpu_drawing(false)
+    tab.click(tool)
+    point_at(tab, 200.0, 20.0)
+    tab.pointer_down()
+    tab.set_frame_rate(60)
+    wait(500ms)
+    tab.set_gpu_drawing(true)
+    point_at(tab, 200.0, 120.0)
+    wait(34ms)
+
+    // Shaking moves the whole tray, so only its ripples can be looked for.
+    seen = colors_below(tab, 200.0, 100.0, 24)
+    expect contrast(seen) <= contrast(unmarked) + 4
+    expect tool == "Shake" or seen == unmarked
+    tab.pointer_up()
+    tab.set_frame_rate(10)
+    tab.set_gpu_drawing(false)
+    wait(2s)
+  }
+}
+
 fn hold(tab: BrowserTab, tool: Str, x: F64, y: F64, time: Duration) {
   tab.set_gpu_drawing(false)
   tab.click(tool)
