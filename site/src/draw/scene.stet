@@ -95,9 +95,10 @@ fn Scene.clay_at(self, place: Vec2) -> Rgb {
 
   // In a corner there are two cracks to get clear of.
   clear = @gaps.clear_of_crack(@gaps.clear_of_crack(torn))
+  dryness = @ground.dryness(place)
   top = Surface.at(place, @ground, @gaps, @grit)
-    .grooved(@grooves.at(place))
-    .on_piece(@pieces.at(clear), @ground.dryness(place), @lenses.families)
+    .grooved(@grooves.at(place), dryness)
+    .on_piece(@pieces.at(clear), dryness, @lenses.families)
     .lit(place, @light)
   coverage = smoothstep(-@blur, @blur, @gaps.to_edge(torn))
   floor = surface.floor_at(torn, @gaps, @light) * (1 - max(@lenses.stress, @lenses.memory))

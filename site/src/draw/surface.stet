@@ -35,10 +35,11 @@ pub fn Surface.at(place: Vec2, ground: Ground, cracks: Gaps, grit: Grit) -> Surf
   Surface { color, slope, gloss: 1 - set }
 }
 
-// Only wet clay takes a groove.
-pub fn Surface.grooved(self, groove: Groove) -> Surface {
-  color = @color * (1 + groove.height * @gloss * 0.3)
-  Surface { ..self, color, slope: @slope + groove.slope * @gloss }
+// Only clay that can be worked takes a groove. Its gloss lasts a while longer.
+pub fn Surface.grooved(self, groove: Groove, dryness: F32) -> Surface {
+  softness = @gloss * smoothstep(clay.setting_dryness, clay.setting_dryness - 0.02, dryness)
+  color = @color * (1 + groove.height * softness * 0.3)
+  Surface { ..self, color, slope: @slope + groove.slope * softness }
 }
 
 // A piece tilts as it dries, and takes its family's color as `glazing` goes from 0 to 1.
