@@ -379,3 +379,20 @@ test "the dryer casts a warm glow before it's pressed" {
   look_after(tab, 0s)
   expect color_at(tab, 200.0, 100.0).r > unlit.r + 15
 }
+
+test "on a canvas that's a hair taller than it's wide, the tool is under the pointer" {
+  set_time_limit(20m)
+  (tab, canvas) = (open_exhibit(390, 650), css("canvas"))
+  tab.click("Families")
+  wait(300ms)
+  box = tab.bounding_box(canvas)
+  expect box.width < box.height < box.width + 0.5
+
+  // The dryer's glow shows where the tool is.
+  look_after(tab, 1s)
+  bare = tab.color_at(canvas, 280.0, 250.0)
+  tab.click("Dryer")
+  tab.point_at(canvas, 280.0, 250.0)
+  look_after(tab, 0s)
+  expect tab.color_at(canvas, 280.0, 250.0).r > bare.r + 5
+}
