@@ -1,6 +1,7 @@
 // The page: a tray of clay, with a caption under it and a panel of controls beside it.
 import browser
 import shading { vec2 }
+import ./draw/scene { Painter }
 import ./exhibit
 import ./framing { Framing }
 import ./panel { Panel }
@@ -13,6 +14,9 @@ import ./words
 claim never uses Network.start except [Tray.step]
 claim never uses Network.extend except [Tray.step]
 claim never uses Stress.pay except [Tray.step]
+
+// Only the painter decides where the tray is, so the pointer can't disagree with the picture.
+claim never uses Framing.new except [Painter.paint]
 
 // Only the first finger that's down holds the tool, or the comb would leap between fingers.
 var held_by: Int? = none
