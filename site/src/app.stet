@@ -25,8 +25,8 @@ fn follow(event: PointerEvent, is_pressed: Bool) {
   if @held_by is some(id) and id != event.id { return }
   @held_by = if is_pressed { event.id } else { none }
   size = vec2(F32(event.width), F32(event.height)).max(vec2(1, 1))
-  place = Framing(size).place_at(vec2(F32(event.x), F32(event.y)) / size)
-  exhibit.send(:point(place, is_pressed))
+  framing = exhibit.drawn_at else return
+  exhibit.send(:point(framing.place_at(vec2(F32(event.x), F32(event.y)) / size), is_pressed))
 }
 
 fn let_go(event: PointerEvent) {

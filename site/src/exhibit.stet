@@ -3,6 +3,7 @@ import browser
 import gpu
 import graphics
 import ./draw/scene { Painter }
+import ./framing { Framing }
 import ./rules/tray { ticks_per_second }
 import ./world { Command, Report, World }
 
@@ -10,6 +11,9 @@ const step_seconds = 1.0 / F64(ticks_per_second)
 
 pub var report = Report {}
 pub var lacks_gpu = false
+
+// Where the tray was last drawn. Until it has been, there's nothing to point at.
+pub var drawn_at: Framing? = none
 
 var commands: List<Command> = [:start_tour]
 
@@ -61,6 +65,6 @@ fn play_on_gpu(number: Int, canvas: HTMLCanvasElement, edit world: World) {
 
     @report = world.report()
     graphics.resize_to_display(canvas)
-    painter.paint(canvas, world)
+    @drawn_at = painter.paint(canvas, world)
   }
 }

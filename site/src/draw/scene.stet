@@ -40,7 +40,8 @@ pub fn Painter.new() -> Painter {
   Painter { grit: Grit(), stretches: Stretches(), pieces: Pieces() }
 }
 
-pub fn Painter.paint(edit self, canvas: HTMLCanvasElement, world: World) {
+// Returns where it put the tray.
+pub fn Painter.paint(edit self, canvas: HTMLCanvasElement, world: World) -> Framing {
   if @seed != world.seed {
     (@stretches, @pieces, @seed) = (Stretches(), Pieces(), world.seed)
   }
@@ -50,7 +51,7 @@ pub fn Painter.paint(edit self, canvas: HTMLCanvasElement, world: World) {
   @draw(canvas, world)
 }
 
-fn Painter.draw(self, canvas: HTMLCanvasElement, world: World) {
+fn Painter.draw(self, canvas: HTMLCanvasElement, world: World) -> Framing {
   var frame = Frame.new(canvas)
   framing = Framing(vec2(F32(frame.width), F32(frame.height)))
   pixel_size = framing.extent.x / F32(frame.width)
@@ -77,6 +78,8 @@ fn Painter.draw(self, canvas: HTMLCanvasElement, world: World) {
     color = scene.color_at(place - sway)
     if held is some(tool) { tool.over(color, place, scene.blur) } else { color }
   }))
+
+  framing
 }
 
 fn Scene.color_at(self, place: Vec2) -> Rgb {
