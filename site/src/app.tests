@@ -396,3 +396,12 @@ test "on a canvas that's a hair taller than it's wide, the tool is under the poi
   look_after(tab, 0s)
   expect tab.color_at(canvas, 280.0, 250.0).r > bare.r + 5
 }
+
+test "on an upright tablet, choosing Families doesn't turn the tray" {
+  set_time_limit(20m)
+  (tab, canvas) = (open_exhibit(768, 1024), css("canvas"))
+  expect tab.bounding_box(canvas).height > 768.0
+  tab.click("Families")
+  wait(300ms)
+  expect tab.bounding_box(canvas).height > 768.0
+}
