@@ -405,3 +405,20 @@ test "on an upright tablet, choosing Families doesn't turn the tray" {
   wait(300ms)
   expect tab.bounding_box(canvas).height > 768.0
 }
+
+test "no button moves or resizes the tray, on a screen of any shape" {
+  set_time_limit(20m)
+  (tab, canvas) = (open_exhibit(), css("canvas"))
+  for (width, height) in [
+    (320, 568), (390, 700), (768, 1024), (1024, 1366), (667, 320), (1280, 720),
+  ] {
+    tab.resize(width, height)
+    wait(200ms)
+    (box, labels) = (tab.bounding_box(canvas), tab.texts(css("button")))
+    for label in labels + ["Fresh clay"] {
+      tab.click(label)
+      wait(200ms)
+      expect tab.bounding_box(canvas) == box
+    }
+  }
+}
