@@ -56,6 +56,7 @@ canvas { width: 100%; height: 100%; touch-action: none; cursor: crosshair; }
 .choices .sun[aria-pressed="true"]:enabled { background: #f5b640; box-shadow: 0 0 1.2rem #f5b64066; }
 
 .panel label { display: flex; align-items: center; gap: 0.8rem; margin-top: 0.4rem; white-space: nowrap; }
+.panel label.unused { display: none; }
 .panel input { flex: 1; }
 
 .figures { display: flex; gap: 1.5rem; margin: auto 0 0; }
@@ -75,6 +76,9 @@ canvas { width: 100%; height: 100%; touch-action: none; cursor: crosshair; }
   .panel section:not(:has(.sun)) { grid-column: span 2; }
   .choices { grid-template-columns: none; grid-auto-flow: column; grid-auto-columns: minmax(0, 1fr); }
   .choices button { justify-content: center; gap: 0.25rem; padding-inline: 0; font-size: 0.75rem; }
+
+  /* The slider keeps its row, or the canvas would change shape and the tray might turn. */
+  .panel label.unused { display: flex; visibility: hidden; }
 }
 
 @media (max-height: 690px) and (orientation: landscape) {

@@ -397,15 +397,6 @@ test "on a canvas that's a hair taller than it's wide, the tool is under the poi
   expect tab.color_at(canvas, 280.0, 250.0).r > bare.r + 5
 }
 
-test "on an upright tablet, choosing Families doesn't turn the tray" {
-  set_time_limit(20m)
-  (tab, canvas) = (open_exhibit(768, 1024), css("canvas"))
-  expect tab.bounding_box(canvas).height > 768.0
-  tab.click("Families")
-  wait(300ms)
-  expect tab.bounding_box(canvas).height > 768.0
-}
-
 test "no button moves or resizes the tray, on a screen of any shape" {
   set_time_limit(20m)
   (tab, canvas) = (open_exhibit(), css("canvas"))
@@ -419,6 +410,7 @@ test "no button moves or resizes the tray, on a screen of any shape" {
       tab.click(label)
       wait(200ms)
       expect tab.bounding_box(canvas) == box
+      expect tab.is_visible("Parent plates") == (label == "Families")
     }
   }
 }

@@ -75,18 +75,16 @@ view LensChoices(report: Report) {
       </button>
     }
   </div>
-  if report.lens == :families {
-    <label>
-      "Parent plates"
-      <input
-        type="range"
-        min="2"
-        max={most_families}
-        value={report.family_count}
-        on.input={send(:set_families(value))}
-      />
-    </label>
-  }
+  <label class.unused={report.lens != :families}>
+    "Parent plates"
+    <input
+      type="range"
+      min="2"
+      max={most_families}
+      value={report.family_count}
+      on.input={send(:set_families(value))}
+    />
+  </label>
 }
 
 view Figures(report: Report) {
