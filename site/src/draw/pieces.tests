@@ -1,0 +1,42 @@
+import colors
+
+// A color's place in Oklab, where the eye can just tell apart two that are 0.02 from each other.
+fn as_seen(glaze: Rgb) -> shading.Vec3 {
+  shown = glaze.to_srgb().map(channel => channel * 255)
+  color = colors.rgb(byte(shown.r), byte(shown.g), byte(shown.b))
+  (lightness, a, b) = color.to_oklab()
+  shading.vec3(F32(lightness), F32(a), F32(b))
+}
+
+fn byte(channel: F32) -> u8 { u8(channel.round().to_int_clamped(0, 255)) }
+
+// How alike the closest two pieces of different families look, each in its own shade.
+fn least_difference(world: World) -> F32 {
+  plates = world.tray.plates
+  heads = families.parents(plates, world.family_count)
+  looks = looks_of(plates, world)
+  pieces = Set.of(plates.owners).keys().map(piece => {
+    (heads.find_where(head => plates.came_from(piece, head)), as_seen(looks[piece].glaze))
+  })
+
+  var least: F32 = 1
+  for (family, color) in pieces {
+    for (other_family, other_color) in pieces {
+      if family != other_family { least = min(least, (color - other_color).length()) }
+    }
+  }
+
+  least
+}
+
+fn dried(seed: Int) -> World {
+  var world = World(seed)
+  world.obey(:set_sun(true))
+  for _ in 0..50 * 60 { world.step() }
+  world
+}
+
+test "the families that are shown at first can all be told apart" {
+  set_time_limit(2m)
+  expect least_difference(dried(1)) > 0.04
+}
