@@ -29,8 +29,15 @@ fn least_difference(world: World) -> F32 {
   least
 }
 
-fn dried(seed: Int) -> World {
+fn dried(seed: Int, is_thin: Bool = false) -> World {
   var world = World(seed)
+  world.obey(:choose(:thin))
+  for spot in 0..if is_thin { 60 } else { 0 } {
+    world.obey(:point(vec2(F32(spot % 10) + 0.5, F32(spot / 10) + 0.5) * 29, true))
+    for _ in 0..60 { world.step() }
+  }
+
+  world.obey(:leave)
   world.obey(:set_sun(true))
   for _ in 0..50 * 60 { world.step() }
   world
@@ -39,4 +46,14 @@ fn dried(seed: Int) -> World {
 test "the families that are shown at first can all be told apart" {
   set_time_limit(2m)
   expect least_difference(dried(1)) > 0.04
+}
+
+// Thin clay makes about 30 pieces to a family, so each glaze is seen in all of its shades.
+test "pieces of different families never look alike, wherever the slider is" {
+  set_time_limit(5m)
+  var world = dried(each(0..3), is_thin: true)
+  for count in 2..=families.most_families {
+    world.obey(:set_families(count))
+    expect least_difference(world) > 0.04
+  }
 }
