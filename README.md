@@ -65,7 +65,7 @@ the page's runtime not to do either itself.
 ## Only tested
 
 Cracks run along combing and across shaking, thick clay makes larger plates, and two pieces share a
-glaze just when they're of one family.
+glaze just when they're of one family. No two families' glazes look alike to normal color vision.
 
 The smooth lines are inspected in each kind of tray below, under the sun and under the dryer, and in
 the tour's designs, random visitors' trays and crowds of cracks that are steered at random. In all

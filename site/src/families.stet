@@ -2,13 +2,17 @@
 import shading { Rgb, srgb, white }
 import ./rules/plates { PlateId, Plates }
 
+// No two look alike, even in the lighter and darker shades that pieces come in.
 const glazes = [
   srgb(0x2f8f94), srgb(0xe8b04a), srgb(0xcf5a3c), srgb(0x35558f), srgb(0xecdfc2), srgb(0x7fa065),
   srgb(0x92456a), srgb(0x8cc4c9), srgb(0xe58a4e), srgb(0x2f6b58), srgb(0xdf9a96), srgb(0x7c7bb4),
+  srgb(0x684420), srgb(0xe0b0f8), srgb(0x8c7468), srgb(0x5c2c68), srgb(0xc8e08c), srgb(0xa4bcf8),
+  srgb(0x50505c), srgb(0x987420), srgb(0x80e0b0), srgb(0xb074b0), srgb(0xe0c8e0), srgb(0x506820),
+  srgb(0x742c2c), srgb(0x5cbcec), srgb(0x2080b0), srgb(0x685098), srgb(0x748c8c), srgb(0xa45c5c),
+  srgb(0x38a480), srgb(0xf8bc8c), srgb(0x44c8c8), srgb(0x5c3850), srgb(0xf8b0d4), srgb(0xb0d4b0),
 ]
 
-// Each glaze also comes paler and darker.
-pub const most_families = 3 * glazes.size
+pub const most_families = glazes.size
 
 pub type FamilyCount = Int where 2 <= it <= most_families
 
@@ -46,19 +50,10 @@ pub fn colors(plates: Plates, count: FamilyCount) -> List<Rgb> {
   var all = List.filled(plates.all.size, white)
   for id, plate in plates.all {
     if plate.parent is some(parent) { all[id] = all[parent] }
-    if heads.find(id) is some(number) { all[id] = family_color(number) }
+    if heads.find(id) is some(number) { all[id] = glazes[number] }
   }
 
   all
-}
-
-fn family_color(number: Int) -> Rgb {
-  glaze = glazes[number % glazes.size]
-  match number / glazes.size {
-    0 => glaze
-    1 => glaze.mix(white, 0.22)
-    else => glaze * 0.5
-  }
 }
 
 // The areas of a piece, of the other child of its parent, and of that parent.
