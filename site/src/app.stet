@@ -6,6 +6,7 @@ import ./exhibit
 import ./framing { Framing }
 import ./panel { Panel }
 import ./rules/network { Network }
+import ./rules/slab { Slab }
 import ./rules/stress { Stress }
 import ./rules/tray { Tray }
 import ./words
@@ -14,6 +15,9 @@ import ./words
 claim never uses Network.start except [Tray.step]
 claim never uses Network.extend except [Tray.step]
 claim never uses Stress.pay except [Tray.step]
+
+// Stress only comes from warming the clay.
+claim never uses Stress.build except [Slab.warm]
 
 // Only the painter decides where the tray is, so the pointer can't disagree with the picture.
 claim never uses Framing.new except [Painter.paint]

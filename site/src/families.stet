@@ -62,6 +62,9 @@ pub data Kin { piece: Int, sibling: Int, parent: Int }
 pub fn kin(plates: Plates, piece: PlateId) -> Kin? {
   claim if result is some(areas) { areas.piece + areas.sibling == areas.parent }
   claim (result is none) == (plates.all[piece].parent is none)
+  claim if result is some(areas) and plates.all[piece].parent is some(parent) {
+    areas.piece == plates.all[piece].area and areas.parent == plates.all[parent].area
+  }
 
   Kin {
     piece: plates.all[piece].area,

@@ -53,7 +53,10 @@ fn area(square_millimeters: Int) -> Text { "{square_millimeters.with_commas()} m
 
 fn clay_caption(report: Report) -> Text {
   if report.is_too_stiff {
-    if report.stage == :wet { return "The clay here has hardened. Only wet clay can be worked." }
+    if report.stage == :wet {
+      return "The clay here has hardened. Only wet clay can be worked."
+    }
+
     return "This clay has hardened. Choose Fresh clay to start again."
   }
 

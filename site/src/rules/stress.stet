@@ -37,6 +37,10 @@ pub fn Stress.pay(edit self, shares: [Share], cost: Int) -> Bool {
   require every k in 1..shares.size { shares[k - 1].cell < shares[k].cell }
   claim result == (shares.sum(share => worth(old @stored, share)) >= cost)
   claim if result { @stored.sum() <= (old @stored).sum() - cost } else { identical(self, old self) }
+  claim if result {
+    @spent == old @spent + shares.sum(share => worth(old @stored, share))
+  }
+
   claim @built == old @built
   claim every cell: Cell {
     @stored[cell] == (old @stored)[cell] or any share in shares { share.cell == cell }
