@@ -17,6 +17,19 @@ The page opens on a tour of five designs, until someone touches it. "Show me" br
     stet prove                # proves the claims
     stet test                 # runs the tests, some of which need Chromium
 
+## Open questions
+
+- **Should cracks start beside other cracks?** SPEC.md starts them where stress most exceeds
+  strength. Here no crack starts within 2 mm of another or of the rim, and at half or more of the
+  starts, that clay would otherwise have won. It stays bright in the Stress lens, which calls it
+  "about to break": 1% of a finished untouched tray, a quarter of a combed one, and most of a thin,
+  shaken one. The alternative is to let cracks branch from the sides of others.
+- **Should the tray work without a pointer?** A keyboard reaches the buttons and the slider. It
+  can't comb, shake, thicken, thin, aim the dryer or ask for a piece's area. Arrow keys could move
+  the tool.
+- **Should a visitor's mosaic be kept?** "Show me", "Fresh clay" and a reload each discard it at
+  once, and "Show me" doesn't say so. The alternative is to ask first, or to offer it back.
+
 ## The rules
 
 The proofs are about the millimeter grid that cracks cut along, and about calls that return. They
@@ -24,11 +37,12 @@ don't show that the world never panics or hangs. Those about when a crack may st
 the page's runtime not to do either itself.
 
 **A crack advances only where stored stress can pay for it.**
-- Proved: all the stress that drying has built is either still stored or was spent, and no cell's
-  is ever negative. A payment goes through just when the stress that's offered covers the price, and
-  one that fails changes nothing. A crack only moves after a payment at its own tip has gone
-  through, and gets one stride for each. A tip in wet clay can't pay. What pays is all in one plate,
-  which touches the tip, and is less than 2 mm ahead of the tip or behind it.
+- Proved: only drying builds stress. All of it is either still stored or was spent, and no cell's is
+  ever negative. A payment goes through just when the stress that's offered covers the price. It
+  then spends all that was offered, and one that fails changes nothing.
+- Proved: a crack only moves after a payment at its own tip has gone through, and gets one stride
+  for each. A tip in wet clay can't pay. What pays is all in one plate, which touches the tip, and
+  is less than 2 mm ahead of the tip or behind it. It may lie beyond another crack in that plate.
 - Only tested: that a stride is a millimeter, or under three if it ends an arm. That what pays is
   near the crack on each side, and is the plate ahead where two touch the tip. That a crack halts at
   wet clay or for want of stress, and goes on once the clay has dried further.
@@ -51,14 +65,15 @@ the page's runtime not to do either itself.
   stronger than another.
 - Only tested: that drying never builds enough stress to break those strong cells. That a crack
   doesn't start on another, or on the rim, is checked at run time.
-- Proved: once the tray says that it's at rest, no crack starts or moves until it's dried further.
-  That the caption only calls a mosaic finished when it will never change is tested.
+- Proved: when no cell is overloaded and every tip is waiting for more stress, no crack starts or
+  moves without more drying. That nothing cracks once the caption says "finished" is only tested.
 - Cracks start one at a time. Starting is free, but one isn't seen or counted until it has paid for
   a stride.
 
 **The areas of a plate's children add up exactly to the parent's.**
-- Proved: they do, in whole square millimeters, and so do the three areas that are looked up for the
-  caption. Every cell is in one unbroken plate, whose area is the number of its cells.
+- Proved: they do, in whole square millimeters. The areas that are looked up for the caption are the
+  piece's, its parent's and the rest of that parent. Every cell is in one unbroken plate, whose area
+  is the number of its cells.
 - Proved: two cells are in the same plate just when uncut clay joins them, and no plate is empty.
   Each move of an arm cuts the one side that it runs along.
 
@@ -66,12 +81,14 @@ the page's runtime not to do either itself.
 
 Cracks run along combing and across shaking, thick clay makes larger plates, and two pieces share a
 glaze just when they're of one family. No two families' glazes look alike to normal color vision.
+The panel's counts match the clay, and the caption warns when the clay under a tool has hardened.
 
 The smooth lines are inspected in each kind of tray below, under the sun and under the dryer, and in
 the tour's designs, random visitors' trays and crowds of cracks that are steered at random. In all
 but the crowds, nine in ten of the cracks that run into another's side end within 30 degrees of
-square. The table also counts tips that join end to end, as many do along a grain. A test holds its
-figures in four trays of each kind, measured over an arm's last two strides.
+square, though other trays of thin, shaken clay have fallen to 85%. The table also counts tips that
+join end to end, as many do along a grain. A test holds its figures in four trays of each kind,
+measured over an arm's last two strides.
 
 | Clay | Meetings within 15 degrees of square |
 |-|-|
