@@ -1,4 +1,5 @@
 import colors
+import ../rules/tray { ticks_per_second }
 
 // A color's place in Oklab, where the eye can just tell apart two that are 0.02 from each other.
 fn as_seen(glaze: Rgb) -> shading.Vec3 {
@@ -29,29 +30,37 @@ fn least_difference(world: World) -> F32 {
   least
 }
 
-fn dried(seed: Int, is_thin: Bool = false) -> World {
+fn run(edit world: World, seconds: Int) {
+  for _ in 0..seconds * ticks_per_second { world.step() }
+}
+
+fn scraped_thin(seed: Int) -> World {
   var world = World(seed)
   world.obey(:choose(:thin))
-  for spot in 0..if is_thin { 60 } else { 0 } {
+  for spot in 0..60 {
     world.obey(:point(vec2(F32(spot % 10) + 0.5, F32(spot / 10) + 0.5) * 29, true))
-    for _ in 0..60 { world.step() }
+    run(edit world, 1)
   }
 
   world.obey(:leave)
+  world
+}
+
+fn dried(take world: World) -> World {
   world.obey(:set_sun(true))
-  for _ in 0..50 * 60 { world.step() }
+  run(edit world, 50)
   world
 }
 
 test "the families that are shown at first can all be told apart" {
   set_time_limit(2m)
-  expect least_difference(dried(1)) > 0.04
+  expect least_difference(dried(World(1))) > 0.04
 }
 
 // Thin clay makes about 30 pieces to a family, so each glaze is seen in all of its shades.
 test "pieces of different families never look alike, wherever the slider is" {
   set_time_limit(5m)
-  var world = dried(each(0..3), is_thin: true)
+  var world = dried(scraped_thin(each(0..3)))
   for count in 2..=families.most_families {
     world.obey(:set_families(count))
     expect least_difference(world) > 0.04
