@@ -53,8 +53,9 @@ the page's runtime not to do either itself.
 - Proved: an arm of a crack ends at any corner that another crack has passed through, and never
   moves again. No two cracks pass through one corner.
 - Only tested: that the cracks' smooth lines keep to those corners and don't cross, and that an arm
-  which has ended reaches the line that it met, or a third that lay in its way. What's sent to be
-  drawn is within 0.05 mm of those lines.
+  which has ended reaches the line that it met, or rests on a third crack within 1.5 mm of it. Only
+  the tests' random crowds of cracks are allowed up to 2.5 mm, where the third cut the arm's last
+  stride short. What's sent to be drawn is within 0.05 mm of those lines.
 
 **New cracks start where stress most exceeds the clay's strength.**
 - Proved: every crack starts at the top left corner of an overloaded cell, and no cell has a greater

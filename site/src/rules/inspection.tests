@@ -10,7 +10,7 @@ pub data Line { from: Vec2, to: Vec2 }
 // Places this many millimeters apart count as the same.
 const rounding: F32 = 0.01
 
-pub fn expect_sound(tray: Tray) {
+pub fn expect_sound(tray: Tray, is_crowd: Bool = false) {
   expect crossings(tray) == 0
   expect_plates_match_cuts(tray)
 
@@ -19,7 +19,7 @@ pub fn expect_sound(tray: Tray) {
   for arm in 0..tray.paths.size {
     expect_short_strides(tray, arm)
     expect_line_follows_cuts(tray, arm)
-    expect_line_reaches_ending(tray, arm)
+    expect_line_reaches_ending(tray, arm, is_crowd)
   }
 }
 
@@ -99,18 +99,19 @@ fn expect_line_follows_cuts(tray: Tray, arm: ArmId) {
 }
 
 // An arm that has ended touches what it met, unless a third one lay in its way just short of that.
-fn expect_line_reaches_ending(tray: Tray, arm: ArmId) {
+fn expect_line_reaches_ending(tray: Tray, arm: ArmId, is_crowd: Bool) {
   if tray.network.arms[arm].ending is none or ends_within(rounding, tray, arm) { return }
 
-  // If a third crack had already run over its tip, it's stopped a whole stride sooner.
+  // In a crowd alone, it may also fall short by as much of its last stride as the third one took.
   last = strides(tray, arm)[tray.paths[arm].points.size - 1]
-  expect ends_within(if (last.to - last.from).length() < rounding { 2.5 } else { 1.5 }, tray, arm)
+  lost = if is_crowd { max(1 - (last.to - last.from).length(), 0) } else { 0 }
+  expect ends_within(1.5 + lost, tray, arm)
   expect List.filled_by(tray.paths.size, other => other).any(other => {
     other != arm and is_within(rounding, tray.paths[arm].tip(), strides(tray, other))
   })
 }
 
-fn ends_within(distance: F32, tray: Tray, arm: ArmId) -> Bool {
+pub fn ends_within(distance: F32, tray: Tray, arm: ArmId) -> Bool {
   tip = tray.paths[arm].tip()
   ending = tray.network.arms[arm].ending else return false
   crack = tray.network.crack_at[ending]

@@ -1,5 +1,5 @@
 import math
-import ./inspection { approach, expect_sound, expect_square_meetings, slant }
+import ./inspection { approach, ends_within, expect_sound, expect_square_meetings, slant }
 import ./samples { Drying, Work }
 
 fn Tray.bake(edit self, seconds: Int) {
@@ -67,7 +67,16 @@ test "cracks in a crowd stop at each other" (seed: u16, homes: Bool) {
   set_time_limit(2m)
   tray = crowded(seed, homes: homes)
   expect tray.plates.piece_count() > 200
-  expect_sound(tray)
+  expect_sound(tray, is_crowd: true)
+}
+
+// In each of these, a third crack has run over the arm's tip, or within 0.03 mm of it.
+test "in a rare crowd, an arm rests on a third crack more than 1.5 mm from the one that it met" {
+  set_time_limit(2m)
+  tray = crowded(each(2701, 3544, 3627, 3858), homes: true)
+  ended = arms_of(tray).filter(arm => tray.network.arms[arm].ending is not none)
+  expect ended.count(arm => not ends_within(1.5, tray, arm)) == 1
+  expect_sound(tray, is_crowd: true)
 }
 
 // Each of these trays once had a crossing.
