@@ -274,6 +274,48 @@ test "the stress lens is blue on wet clay, and bright on drying clay except by t
   expect color_at(tab, 144.0, 88.0).r > 200 and color_at(tab, 144.0, 174.0).r < 170
 }
 
+// The colors of five runs of pixels, each from the top of the tray to the bottom.
+fn colors_down_tray(tab: BrowserTab) -> List<TestColor> {
+  [44.0, 94.0, 144.0, 194.0, 244.0].flat_map(x => colors_below(tab, x, 4.0, 310))
+}
+
+fn finish_mosaic(tab: BrowserTab) {
+  tab.click("Sun")
+  expect becomes_true(90s, () => caption(tab).starts_with("The mosaic is finished."))
+  wait(1s)
+}
+
+test "in a finished, shaken tray, strips too narrow for a crack to start in are blue or gray" {
+  set_time_limit(20m)
+  tab = open_exhibit()
+  tab.click("Shake")
+  point_at(tab, 144.0, 10.0)
+  tab.pointer_down()
+  for k in 0..8 {
+    point_at(tab, 144.0, if k % 2 == 0 { 166.0 } else { 10.0 })
+    wait(100ms)
+  }
+
+  tab.pointer_up()
+  finish_mosaic(tab)
+  look_after(tab, 0s)
+  plain = colors_down_tray(tab)
+  tab.click("Stress")
+  look_after(tab, 1s)
+
+  // These have a crack within three pixels, or about 1.6 mm, both above and below.
+  var narrow = List<TestColor>()
+  for k, color in colors_down_tray(tab) {
+    sides = [plain[max(k - 3, 0)..k], plain[k + 1..min(k + 4, plain.size)]]
+    if sides.all(side => side.any(beside => beside.r < 130)) { narrow.push(color) }
+  }
+
+  expect narrow.count(color => color.r > 128 or color.r > color.b + 2) == 0
+  expect narrow.count(color => color.r > 90 and color.b < color.r + 10) > 10
+  expect caption(tab).starts_with("Drying is over, and this is the stress that was left.")
+  expect not caption(tab).contains("about to break")
+}
+
 test "the memory lens shows a stroke after its grooves have gone" {
   set_time_limit(20m)
   tab = open_exhibit()
