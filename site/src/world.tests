@@ -103,6 +103,23 @@ test "once any kind of tray is called finished, no crack starts or moves, whatev
   }
 }
 
+test "the stress lens says that clay is about to break until it's finished, and never after" {
+  set_time_limit(5m)
+  var world = World { ..World(1), tray: samples.worked(each(Work.all), 1) }
+  world.obey(:look(:stress))
+  world.obey(:set_sun(true))
+  for _ in 0..80 {
+    world.run(1)
+    (caption, is_finished) = (words.caption(world.report()), world.stage() == :finished)
+    expect caption.contains("about to break") == not is_finished
+    expect caption.starts_with("Drying is over, and this is the stress that was left.")
+      == is_finished
+    expect ["blue", "bright", "gray"].all(color => caption.lower_ascii().contains(color))
+  }
+
+  expect world.stage() == :finished
+}
+
 test "the tour finishes a mosaic of each design, and then starts again" {
   set_time_limit(5m)
   var world = World(1), finished = 0, was_finished = false

@@ -23,9 +23,10 @@ pub fn StressLens.draw(edit frame: Frame, world: World) -> StressLens {
   StressLens { map }
 }
 
+pub fn StressLens.color_at(self, place: Vec2) -> Rgb { color_of(@map.sample(place / grid.size).r) }
+
 // Faint bands mark equal stress, as they do in plastic under polarized light.
-pub fn StressLens.color_at(self, place: Vec2) -> Rgb {
-  load = @map.sample(place / grid.size).r
+fn color_of(load: F32) -> Rgb {
   var color = ramp[0]
   for k in 1..ramp.size {
     color = color.mix(ramp[k], saturate(load * load * 3.7 - F32(k - 1)))
