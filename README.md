@@ -19,16 +19,16 @@ The page opens on a tour of five designs, until someone touches it. "Show me" br
 
 ## Open questions
 
-- **Should cracks start beside other cracks?** SPEC.md starts them where stress most exceeds
-  strength. Here no crack starts within 2 mm of another or of the rim, and at half or more of the
-  starts, that clay would otherwise have won. It stays bright in the Stress lens, which calls it
-  "about to break": 1% of a finished untouched tray, a quarter of a combed one, and most of a thin,
-  shaken one. The alternative is to let cracks branch from the sides of others.
 - **Should the tray work without a pointer?** A keyboard reaches the buttons and the slider. It
   can't comb, shake, thicken, thin, aim the dryer or ask for a piece's area. Arrow keys could move
   the tool.
 - **Should a visitor's mosaic be kept?** "Show me", "Fresh clay" and a reload each discard it at
   once, and "Show me" doesn't say so. The alternative is to ask first, or to offer it back.
+
+## Limits
+
+- **No crack starts within 2 mm of another, or of the rim,** however much stress is there, and
+  cracks don't branch. The Stress lens shows that margin as blue or gray.
 
 ## The rules
 
@@ -77,6 +77,12 @@ the page's runtime not to do either itself.
   is the number of its cells.
 - Proved: two cells are in the same plate just when uncut clay joins them, and no plate is empty.
   Each move of an arm cuts the one side that it runs along.
+
+**In the Stress lens, clay where no crack can start is never bright.**
+- Only tested: that it's blue when slack and a mid-gray at most, and blends into the 1.5 mm or so of
+  clay beside it. That even a thread of open clay shows its own color, so no crack starts in gray.
+  That the caption stops saying "about to break" once the mosaic is finished.
+- A running crack's glow is drawn over the lens, and does light the clay beside it.
 
 ## Only tested
 

@@ -272,6 +272,7 @@ test "the stress lens is blue on wet clay, and bright on drying clay except by t
   tab.click("Sun")
   look_after(tab, 9s)
   expect color_at(tab, 144.0, 88.0).r > 200 and color_at(tab, 144.0, 174.0).r < 170
+  expect caption(tab).starts_with("Blue clay is slack, bright is about to break, and gray is")
 }
 
 // The colors of five runs of pixels, each from the top of the tray to the bottom.
