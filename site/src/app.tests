@@ -58,6 +58,8 @@ fn dark_lines(colors: [TestColor]) -> Int {
 
 fn caption(tab: BrowserTab) -> Text { tab.texts(css(".caption"))[0] }
 
+fn figures(tab: BrowserTab) -> List<Text> { tab.texts(css(".figures dd")) }
+
 test "the controls choose a tool, switch the sun and pour fresh clay" {
   set_time_limit(20m)
   tab = open_exhibit()
@@ -74,11 +76,11 @@ test "the controls choose a tool, switch the sun and pour fresh clay" {
   tab.click("Sun")
   wait(200ms)
   expect caption(tab).starts_with("This clay is too stiff to work.")
-  expect tab.texts(css(".figures dd")).all(figure => figure is not "0" | "1" | "0%")
+  expect figures(tab).all(figure => figure is not "0" | "1" | "0%")
 
   tab.click("Fresh clay")
   wait(200ms)
-  expect tab.texts(css(".figures dd")) == ["0", "1", "0%"]
+  expect figures(tab) == ["0", "1", "0%"]
 }
 
 test "wet clay lies in a wooden tray, and dries to pale plates with dark cracks" {
@@ -345,6 +347,34 @@ test "the page starts on a tour, which a touch ends and a button brings back" {
   expect tab.is_visible(invitation)
 }
 
+// Lets the tour go on until it has poured its next tray.
+fn watch_one_design(tab: BrowserTab) {
+  expect becomes_true(60s, () => figures(tab)[0] != "0")
+  expect becomes_true(120s, () => figures(tab)[0] == "0")
+}
+
+test "a mosaic comes back as it was left, after two designs of the tour" {
+  set_time_limit(20m)
+  tab = open_exhibit()
+  finish_mosaic(tab)
+  tab.click("Families")
+  wait(200ms)
+  tab.type("Parent plates", "7")
+  look_after(tab, 1s)
+  (picture, counts) = (colors_below(tab, 144.0, 4.0, 310), figures(tab))
+
+  tab.set_gpu_drawing(false)
+  tab.click("Show me")
+  wait(200ms)
+  for _ in 0..2 { watch_one_design(tab) }
+  tab.click("Bring mine back")
+  look_after(tab, 0s)
+  expect colors_below(tab, 144.0, 4.0, 310) == picture
+  expect tab.value("Parent plates") == "7" and figures(tab) == counts
+  expect tab.is_disabled("Bring mine back")
+    and not tab.is_visible("Touch the tray to make your own.")
+}
+
 test "the mosaic outlasts a lost GPU, and fresh clay clears it" {
   set_time_limit(20m)
   tab = open_exhibit()
@@ -373,7 +403,7 @@ test "a crack glows as it runs, and the dried stroke shows as cracks that lie al
   tab.click("Dryer")
   point_at(tab, 200.0, 130.0)
   tab.pointer_down()
-  expect becomes_true(5s, () => tab.texts(css(".figures dd"))[0] == "1")
+  expect becomes_true(5s, () => figures(tab)[0] == "1")
   tab.pointer_up()
   tab.hover("Sun")
   look_after(tab, 0s)
