@@ -25,6 +25,18 @@ pub type Command =
   | set_families(FamilyCount)
   | start_tour
   | pour
+  | bring_back
+
+// A tray that's off the table, with all that's needed to go on as it was left.
+data SetAside {
+  tray: Tray,
+  hand: Hand,
+  sunlight: F32,
+  lenses: Lenses,
+  family_count: FamilyCount,
+  lens: Lens,
+  is_sunny: Bool,
+}
 
 pub type World {
   pub readonly tray: Tray,
@@ -37,6 +49,9 @@ pub type World {
   is_sunny: Bool = false,
   tour: Tour = Tour(),
   is_touring: Bool = false,
+  // A tray that the tour poured stays the tour's, even once the tour has ended.
+  is_tours_tray: Bool = false,
+  set_aside: SetAside? = none,
   // Each tray that's poured has the next seed.
   pub readonly seed: Int,
 }
@@ -45,6 +60,26 @@ pub fn World.new(seed: Int) -> World { World { tray: Tray(seed), hand: Hand(), s
 
 // Anything that the visitor does ends the tour, except passing over the tray.
 pub fn World.obey(edit self, command: Command) {
+  spec was_mosaic = not old @is_tours_tray and (old @tray).crack_count() > 0
+  spec brings_back = command is :bring_back and old @set_aside is not none
+
+  // No command loses a visitor's cracks. They're still on the table, or they've been set aside.
+  claim if was_mosaic {
+    identical(@tray.paths, (old @tray).paths)
+      or (@set_aside is some(kept) and identical(kept.tray, old @tray))
+  }
+
+  // Only such a tray is set aside, and nothing else displaces the one that's being kept.
+  claim if was_mosaic and (brings_back or command is :pour | :start_tour) {
+    @set_aside is some(kept) and is_as_left(kept, old self)
+  } else {
+    if brings_back { @set_aside is none } else { identical(@set_aside, old @set_aside) }
+  }
+
+  claim if command is :bring_back and old @set_aside is some(kept) {
+    is_as_left(kept, self) and not @is_touring and not @is_tours_tray
+  }
+
   if @is_touring {
     if command is :point(_, false) | :leave { return }
     (@is_touring, @hand) = (false, Hand())
@@ -56,6 +91,13 @@ pub fn World.obey(edit self, command: Command) {
   @carry_out(command)
 }
 
+spec fn is_as_left(kept: SetAside, world: World) -> Bool {
+  identical(kept.tray, world.tray)
+    and kept.is_sunny == world.is_sunny
+    and kept.lens == world.lens
+    and kept.family_count == world.family_count
+}
+
 fn World.carry_out(edit self, command: Command) {
   match command {
     :point(place, is_pressed) => @hand.point(place, is_pressed, edit @tray)
@@ -65,6 +107,7 @@ fn World.carry_out(edit self, command: Command) {
     :look(lens) => @lens = lens
     :set_families(count) => @family_count = count
     :pour => @pour()
+    :bring_back => {}
     :start_tour => {
       @tour.skip()
       @is_touring = true
@@ -79,6 +122,9 @@ fn World.pour(edit self) {
 }
 
 pub fn World.step(edit self) {
+  // Neither time nor the tour touches the tray that's set aside.
+  claim identical(@set_aside, old @set_aside)
+
   if @is_touring {
     for command in @tour.step(@stage() == :finished) { @carry_out(command) }
   }
@@ -127,6 +173,7 @@ pub data Report {
   family_count: FamilyCount = usual_family_count,
   kin: Kin? = none,
   is_touring: Bool = false,
+  can_bring_back: Bool = false,
   is_too_stiff: Bool = false,
   stage: Stage = :wet,
   cracks: Int = 0,
@@ -142,6 +189,7 @@ pub fn World.report(self) -> Report {
     family_count: @family_count,
     kin: if @chosen_piece() is some(piece) { families.kin(@tray.plates, piece) } else { none },
     is_touring: @is_touring,
+    can_bring_back: @set_aside is not none,
     is_too_stiff: @is_pressing_in_vain(),
     stage: @stage(),
     cracks: @tray.crack_count(),

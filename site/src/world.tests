@@ -250,3 +250,79 @@ test "a visitor who does anything at any time still ends up with a mosaic" {
   expect_sound(world.tray)
   expect_square_meetings(world.tray)
 }
+
+type Move =
+  | fresh_clay
+  | demo
+  | bring_back
+  | choose(Tool)
+  | look(Lens)
+  | set_families(FamilyCount)
+  | set_sun(Bool)
+  | comb
+  | crack
+  | wait
+
+// `crack` is a quick way to get cracks, even in the tour's tray. Most of the clay stays wet.
+fn World.make(edit self, move: Move) {
+  match move {
+    :fresh_clay => @obey(:pour)
+    :demo => @obey(:start_tour)
+    :bring_back => @obey(:bring_back)
+    :choose(tool) => @obey(:choose(tool))
+    :look(lens) => @obey(:look(lens))
+    :set_families(count) => @obey(:set_families(count))
+    :set_sun(is_on) => @obey(:set_sun(is_on))
+    :comb => {
+      @drag(vec2(20, 20), vec2(60, 30))
+      @obey(:leave)
+    }
+    :crack => {
+      for cell in grid.cells_near(grid.size / 2, 12) { @tray.warm(cell, 0.4) }
+      for _ in 0..10 { @step() }
+    }
+    :wait => for _ in 0..10 { @step() }
+  }
+}
+
+// Whether all that's drawn or said of two worlds' trays is the same.
+fn look_alike(one: World, other: World) -> Bool {
+  one.tray.paths == other.tray.paths
+    and one.tray.slab.stress.stored == other.tray.slab.stress.stored
+    and one.tray.tick == other.tray.tick
+    and (one.hand, one.sunlight, one.lenses) == (other.hand, other.sunlight, other.lenses)
+    and one.report() == Report { ..other.report(), can_bring_back: one.report().can_bring_back }
+}
+
+test "whatever a visitor does, the last cracked tray of theirs that was replaced can come back" (
+  moves: List<Move>,
+) {
+  set_time_limit(5m)
+  var world = World(1), kept: World? = none, is_tours = false
+  world.make(:crack)
+  for move in moves {
+    (before, was_touring) = (copy world, world.report().is_touring)
+    world.make(move)
+    leaving = if not is_tours and before.report().cracks > 0 { some(before) } else { none }
+    match move {
+      :fresh_clay | :demo => {
+        expect world.report().cracks == 0
+        if leaving is not none { kept = leaving }
+        is_tours = move == :demo
+      }
+      :bring_back if kept is some(left) => {
+        expect look_alike(world, left)
+        (kept, is_tours) = (leaving, false)
+      }
+      :choose(_) | :comb if was_touring => is_tours = false
+      else => {}
+    }
+
+    expect world.report().can_bring_back == (kept is not none)
+  }
+
+  if kept is some(left) {
+    world.obey(:bring_back)
+    expect look_alike(world, left)
+  }
+}
