@@ -10,25 +10,24 @@ slump out of sight. Dry it, and your strokes come back as the directions of its 
 - **Look closer,** at the stress that's stored in it, at the strokes it remembers, or at the mosaic
   glazed by family. A slider chooses how many parent plates there are, and the largest are divided
   first. Point at a piece to see its area and its sibling's add up to their parent's.
+- **Get it back.** A visitor's tray that shows a crack is set aside when a button replaces it, in
+  place of any that was set aside before. "Bring mine back" returns it with its sun, lens, parent
+  plates and tool, so two cracked trays change places. A tray that the tour poured is never set
+  aside, even if the visitor stopped the tour and went on with it.
 
-The page opens on a tour of five designs, until someone touches it. "Show me" brings the tour back.
+The page opens on a tour of five designs, until someone touches it. "Watch a demo" starts it again.
 
     stet run                  # serves it at http://127.0.0.1:8080
     stet prove                # proves the claims
     stet test                 # runs the tests, some of which need Chromium
 
-## Open questions
-
-- **Should the tray work without a pointer?** A keyboard reaches the buttons and the slider. It
-  can't comb, shake, thicken, thin, aim the dryer or ask for a piece's area. Arrow keys could move
-  the tool.
-- **Should a visitor's mosaic be kept?** "Show me", "Fresh clay" and a reload each discard it at
-  once, and "Show me" doesn't say so. The alternative is to ask first, or to offer it back.
-
 ## Limits
 
 - **No crack starts within 2 mm of another, or of the rim,** however much stress is there, and
   cracks don't branch. The Stress lens shows that margin as blue or gray.
+- **The tray is for a pointer or a finger.** A keyboard reaches the buttons and the slider, but
+  can't use a tool or ask for a piece's area.
+- **A reload forgets both trays,** the one on the table and the one that's set aside.
 
 ## The rules
 
@@ -83,6 +82,13 @@ the page's runtime not to do either itself.
   clay beside it. That even a thread of open clay shows its own color, so no crack starts in gray.
   That the caption stops saying "about to break" once the mosaic is finished.
 - A running crack's glow is drawn over the lens, and does light the clay beside it.
+
+**A tray that's brought back goes on exactly as if it had never been away.**
+- Proved: no command loses a visitor's cracks. Their tray stays on the table or is set aside, and
+  only another cracked tray of theirs displaces it. Neither time nor the tour changes it while it's
+  there. It comes back identical, with its sun, lens and parent plates, and any tour ends.
+- Only tested: the count that says whether a tray shows a crack, that each button sends its command,
+  that the tool and its grooves come back too, and that the picture is the same.
 
 ## Only tested
 

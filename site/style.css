@@ -54,6 +54,8 @@ canvas { width: 100%; height: 100%; touch-action: none; cursor: crosshair; }
 .choices button[aria-pressed="true"] { background: var(--sand); color: var(--table); }
 .choices .sun { border-color: #f5b640; color: #f5b640; }
 .choices .sun[aria-pressed="true"]:enabled { background: #f5b640; box-shadow: 0 0 1.2rem #f5b64066; }
+.trays button { gap: 0.25rem; padding-inline-end: 0; white-space: nowrap; }
+.trays button:last-child { grid-column: span 2; }
 
 .panel label { display: flex; align-items: center; gap: 0.8rem; margin-top: 0.4rem; white-space: nowrap; }
 .panel label.unused { display: none; }
@@ -72,16 +74,25 @@ canvas { width: 100%; height: 100%; touch-action: none; cursor: crosshair; }
   hgroup p, .panel h2, .figures { display: none; }
   .stage { grid-template-rows: minmax(0, 1fr) 3.4rem; }
   .caption { font-size: 0.82rem; }
-  .panel { display: grid; grid-template-columns: 1fr 1fr; grid-auto-flow: dense; gap: 0.4rem; padding: 0 0.6rem 0.6rem; }
+  .panel { display: grid; grid-template-columns: 2fr 3fr; grid-auto-flow: dense; gap: 0.4rem; padding: 0 0.6rem 0.6rem; }
   .panel section:not(:has(.sun)) { grid-column: span 2; }
   .choices { grid-template-columns: none; grid-auto-flow: column; grid-auto-columns: minmax(0, 1fr); }
   .choices button { justify-content: center; gap: 0.25rem; padding-inline: 0; font-size: 0.75rem; }
+
+  /* These three share the sun's row, so their words may wrap. */
+  .trays { grid-template-columns: 3fr 3fr 4fr; }
+  .trays button { padding-block: 0; line-height: 1.15; white-space: normal; }
+  .trays button:last-child { grid-column: auto; }
 
   /* The slider keeps its row, or the canvas would change shape and the tray might turn. */
   .panel label.unused { display: flex; visibility: hidden; }
 }
 
-@media (max-height: 690px) and (orientation: landscape) {
+@media (max-width: 600px) and (orientation: portrait) {
+  .trays svg { display: none; }
+}
+
+@media (max-height: 719px) and (orientation: landscape) {
   hgroup { padding-top: 0.8rem; }
   hgroup p { display: none; }
   .panel { gap: 0.7rem; padding-block: 0.8rem; }

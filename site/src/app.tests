@@ -342,7 +342,7 @@ test "the page starts on a tour, which a touch ends and a button brings back" {
 
   hold(tab, "Comb", 50.0, 50.0, 300ms)
   expect not tab.is_visible(invitation)
-  tab.click("Show me")
+  tab.click("Watch a demo")
   wait(300ms)
   expect tab.is_visible(invitation)
 }
@@ -364,7 +364,7 @@ test "a mosaic comes back as it was left, after two designs of the tour" {
   (picture, counts) = (colors_below(tab, 144.0, 4.0, 310), figures(tab))
 
   tab.set_gpu_drawing(false)
-  tab.click("Show me")
+  tab.click("Watch a demo")
   wait(200ms)
   for _ in 0..2 { watch_one_design(tab) }
   tab.click("Bring mine back")
@@ -373,6 +373,55 @@ test "a mosaic comes back as it was left, after two designs of the tour" {
   expect tab.value("Parent plates") == "7" and figures(tab) == counts
   expect tab.is_disabled("Bring mine back")
     and not tab.is_visible("Touch the tray to make your own.")
+}
+
+test "there's nothing to bring back until a visitor's cracked tray is replaced, or after a reload" {
+  set_time_limit(20m)
+  tab = open_on_tour()
+  expect tab.is_disabled("Bring mine back")
+  tab.click("Next design")
+  wait(200ms)
+  expect tab.is_disabled("Bring mine back")
+  watch_one_design(tab)
+  expect tab.is_disabled("Bring mine back")
+
+  hold(tab, "Comb", 50.0, 50.0, 200ms)
+  tab.pointer_down()
+  point_at(tab, 250.0, 130.0)
+  tab.pointer_up()
+  tab.click("Fresh clay")
+  wait(200ms)
+  expect tab.is_disabled("Bring mine back")
+
+  hold(tab, "Dryer", 200.0, 100.0, 4s)
+  tab.click("Fresh clay")
+  wait(200ms)
+  expect not tab.is_disabled("Bring mine back")
+  tab.reload()
+  wait(300ms)
+  expect tab.is_disabled("Bring mine back")
+}
+
+test "when two cracked trays change places, each is drawn with its own cracks, lens and slider" {
+  set_time_limit(20m)
+  tab = open_exhibit()
+  var left = List<(List<TestColor>, List<Text>, Text)>()
+  for (x, count) in [(190.0, "3"), (210.0, "9")] {
+    tab.click("Fresh clay")
+    hold(tab, "Dryer", x, 100.0, 6s)
+    tab.click("Families")
+    wait(200ms)
+    tab.type("Parent plates", count)
+    look_after(tab, 6s)
+    left.push((colors_below(tab, 200.0, 75.0, 90), figures(tab), count))
+  }
+
+  expect left[0].0 != left[1].0
+  for seen in left {
+    tab.click("Bring mine back")
+    look_after(tab, 0s)
+    expect (colors_below(tab, 200.0, 75.0, 90), figures(tab), tab.value("Parent plates")) == seen
+  }
 }
 
 test "the mosaic outlasts a lost GPU, and fresh clay clears it" {
@@ -479,6 +528,11 @@ test "no button moves or resizes the tray, on a screen of any shape" {
     tab.resize(width, height)
     wait(200ms)
     (box, labels) = (tab.bounding_box(canvas), tab.texts(css("button")))
+
+    // A cracked tray is set aside first, so that every button can be pressed.
+    hold(tab, "Dryer", 144.0, 88.0, 3s)
+    tab.click("Fresh clay")
+    wait(200ms)
     for label in labels + ["Fresh clay"] {
       tab.click(label)
       wait(200ms)

@@ -49,13 +49,16 @@ pub view Panel(report: Report) {
       <LensChoices report={report}/>
     </section>
     <Figures report={report}/>
-    <div class="choices">
+    <div class="choices trays">
       <button class="ghost" on.click={send(:pour)}>
         <Icon name={icons.droplets}/>"Fresh clay"
       </button>
       <button class="ghost" on.click={send(:start_tour)}>
         <Icon name={icons.play}/>
-        if report.is_touring { "Next design" } else { "Show me" }
+        if report.is_touring { "Next design" } else { "Watch a demo" }
+      </button>
+      <button class="ghost" disabled={not report.can_bring_back} on.click={send(:bring_back)}>
+        <Icon name={icons.undo_2}/>"Bring mine back"
       </button>
     </div>
   </div>

@@ -3,7 +3,10 @@ import ./designs { Design, Stroke }
 import ./rules/tray { ticks_per_second }
 import ./world { Command }
 
-type Cue = give(Command) | pause(ticks: Int) | wait_until_finished
+// The tray that's set aside is the visitor's to ask for.
+pub type TourCommand = Command where it is not :bring_back
+
+type Cue = give(TourCommand) | pause(ticks: Int) | wait_until_finished
 
 // `shown` counts the designs that have been started.
 pub type Tour { cues: Deque<Cue> = Deque(), shown: Size = 0, paused_for: Int = 0 }
@@ -14,8 +17,8 @@ pub fn Tour.new() -> Tour { Tour {} }
 pub fn Tour.skip(edit self) { self = Tour { shown: @shown } }
 
 // The commands for one tick.
-pub fn Tour.step(edit self, is_finished: Bool) -> List<Command> {
-  var commands = List<Command>()
+pub fn Tour.step(edit self, is_finished: Bool) -> List<TourCommand> {
+  var commands = List<TourCommand>()
   @paused_for = max(@paused_for - 1, 0)
   while @paused_for == 0 {
     match @cues.pop_front() {
@@ -38,8 +41,9 @@ fn Tour.plan_next_design(edit self) {
   @shown += 1
 }
 
+// It begins on fresh clay, and ends by pouring more for the next design.
 fn script(design: Design) -> List<Cue> {
-  var cues: List<Cue> = [:give(:pour)]
+  var cues = List<Cue>()
   for stroke in design.strokes() { cues += cues_for(stroke) }
   cues + [
     seconds(1),
@@ -54,6 +58,7 @@ fn script(design: Design) -> List<Cue> {
     seconds(6),
     :give(:look(:families)),
     seconds(10),
+    :give(:pour),
   ]
 }
 

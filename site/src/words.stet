@@ -28,9 +28,8 @@ table tool_hint(tool: Tool) -> Str {
 pub fn caption(report: Report) -> Text {
   match report.lens {
     :clay => clay_caption(report)
-    :stress if report.stage == :finished =>
-      "Drying is over, and this is the stress that was left. "
-        + "Blue is slack, bright nearly broke, and gray was too near an edge to start a crack."
+    :stress if report.stage == :finished => "Drying is over, and this is the stress that was left. "
+      + "Blue is slack, bright nearly broke, and gray was too near an edge to start a crack."
     :stress => "Blue clay is slack, bright is about to break, and gray is stressed but too near an edge to start a crack."
     :memory => "Threads of light show where the clay remembers being moved, and which way it would rather crack."
     :families => families_caption(report)

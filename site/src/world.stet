@@ -52,11 +52,12 @@ pub type World {
   // A tray that the tour poured stays the tour's, even once the tour has ended.
   is_tours_tray: Bool = false,
   set_aside: SetAside? = none,
-  // Each tray that's poured has the next seed.
-  pub readonly seed: Int,
+  // This goes up whenever the tray is replaced, and is the seed of one that's poured.
+  pub readonly tray_number: Int,
 }
+  claim if @is_touring { @is_tours_tray }
 
-pub fn World.new(seed: Int) -> World { World { tray: Tray(seed), hand: Hand(), seed } }
+pub fn World.new(seed: Int) -> World { World { tray: Tray(seed), hand: Hand(), tray_number: seed } }
 
 // Anything that the visitor does ends the tour, except passing over the tray.
 pub fn World.obey(edit self, command: Command) {
@@ -77,15 +78,19 @@ pub fn World.obey(edit self, command: Command) {
   }
 
   claim if command is :bring_back and old @set_aside is some(kept) {
-    is_as_left(kept, self) and not @is_touring and not @is_tours_tray
+    is_as_left(kept, self) and not @is_touring
   }
+
+  // A tray only changes hands by being replaced, and is the tour's just if the tour poured it.
+  claim @is_tours_tray
+    == if @tray_number == old @tray_number { old @is_tours_tray } else { command is :start_tour }
 
   if @is_touring {
     if command is :point(_, false) | :leave { return }
     (@is_touring, @hand) = (false, Hand())
 
     // Someone who reaches for the clay or a tool wants a tray of their own.
-    if command is :point(_, _) | :choose(_) { @pour() }
+    if command is :point(_, _) | :choose(_) { @pour(is_for_tour: false) }
   }
 
   @carry_out(command)
@@ -99,6 +104,8 @@ spec fn is_as_left(kept: SetAside, world: World) -> Bool {
 }
 
 fn World.carry_out(edit self, command: Command) {
+  proved require not (@is_touring and command is :bring_back)
+
   match command {
     :point(place, is_pressed) => @hand.point(place, is_pressed, edit @tray)
     :leave => @hand.leave()
@@ -106,27 +113,63 @@ fn World.carry_out(edit self, command: Command) {
     :set_sun(is_on) => @is_sunny = is_on
     :look(lens) => @lens = lens
     :set_families(count) => @family_count = count
-    :pour => @pour()
-    :bring_back => {}
+    :pour => @pour(is_for_tour: @is_touring)
+    :bring_back => @bring_back()
     :start_tour => {
+      @pour(is_for_tour: true)
       @tour.skip()
       @is_touring = true
     }
   }
 }
 
-fn World.pour(edit self) {
-  @seed = @seed +% 1
-  (@tray, @hand) = (Tray(@seed), Hand())
-  (@lens, @is_sunny) = (:clay, false)
+fn World.pour(edit self, is_for_tour: Bool) {
+  proved require is_for_tour or not @is_touring
+
+  @make_room()
+  (@tray, @hand) = (Tray(@tray_number), Hand())
+  (@lens, @is_sunny, @is_tours_tray) = (:clay, false, is_for_tour)
+}
+
+fn World.bring_back(edit self) {
+  proved require not @is_touring
+
+  kept = @set_aside.take() else return
+  @make_room()
+  (@tray, @hand, @is_tours_tray) = (kept.tray, kept.hand, false)
+  (@is_sunny, @sunlight) = (kept.is_sunny, kept.sunlight)
+  (@lens, @lenses, @family_count) = (kept.lens, kept.lenses, kept.family_count)
+}
+
+// Gets ready for another tray. This one is set aside if it's the visitor's and shows a crack.
+fn World.make_room(edit self) {
+  @tray_number = @tray_number +% 1
+  if @is_tours_tray or @tray.crack_count() == 0 { return }
+
+  // The hand has this tray's grooves. A tool that's being held mustn't still be when it comes back.
+  @hand.leave()
+  @set_aside = SetAside {
+    tray: @tray,
+    hand: @hand,
+    sunlight: @sunlight,
+    lenses: @lenses,
+    family_count: @family_count,
+    lens: @lens,
+    is_sunny: @is_sunny,
+  }
 }
 
 pub fn World.step(edit self) {
   // Neither time nor the tour touches the tray that's set aside.
   claim identical(@set_aside, old @set_aside)
+  claim @is_tours_tray == old @is_tours_tray
 
   if @is_touring {
-    for command in @tour.step(@stage() == :finished) { @carry_out(command) }
+    for command in @tour.step(@stage() == :finished) {
+      invariant @is_touring and identical(@set_aside, old @set_aside)
+
+      @carry_out(command)
+    }
   }
 
   @hand.step(edit @tray)

@@ -65,7 +65,7 @@ test "the clay dries only while the sun is on, and fresh clay starts over" {
   world.run(40)
   expect world.stage() == :finished
   world.obey(:pour)
-  expect world.report() == Report {}
+  expect world.report() == Report { can_bring_back: true }
 }
 
 fn World.run_until_called_finished(edit self) {
@@ -325,4 +325,89 @@ test "whatever a visitor does, the last cracked tray of theirs that was replaced
     world.obey(:bring_back)
     expect look_alike(world, left)
   }
+}
+
+fn World.finish_mosaic(edit self) {
+  @obey(:set_sun(true))
+  @run_until_called_finished()
+}
+
+test "a tray that was away in the middle of drying finishes crack for crack as if left alone" {
+  set_time_limit(2m)
+  var alone = World(1)
+  for y in 1..8 { alone.drag(vec2(10, F32(y) * 22), vec2(280, F32(y) * 20)) }
+  alone.obey(:leave)
+  alone.obey(:set_sun(true))
+  alone.run(20)
+
+  var away = copy alone
+  away.obey(each(Command.pour, Command.start_tour))
+  away.run(60)
+  away.obey(:bring_back)
+  expect away.report() == alone.report() and away.report().is_sunny and away.stage() == :set
+  for _ in 0..55 {
+    alone.run(1)
+    away.run(1)
+    expect look_alike(away, alone)
+  }
+
+  expect away.stage() == :finished
+}
+
+test "two mosaics change places, and fresh clay keeps only the one that it replaces" {
+  set_time_limit(2m)
+  var world = World(1)
+  world.finish_mosaic()
+  first = copy world
+  world.obey(:pour)
+  world.obey(:pour)
+  world.finish_mosaic()
+  second = copy world
+  expect not look_alike(first, second)
+
+  world.obey(:bring_back)
+  expect look_alike(world, first)
+  world.obey(:bring_back)
+  expect look_alike(world, second)
+  world.obey(:pour)
+  world.obey(:bring_back)
+  expect look_alike(world, second) and not world.report().can_bring_back
+}
+
+test "the tour's tray doesn't displace a visitor's, even after the tour was stopped" {
+  set_time_limit(2m)
+  var world = World(1)
+  world.finish_mosaic()
+  mine = copy world
+  world.obey(:start_tour)
+  world.run(each(25, 125))
+  world.obey(:look(:stress))
+  world.run(1)
+  expect world.report().cracks > 0 and not world.report().is_touring
+
+  world.obey(:pour)
+  world.obey(:bring_back)
+  expect look_alike(world, mine) and not world.report().can_bring_back
+}
+
+test "a tray whose only crack has no length isn't set aside" {
+  var world = World(1)
+  world.tray.warm(grid.cell_at(vec2(100, 80)), 2)
+  world.run(1)
+  expect world.tray.paths.size == 2
+  world.obey(:pour)
+  expect not world.report().can_bring_back
+}
+
+test "a dryer that was being held when its tray was set aside doesn't come back blowing" {
+  var world = World(1)
+  world.obey(:choose(:dryer))
+  world.obey(:point(vec2(60, 60), true))
+  world.run(3)
+  dryness = copy world.tray.slab.clay.dryness
+  world.obey(:pour)
+  world.obey(:leave)
+  world.obey(:bring_back)
+  world.run(1)
+  expect world.tray.slab.clay.dryness == dryness
 }

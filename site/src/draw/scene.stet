@@ -33,8 +33,8 @@ data Scene {
   blur: F32,
 }
 
-// What's kept on the GPU between frames. `seed` says which tray it's for.
-pub type Painter { grit: Grit, stretches: Stretches, pieces: Pieces, seed: Int? = none }
+// What's kept on the GPU between frames. `tray_number` says which tray it's for.
+pub type Painter { grit: Grit, stretches: Stretches, pieces: Pieces, tray_number: Int? = none }
 
 pub fn Painter.new() -> Painter {
   Painter { grit: Grit(), stretches: Stretches(), pieces: Pieces() }
@@ -42,8 +42,8 @@ pub fn Painter.new() -> Painter {
 
 // Returns where it put the tray.
 pub fn Painter.paint(edit self, canvas: HTMLCanvasElement, world: World) -> Framing {
-  if @seed != world.seed {
-    (@stretches, @pieces, @seed) = (Stretches(), Pieces(), world.seed)
+  if @tray_number != world.tray_number {
+    (@stretches, @pieces, @tray_number) = (Stretches(), Pieces(), world.tray_number)
   }
 
   @stretches.catch_up(world.tray)
