@@ -79,8 +79,8 @@ the page's runtime not to do either itself.
 
 **In the Stress lens, clay where no crack can start is never bright.**
 - Only tested: that it's blue when slack and a mid-gray at most, and blends into the 1.5 mm or so of
-  clay beside it. That even a thread of open clay shows its own color, so no crack starts in gray.
-  That the caption stops saying "about to break" once the mosaic is finished.
+  clay beside it. That even a thread of open clay shows its own color, so that a crack starts in
+  that color or a cell from it. That a finished tray's caption doesn't say "about to break".
 - A running crack's glow is drawn over the lens, and does light the clay beside it.
 
 **A tray that's brought back goes on exactly as if it had never been away.**
