@@ -10,10 +10,18 @@ slump out of sight. Dry it, and your strokes come back as the directions of its 
 - **Look closer,** at the stress that's stored in it, at the strokes it remembers, or at the mosaic
   glazed by family. A slider chooses how many parent plates there are, and the largest are divided
   first. Point at a piece to see its area and its sibling's add up to their parent's.
-- **Get it back.** A visitor's tray that shows a crack is set aside when a button replaces it, in
+- **Look back,** once the tray has a crack, to any sixtieth of a second in which clay dried or a
+  crack moved. The tray waits meanwhile, and goes on when the slider or "Replay" reaches now, or a
+  tool or the sun is chosen. A press on the past changes no clay, even if it's still held at now,
+  and a tool that was being held is let go.
+- **Follow a piece's ancestors.** In Families, a press on a finished tray or on the past pins a
+  spot, and one off the clay removes the pin. The plate that holds it stays lit, and "Its parent"
+  goes to the last moment before that plate broke away.
+- **Get it back.** A visitor's tray that has a crack is set aside when a button replaces it, in
   place of any that was set aside before. "Bring mine back" returns it with its sun, lens, parent
-  plates and tool, so two cracked trays change places. A tray that the tour poured is never set
-  aside, even if the visitor stopped the tour and went on with it.
+  plates, tool, past and pin, paused at the moment that was shown, so two cracked trays change
+  places. A tray that the tour poured is only the visitor's once their own tool has changed its
+  clay. The dryer counts, and the sun and looking back don't.
 
 The page opens on a tour of five designs, until someone touches it. "Watch a demo" starts it again.
 
@@ -82,6 +90,10 @@ the page's runtime not to do either itself.
   clay beside it. That even a thread of open clay shows its own color, so that a crack starts in
   that color or a cell from it. That a finished tray's caption doesn't say "about to break".
 - A running crack's glow is drawn over the lens, and does light the clay beside it.
+
+**What a visitor sees on looking back is what the tray really was at that moment.**
+
+**Looking back never changes a tray.** It goes on to the same cracks as if no one had looked.
 
 **A tray that's brought back goes on exactly as if it had never been away.**
 - Proved: no command loses a visitor's cracks. Their tray stays on the table or is set aside, and
