@@ -1,7 +1,7 @@
 // The visitor's hand, and what each tool does to the clay.
-import shading { Vec2, smoothstep, vec2 }
-import ./rules/grid
-import ./rules/tray { Tray, ticks_per_second }
+import shading { Vec2, vec2 }
+import ./rules/touch { Touch }
+import ./rules/tray { ticks_per_second }
 
 // `radius` is how far a tool reaches, in millimeters.
 pub table Tool | radius: F32 {
@@ -35,50 +35,48 @@ pub type Hand {
 
 pub fn Hand.new() -> Hand { Hand {} }
 
-pub fn Hand.point(edit self, place: Vec2, is_pressed: Bool, edit tray: Tray) {
+// Returns what the comb does on its way.
+pub fn Hand.point(edit self, place: Vec2, is_pressed: Bool, tick: Int) -> List<Touch> {
   // A finger that lands somewhere new hasn't dragged through the clay on its way there.
   if @at is none or (is_pressed and not @is_pressed) { @comb_at = place }
   if @is_pressed { @moved += place - (@at else place) }
-  @pull_comb(place, edit tray)
+  touches = @pull_comb(place, tick)
   (@at, @is_pressed) = (place, is_pressed)
+  touches
 }
 
 pub fn Hand.leave(edit self) { (@at, @is_pressed) = (none, false) }
 
-fn Hand.pull_comb(edit self, goal: Vec2, edit tray: Tray) {
+fn Hand.pull_comb(edit self, goal: Vec2, tick: Int) -> List<Touch> {
+  var touches = List<Touch>()
   while (goal - @comb_at).length() > 2 * comb_stride {
     @heading = (goal - @comb_at).normalize_or_zero()
     @comb_at += @heading * comb_stride
     if @is_pressed and @tool == :comb {
-      tray.comb(@comb_at, @tool.radius, @heading * comb_stride)
-      @furrows.push(Furrow { at: @comb_at, heading: @heading, tick: tray.tick })
+      touches.push(:comb(@comb_at, @tool.radius, @heading * comb_stride))
+      @furrows.push(Furrow { at: @comb_at, heading: @heading, tick })
     }
   }
+
+  touches
 }
 
 // The other tools work for as long as they're held.
-pub fn Hand.step(edit self, edit tray: Tray) {
-  @furrows.retain(furrow => tray.tick - furrow.tick < slumping_ticks)
+pub fn Hand.step(edit self, tick: Int) -> Touch? {
+  @furrows.retain(furrow => tick - furrow.tick < slumping_ticks)
   @sway *= 0.85
   motion = replace(edit @moved, Vec2.zero())
   if @tool == :shake and motion.length() > 0 {
-    tray.shake(motion)
     @sway = (@sway + motion * 0.2) / max((@sway + motion * 0.2).length() / 4, 1)
+    return :shake(motion)
   }
 
-  place = @at else return
-  if not @is_pressed { return }
+  place = try @at
+  if not @is_pressed { return none }
   match @tool {
-    :thicken => tray.heap(place, @tool.radius, 0.16)
-    :thin => tray.heap(place, @tool.radius, -0.2)
-    :dryer => blow_dry(edit tray, place)
-    :comb | :shake => {}
-  }
-}
-
-fn blow_dry(edit tray: Tray, place: Vec2) {
-  for cell in grid.cells_near(place, Tool.dryer.radius) {
-    nearness = smoothstep(Tool.dryer.radius, 0, (grid.center(cell) - place).length())
-    tray.warm(cell, nearness * 0.004)
+    :thicken => :heap(place, @tool.radius, 0.16)
+    :thin => :heap(place, @tool.radius, -0.2)
+    :dryer => :blow(place, @tool.radius, 0.004)
+    :comb | :shake => none
   }
 }

@@ -107,7 +107,9 @@ fn World.carry_out(edit self, command: Command) {
   proved require not (@is_touring and command is :bring_back)
 
   match command {
-    :point(place, is_pressed) => @hand.point(place, is_pressed, edit @tray)
+    :point(place, is_pressed) => for touch in @hand.point(place, is_pressed, @tray.tick) {
+      touch.apply(edit @tray)
+    }
     :leave => @hand.leave()
     :choose(tool) => @hand.tool = tool
     :set_sun(is_on) => @is_sunny = is_on
@@ -172,7 +174,7 @@ pub fn World.step(edit self) {
     }
   }
 
-  @hand.step(edit @tray)
+  if @hand.step(@tray.tick) is some(touch) { touch.apply(edit @tray) }
   @tray.step(@is_sunny)
   @sunlight = eased(@sunlight, @is_sunny)
   @lenses.stress = eased(@lenses.stress, @lens == :stress)

@@ -44,9 +44,9 @@ fn dry_in_spots(edit tray: Tray, seed: Int) {
   var held = Hand(), rng = random.new(seed + 1)
   held.tool = :dryer
   for _ in 0..12 {
-    held.point(anywhere(edit rng), true, edit tray)
+    _ = held.point(anywhere(edit rng), true, tray.tick)
     for _ in 0..30 + rng.below(240) {
-      held.step(edit tray)
+      if held.step(tray.tick) is some(touch) { touch.apply(edit tray) }
       tray.step(false)
     }
   }
