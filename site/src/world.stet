@@ -2,9 +2,9 @@
 import shading { Vec2 }
 import ./families { FamilyCount, Kin }
 import ./hand { Hand, Tool }
-import ./rules/clay
 import ./rules/grid
 import ./rules/plates { PlateId }
+import ./rules/touch { Touch }
 import ./rules/tray { Tray }
 import ./tour { Tour }
 
@@ -49,7 +49,7 @@ pub type World {
   is_sunny: Bool = false,
   tour: Tour = Tour(),
   is_touring: Bool = false,
-  // A tray that the tour poured stays the tour's, even once the tour has ended.
+  // A tray that the tour poured stays the tour's until the visitor's tool changes its clay.
   is_tours_tray: Bool = false,
   set_aside: SetAside? = none,
   // This goes up whenever the tray is replaced, and is the seed of one that's poured.
@@ -81,9 +81,15 @@ pub fn World.obey(edit self, command: Command) {
     is_as_left(kept, self) and not @is_touring
   }
 
-  // A tray only changes hands by being replaced, and is the tour's just if the tour poured it.
-  claim @is_tours_tray
-    == if @tray_number == old @tray_number { old @is_tours_tray } else { command is :start_tour }
+  // A new tray is the tour's just if the tour poured it. Only the pointer makes it the visitor's,
+  // and it is theirs once they've changed it.
+  claim if @tray_number != old @tray_number {
+    @is_tours_tray == (command is :start_tour)
+  } else if command is :point(_, _) {
+    if @is_tours_tray { old @is_tours_tray and identical(@tray, old @tray) }
+  } else {
+    @is_tours_tray == old @is_tours_tray
+  }
 
   if @is_touring {
     if command is :point(_, false) | :leave { return }
@@ -108,7 +114,7 @@ fn World.carry_out(edit self, command: Command) {
 
   match command {
     :point(place, is_pressed) => for touch in @hand.point(place, is_pressed, @tray.tick) {
-      touch.apply(edit @tray)
+      @work(touch)
     }
     :leave => @hand.leave()
     :choose(tool) => @hand.tool = tool
@@ -123,6 +129,12 @@ fn World.carry_out(edit self, command: Command) {
       @is_touring = true
     }
   }
+}
+
+fn World.work(edit self, touch: Touch) {
+  if not touch.affects(@tray) { return }
+  touch.apply(edit @tray)
+  if not @is_touring { @is_tours_tray = false }
 }
 
 fn World.pour(edit self, is_for_tour: Bool) {
@@ -164,7 +176,11 @@ fn World.make_room(edit self) {
 pub fn World.step(edit self) {
   // Neither time nor the tour touches the tray that's set aside.
   claim identical(@set_aside, old @set_aside)
-  claim @is_tours_tray == old @is_tours_tray
+
+  // A tray only changes hands here if the visitor's tool affects it.
+  claim if @is_tours_tray != old @is_tours_tray {
+    old @is_tours_tray and not @is_touring and Touch.affects returned true
+  }
 
   if @is_touring {
     for command in @tour.step(@stage() == :finished) {
@@ -174,7 +190,7 @@ pub fn World.step(edit self) {
     }
   }
 
-  if @hand.step(@tray.tick) is some(touch) { touch.apply(edit @tray) }
+  if @hand.step(@tray.tick) is some(touch) { @work(touch) }
   @tray.step(@is_sunny)
   @sunlight = eased(@sunlight, @is_sunny)
   @lenses.stress = eased(@lenses.stress, @lens == :stress)
@@ -244,7 +260,6 @@ pub fn World.report(self) -> Report {
 }
 
 fn World.stage(self) -> Stage {
-  dryness = @tray.slab.clay.dryness
-  if dryness.any(level => level < clay.setting_dryness) { return :wet }
-  if dryness.all(level => level >= 1) and @tray.is_at_rest() { :finished } else { :set }
+  if @tray.slab.clay.is_wet_anywhere() { return :wet }
+  if @tray.slab.clay.is_dry() and @tray.is_at_rest() { :finished } else { :set }
 }

@@ -285,6 +285,10 @@ fn World.make(edit self, move: Move) {
   }
 }
 
+fn is_worked(before: World, after: World) -> Bool {
+  before.tray.slab.clay.grains != after.tray.slab.clay.grains
+}
+
 // Whether all that's drawn or said of two worlds' trays is the same.
 fn look_alike(one: World, other: World) -> Bool {
   one.tray.paths == other.tray.paths
@@ -315,6 +319,8 @@ test "whatever a visitor does, the last cracked tray of theirs that was replaced
         (kept, is_tours) = (leaving, false)
       }
       :choose(_) | :comb if was_touring => is_tours = false
+      :comb if is_worked(before, world) => is_tours = false
+      :crack | :wait if not was_touring and is_worked(before, world) => is_tours = false
       else => {}
     }
 
@@ -388,6 +394,53 @@ test "the tour's tray doesn't displace a visitor's, even after the tour was stop
   world.obey(:pour)
   world.obey(:bring_back)
   expect look_alike(world, mine) and not world.report().can_bring_back
+}
+
+// Stops the tour some seconds into a design, after a mosaic of the visitor's has been set aside.
+fn on_tours_tray(seconds: Int) -> World {
+  var world = World(1)
+  world.make(:crack)
+  world.obey(:start_tour)
+  world.run(seconds)
+  world.obey(:look(:memory))
+  world
+}
+
+fn World.use_tool(edit self, tool: Tool) {
+  @obey(:choose(tool))
+  @obey(:point(vec2(20, 50), true))
+  @obey(:point(vec2(200, 50), true))
+  @run(1)
+  @obey(:leave)
+}
+
+// Whether the tray on the table, once it has cracks, comes back after fresh clay.
+fn World.would_be_kept(take self) -> Bool {
+  @obey(:set_sun(true))
+  @run(14)
+  left = copy self
+  expect left.report().cracks > 0
+  @obey(:pour)
+  @obey(:bring_back)
+  look_alike(self, left)
+}
+
+test "the tour's tray becomes the visitor's once any tool of theirs has changed its clay" {
+  set_time_limit(2m)
+  var world = on_tours_tray(0)
+  world.use_tool(each(Tool.all))
+  expect world.would_be_kept()
+}
+
+test "the sun, or a tool that finds nothing to change, leaves the tray the tour's" {
+  set_time_limit(2m)
+  expect not on_tours_tray(0).would_be_kept()
+
+  // By now the clay has set, so that only the dryer still changes it.
+  tool = each(Tool.all)
+  var world = on_tours_tray(20)
+  world.use_tool(tool)
+  expect world.would_be_kept() == (tool == :dryer)
 }
 
 test "a tray whose only crack has no length isn't set aside" {

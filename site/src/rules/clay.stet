@@ -33,6 +33,10 @@ pub fn Clay.new(seed: Int) -> Clay {
 
 pub fn Clay.is_workable(self, cell: Cell) -> Bool { @dryness[cell] < setting_dryness }
 
+pub fn Clay.is_wet_anywhere(self) -> Bool { @dryness.any(level => level < setting_dryness) }
+
+pub fn Clay.is_dry(self) -> Bool { @dryness.all(level => level >= 1) }
+
 // Paste that has flowed will crack along the flow.
 pub fn Clay.comb(edit self, place: Vec2, radius: F32, motion: Vec2) {
   stroke = axis.along(motion.normalize_or_zero())

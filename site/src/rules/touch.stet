@@ -20,3 +20,14 @@ pub fn Touch.apply(self, edit tray: Tray) {
     }
   }
 }
+
+// Whether it reaches any clay that it can change. Only wet clay can be worked, or damp clay dried.
+pub fn Touch.affects(self, tray: Tray) -> Bool {
+  clay = tray.slab.clay
+  match self {
+    :comb(place, radius, _) | :heap(place, radius, _) =>
+      grid.cells_near(place, radius).any(cell => clay.is_workable(cell))
+    :shake(_) => clay.is_wet_anywhere()
+    :blow(place, radius, _) => grid.cells_near(place, radius).any(cell => clay.dryness[cell] < 1)
+  }
+}
