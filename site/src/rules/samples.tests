@@ -51,3 +51,9 @@ fn dry_in_spots(edit tray: Tray, seed: Int) {
     }
   }
 }
+
+// Whether two trays are the same in everything but their random numbers, which can't be compared.
+pub fn are_identical(one: Tray, other: Tray) -> Bool {
+  (one.slab, one.plates, one.network) == (other.slab, other.plates, other.network)
+    and (one.paths, one.growing, one.tick) == (other.paths, other.growing, other.tick)
+}

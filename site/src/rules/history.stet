@@ -1,0 +1,131 @@
+// A tray and its past. The clay does the same thing whenever the same things are done to it, so the
+// past is kept as a journal of those, with a few snapshots to start from.
+import ./touch { Touch }
+import ./tray { Tray }
+
+// A snapshot takes a few megabytes.
+const most_snapshots = 48
+
+// One is taken when the work since the last comes to about a second of sunshine.
+const effort_between_snapshots = 6000
+
+// Everything that ever happens to a tray. Deeds are numbered in the order that they were done.
+type Deed = touch(Touch) | tick(is_sunny: Bool)
+
+// The deeds numbered `from..to`, which are all the same. So a day of standing idle is one run.
+data Run { deed: Deed, from: Int, to: Int }
+
+// A moment is the end of a tick in which clay dried or a crack moved, but moment 0 is just before
+// the first of those. This is how many deeds had been done by then.
+data Mark { deed_count: Int }
+
+// The tray as it was at a moment.
+pub data Glimpse { moment: Size, tray: Tray }
+
+// `effort` is what it would take to get here from the start.
+data Snapshot { glimpse: Frozen<Glimpse>, effort: Int }
+
+pub type History {
+  pub readonly now: Tray,
+  journal: List<Run> = [],
+  deed_count: Int = 0,
+  marks: List<Mark> = [],
+  snapshots: List<Snapshot> = [],
+  effort: Int = 0,
+  has_dried_this_tick: Bool = false,
+}
+
+pub fn History.new(take tray: Tray) -> History { History { now: tray } }
+
+// The number of the moment that stands for now.
+pub fn History.latest(self) -> Size { max(@marks.size - 1, 0) }
+
+// Returns whether the touch affected the clay. One that didn't leaves no trace.
+pub fn History.touch(edit self, touch: Touch) -> Bool {
+  if not touch.affects(@now) { return false }
+  if touch is :blow(_, _, _) { @note_drying() }
+  @record(:touch(touch))
+  true
+}
+
+pub fn History.step(edit self, is_sunny: Bool) {
+  // The sun falls on one band at a time, but to the eye it's drying any clay that's still damp.
+  if is_sunny and not @now.slab.clay.is_dry() { @note_drying() }
+  spent = @now.slab.stress.spent
+  @record(:tick(is_sunny))
+
+  // A crack moves just when it has paid.
+  if replace(edit @has_dried_this_tick, false) or @now.slab.stress.spent != spent { @mark() }
+}
+
+fn History.note_drying(edit self) {
+  if @marks.is_empty() { @mark() }
+  @has_dried_this_tick = true
+}
+
+fn History.record(edit self, deed: Deed) {
+  deed.apply(edit @now)
+  @effort += deed.effort()
+  if @journal.last() is some(run) and deed is :tick(_) and run.deed == deed {
+    @journal[@journal.size - 1].to += 1
+  } else {
+    @journal.push(Run { deed, from: @deed_count, to: @deed_count + 1 })
+  }
+
+  @deed_count += 1
+}
+
+fn Deed.apply(self, edit tray: Tray) {
+  match self {
+    :touch(touch) => touch.apply(edit tray)
+    :tick(is_sunny) => tray.step(is_sunny)
+  }
+}
+
+// Roughly how long it takes in a browser, where a tick of sunshine is 100.
+fn Deed.effort(self) -> Int {
+  match self {
+    :tick(false) => 1
+    :touch(:comb(_, _, _)) => 10
+    :tick(true) | :touch(:heap(_, _, _) | :blow(_, _, _)) => 100
+    :touch(:shake(_)) => 200
+  }
+}
+
+// After a long wait or a lot of work, the very next moment gets a snapshot. So looking back doesn't
+// have to go through that again.
+fn History.mark(edit self) {
+  @marks.push(Mark { deed_count: @deed_count })
+  if @snapshots.last() is some(last) and @effort - last.effort < effort_between_snapshots { return }
+  glimpse = Frozen.of(Glimpse { moment: @latest(), tray: @now })
+  @snapshots.push(Snapshot { glimpse, effort: @effort })
+  if @snapshots.size > most_snapshots { _ = @snapshots.remove(least_needed(@snapshots)) }
+}
+
+// The one whose neighbors are closest together. It's never the first or the last.
+fn least_needed(snapshots: [Snapshot]) -> Int {
+  inner = List.filled_by(snapshots.size - 2, k => k + 1)
+  inner.min_by(k => snapshots[k + 1].effort - snapshots[k - 1].effort) else panic("there are many")
+}
+
+// Works out how the tray was. It goes on from `last` if that's quicker, as it is in a replay.
+pub fn History.recall(self, moment: Size, take last: Glimpse?) -> Glimpse {
+  require moment < @marks.size
+
+  snapshot = @snapshots.last_where(kept => kept.glimpse.moment <= moment)
+    else panic("moment 0 has a snapshot")
+  var glimpse = match take last {
+    some(near) if snapshot.glimpse.moment <= near.moment <= moment => near
+    else => copy snapshot.glimpse.value
+  }
+
+  @redo(edit glimpse.tray, @marks[glimpse.moment].deed_count, @marks[moment].deed_count)
+  glimpse.moment = moment
+  glimpse
+}
+
+fn History.redo(self, edit tray: Tray, from: Int, to: Int) {
+  for run in @journal {
+    for _ in max(run.from, from)..min(run.to, to) { run.deed.apply(edit tray) }
+  }
+}
