@@ -22,6 +22,7 @@ pub data Furrow { at: Vec2, heading: Vec2, tick: Int }
 
 // `at` is none while the hand is away from the tray. The comb trails just behind it, at `comb_at`.
 // `sway` is how far shaking has moved the tray, and `moved` is the drag since the last tick.
+// `is_lifted` means that the pointer is down, but that this press won't work the clay.
 pub type Hand {
   pub tool: Tool = :comb,
   pub readonly at: Vec2? = none,
@@ -31,12 +32,16 @@ pub type Hand {
   pub readonly furrows: List<Furrow> = [],
   pub readonly sway: Vec2 = Vec2.zero(),
   moved: Vec2 = Vec2.zero(),
+  is_lifted: Bool = false,
 }
 
 pub fn Hand.new() -> Hand { Hand {} }
 
 // Returns what the comb does on its way.
-pub fn Hand.point(edit self, place: Vec2, is_pressed: Bool, tick: Int) -> List<Touch> {
+pub fn Hand.point(edit self, place: Vec2, is_down: Bool, tick: Int) -> List<Touch> {
+  @is_lifted = @is_lifted and is_down
+  is_pressed = is_down and not @is_lifted
+
   // A finger that lands somewhere new hasn't dragged through the clay on its way there.
   if @at is none or (is_pressed and not @is_pressed) { @comb_at = place }
   if @is_pressed { @moved += place - (@at else place) }
@@ -45,7 +50,12 @@ pub fn Hand.point(edit self, place: Vec2, is_pressed: Bool, tick: Int) -> List<T
   touches
 }
 
-pub fn Hand.leave(edit self) { (@at, @is_pressed) = (none, false) }
+pub fn Hand.leave(edit self) { (@at, @is_pressed, @is_lifted) = (none, false, false) }
+
+// Takes the tool off the clay for the rest of this press.
+pub fn Hand.lift(edit self) {
+  (@is_pressed, @is_lifted) = (false, @is_pressed or @is_lifted)
+}
 
 fn Hand.pull_comb(edit self, goal: Vec2, tick: Int) -> List<Touch> {
   var touches = List<Touch>()

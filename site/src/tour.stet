@@ -3,8 +3,8 @@ import ./designs { Design, Stroke }
 import ./rules/tray { ticks_per_second }
 import ./world { Command }
 
-// The tray that's set aside is the visitor's to ask for.
-pub type TourCommand = Command where it is not :bring_back
+// The past, and the tray that's set aside, are the visitor's to ask for.
+pub type TourCommand = Command where it is not :bring_back | :look_back(_) | :replay
 
 type Cue = give(TourCommand) | pause(ticks: Int) | wait_until_finished
 

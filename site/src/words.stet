@@ -1,5 +1,6 @@
 // What the exhibit says to its visitor.
 import ./hand { Tool }
+import ./rules/tray { ticks_per_second }
 import ./world { Lens, Report }
 
 pub table tool_name(tool: Tool) -> Str {
@@ -26,7 +27,20 @@ table tool_hint(tool: Tool) -> Str {
 }
 
 pub fn caption(report: Report) -> Text {
+  about = lens_caption(report)
+  if report.is_looking_back() { return "Looking back, at {moment(report)}. {about}" }
+  if report.stage == :finished { "{about} Press Replay to see it again." } else { about }
+}
+
+pub fn moment(report: Report) -> Text {
+  "{seconds(report.moment)} of {seconds(report.latest)} seconds"
+}
+
+fn seconds(ticks: Int) -> Text { (F64(ticks) / F64(ticks_per_second)).to_fixed(1) }
+
+fn lens_caption(report: Report) -> Text {
   match report.lens {
+    :clay if report.is_looking_back() => drying_caption(report.cracks)
     :clay => clay_caption(report)
     :stress if report.stage == :finished => "Drying is over, and this is the stress that was left. "
       + "Blue is slack, bright nearly broke, and gray was too near an edge to start a crack."
@@ -43,6 +57,7 @@ fn families_caption(report: Report) -> Text {
   }
 
   if report.pieces == 1 {
+    if report.is_looking_back() { return "The clay is still one plate." }
     return "The clay is still one plate. Dry it, and watch it divide."
   }
 

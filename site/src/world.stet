@@ -3,6 +3,7 @@ import shading { Vec2 }
 import ./families { FamilyCount, Kin }
 import ./hand { Hand, Tool }
 import ./rules/grid
+import ./rules/history { Glimpse, History }
 import ./rules/plates { PlateId }
 import ./rules/touch { Touch }
 import ./rules/tray { Tray }
@@ -23,13 +24,17 @@ pub type Command =
   | set_sun(Bool)
   | look(Lens)
   | set_families(FamilyCount)
+  | look_back(moment: Size)
+  | replay
+  | pause
   | start_tour
   | pour
   | bring_back
 
 // A tray that's off the table, with all that's needed to go on as it was left.
 data SetAside {
-  tray: Tray,
+  history: History,
+  past: Glimpse?,
   hand: Hand,
   sunlight: F32,
   lenses: Lenses,
@@ -39,12 +44,15 @@ data SetAside {
 }
 
 pub type World {
-  pub readonly tray: Tray,
+  pub readonly history: History,
   pub readonly hand: Hand,
   // This eases from 0 to 1 after the sun is switched on.
   pub readonly sunlight: F32 = 0,
   pub readonly lenses: Lenses = Lenses {},
   pub readonly family_count: FamilyCount = usual_family_count,
+  // The earlier moment that's being shown, if any. The tray itself waits meanwhile.
+  past: Glimpse? = none,
+  is_replaying: Bool = false,
   lens: Lens = :clay,
   is_sunny: Bool = false,
   tour: Tour = Tour(),
@@ -57,17 +65,19 @@ pub type World {
 }
   claim if @is_touring { @is_tours_tray }
 
-pub fn World.new(seed: Int) -> World { World { tray: Tray(seed), hand: Hand(), tray_number: seed } }
+pub fn World.new(seed: Int) -> World {
+  World { history: History(Tray(seed)), hand: Hand(), tray_number: seed }
+}
 
 // Anything that the visitor does ends the tour, except passing over the tray.
 pub fn World.obey(edit self, command: Command) {
-  spec was_mosaic = not old @is_tours_tray and (old @tray).crack_count() > 0
+  spec was_mosaic = not old @is_tours_tray and (old @history).now.crack_count() > 0
   spec brings_back = command is :bring_back and old @set_aside is not none
 
   // No command loses a visitor's cracks. They're still on the table, or they've been set aside.
   claim if was_mosaic {
-    identical(@tray.paths, (old @tray).paths)
-      or (@set_aside is some(kept) and identical(kept.tray, old @tray))
+    identical(@history.now.paths, (old @history).now.paths)
+      or (@set_aside is some(kept) and identical(kept.history, old @history))
   }
 
   // Only such a tray is set aside, and nothing else displaces the one that's being kept.
@@ -86,7 +96,7 @@ pub fn World.obey(edit self, command: Command) {
   claim if @tray_number != old @tray_number {
     @is_tours_tray == (command is :start_tour)
   } else if command is :point(_, _) {
-    if @is_tours_tray { old @is_tours_tray and identical(@tray, old @tray) }
+    if @is_tours_tray { old @is_tours_tray and identical(@history, old @history) }
   } else {
     @is_tours_tray == old @is_tours_tray
   }
@@ -103,7 +113,8 @@ pub fn World.obey(edit self, command: Command) {
 }
 
 spec fn is_as_left(kept: SetAside, world: World) -> Bool {
-  identical(kept.tray, world.tray)
+  identical(kept.history, world.history)
+    and identical(kept.past, world.past)
     and kept.is_sunny == world.is_sunny
     and kept.lens == world.lens
     and kept.family_count == world.family_count
@@ -113,14 +124,27 @@ fn World.carry_out(edit self, command: Command) {
   proved require not (@is_touring and command is :bring_back)
 
   match command {
-    :point(place, is_pressed) => for touch in @hand.point(place, is_pressed, @tray.tick) {
-      @work(touch)
-    }
+    :point(place, is_pressed) => @point(place, is_pressed)
     :leave => @hand.leave()
-    :choose(tool) => @hand.tool = tool
-    :set_sun(is_on) => @is_sunny = is_on
+    :choose(tool) => {
+      @return_to_now()
+      @hand.tool = tool
+    }
+    :set_sun(is_on) => {
+      @return_to_now()
+      @is_sunny = is_on
+    }
     :look(lens) => @lens = lens
     :set_families(count) => @family_count = count
+    :look_back(moment) => {
+      @show(moment)
+      @is_replaying = false
+    }
+    :replay => {
+      if @past is none { @show(0) }
+      @is_replaying = @past is not none
+    }
+    :pause => @is_replaying = false
     :pour => @pour(is_for_tour: @is_touring)
     :bring_back => @bring_back()
     :start_tour => {
@@ -131,17 +155,39 @@ fn World.carry_out(edit self, command: Command) {
   }
 }
 
-fn World.work(edit self, touch: Touch) {
-  if not touch.affects(@tray) { return }
-  touch.apply(edit @tray)
-  if not @is_touring { @is_tours_tray = false }
+fn World.point(edit self, place: Vec2, is_pressed: Bool) {
+  touches = @hand.point(place, is_pressed, @history.now.tick)
+  if @past is not none {
+    @hand.lift()
+    return
+  }
+
+  for touch in touches { @work(touch) }
 }
+
+fn World.work(edit self, touch: Touch) {
+  if @history.touch(touch) and not @is_touring { @is_tours_tray = false }
+}
+
+fn World.show(edit self, moment: Size) {
+  if moment >= @history.latest() or not @has_crack() {
+    @return_to_now()
+    return
+  }
+
+  @past = @history.recall(moment, @past.take())
+  @hand.lift()
+}
+
+fn World.return_to_now(edit self) { (@past, @is_replaying) = (none, false) }
+
+fn World.has_crack(self) -> Bool { @history.now.crack_count() > 0 }
 
 fn World.pour(edit self, is_for_tour: Bool) {
   proved require is_for_tour or not @is_touring
 
   @make_room()
-  (@tray, @hand) = (Tray(@tray_number), Hand())
+  (@history, @hand) = (History(Tray(@tray_number)), Hand())
   (@lens, @is_sunny, @is_tours_tray) = (:clay, false, is_for_tour)
 }
 
@@ -150,20 +196,23 @@ fn World.bring_back(edit self) {
 
   kept = @set_aside.take() else return
   @make_room()
-  (@tray, @hand, @is_tours_tray) = (kept.tray, kept.hand, false)
+  (@history, @past, @hand, @is_tours_tray) = (kept.history, kept.past, kept.hand, false)
   (@is_sunny, @sunlight) = (kept.is_sunny, kept.sunlight)
   (@lens, @lenses, @family_count) = (kept.lens, kept.lenses, kept.family_count)
 }
 
-// Gets ready for another tray. This one is set aside if it's the visitor's and shows a crack.
+// Gets ready for another tray. This one is set aside if it's the visitor's and has a crack.
 fn World.make_room(edit self) {
   @tray_number = @tray_number +% 1
-  if @is_tours_tray or @tray.crack_count() == 0 { return }
+  @is_replaying = false
+  past = @past.take()
+  if @is_tours_tray or not @has_crack() { return }
 
   // The hand has this tray's grooves. A tool that's being held mustn't still be when it comes back.
   @hand.leave()
   @set_aside = SetAside {
-    tray: @tray,
+    history: @history,
+    past,
     hand: @hand,
     sunlight: @sunlight,
     lenses: @lenses,
@@ -190,8 +239,13 @@ pub fn World.step(edit self) {
     }
   }
 
-  if @hand.step(@tray.tick) is some(touch) { @work(touch) }
-  @tray.step(@is_sunny)
+  if @past?.moment is some(moment) {
+    if @is_replaying { @show(moment + 1) }
+  } else {
+    if @hand.step(@history.now.tick) is some(touch) { @work(touch) }
+    @history.step(@is_sunny)
+  }
+
   @sunlight = eased(@sunlight, @is_sunny)
   @lenses.stress = eased(@lenses.stress, @lens == :stress)
   @lenses.memory = eased(@lenses.memory, @lens == :memory)
@@ -202,22 +256,30 @@ fn eased(level: F32, is_on: Bool) -> F32 {
   if is_on { min(level + 0.03, 1) } else { max(level - 0.03, 0) }
 }
 
+// The tray as the visitor sees it.
+pub fn World.shown(self) -> read Tray {
+  if @past is some(past) { past.tray } else { @history.now }
+}
+
+pub fn World.is_looking_back(self) -> Bool { @past is not none }
+
 // The piece that the visitor is pointing at, while they look at the families.
 pub fn World.chosen_piece(self) -> PlateId? {
   place = try @hand.at
   if @lens != :families or not grid.contains(place) { return none }
-  @tray.plates.owners[grid.cell_at(place)]
+  @shown().plates.owners[grid.cell_at(place)]
 }
 
 // Whether the tool would work anywhere in the tray.
 pub fn World.is_tool_useful(self) -> Bool {
+  if @is_looking_back() { return false }
   if @hand.tool == :dryer { @stage() != :finished } else { @stage() == :wet }
 }
 
 fn World.is_pressing_in_vain(self) -> Bool {
   place = @hand.at else return false
   @hand.is_pressed and match @hand.tool {
-    :comb | :thicken | :thin => not @tray.slab.clay.is_workable(grid.cell_at(place))
+    :comb | :thicken | :thin => not @shown().slab.clay.is_workable(grid.cell_at(place))
     :shake | :dryer => not @is_tool_useful()
   }
 }
@@ -227,6 +289,7 @@ fn World.is_pressing_in_vain(self) -> Bool {
 pub type Stage = wet | set | finished
 
 // What the page says about the world. `is_too_stiff` means that a tool is being pressed in vain.
+// `moment` is the one that's shown and `latest` is now, both in ticks.
 pub data Report {
   tool: Tool = :comb,
   is_sunny: Bool = false,
@@ -235,6 +298,10 @@ pub data Report {
   kin: Kin? = none,
   is_touring: Bool = false,
   can_bring_back: Bool = false,
+  can_look_back: Bool = false,
+  moment: Size = 0,
+  latest: Size = 0,
+  is_replaying: Bool = false,
   is_too_stiff: Bool = false,
   stage: Stage = :wet,
   cracks: Int = 0,
@@ -242,24 +309,32 @@ pub data Report {
   percent_spent: Int = 0,
 }
 
+pub fn Report.is_looking_back(self) -> Bool { @moment < @latest }
+
 pub fn World.report(self) -> Report {
+  tray = @shown()
   Report {
     tool: @hand.tool,
     is_sunny: @is_sunny,
     lens: @lens,
     family_count: @family_count,
-    kin: if @chosen_piece() is some(piece) { families.kin(@tray.plates, piece) } else { none },
+    kin: if @chosen_piece() is some(piece) { families.kin(tray.plates, piece) } else { none },
     is_touring: @is_touring,
     can_bring_back: @set_aside is not none,
+    can_look_back: @has_crack(),
+    moment: @past?.moment else @history.latest(),
+    latest: @history.latest(),
+    is_replaying: @is_replaying,
     is_too_stiff: @is_pressing_in_vain(),
     stage: @stage(),
-    cracks: @tray.crack_count(),
-    pieces: @tray.plates.piece_count(),
-    percent_spent: 100 * @tray.slab.stress.spent / max(@tray.slab.stress.built, 1),
+    cracks: tray.crack_count(),
+    pieces: tray.plates.piece_count(),
+    percent_spent: 100 * tray.slab.stress.spent / max(tray.slab.stress.built, 1),
   }
 }
 
 fn World.stage(self) -> Stage {
-  if @tray.slab.clay.is_wet_anywhere() { return :wet }
-  if @tray.slab.clay.is_dry() and @tray.is_at_rest() { :finished } else { :set }
+  tray = @shown()
+  if tray.slab.clay.is_wet_anywhere() { return :wet }
+  if tray.slab.clay.is_dry() and tray.is_at_rest() { :finished } else { :set }
 }

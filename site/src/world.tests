@@ -3,9 +3,17 @@ import shading { vec2 }
 import ./designs
 import ./rules/grid
 import ./rules/inspection { expect_sound, expect_square_meetings }
-import ./rules/samples { Work }
+import ./rules/samples { Work, are_identical }
 import ./rules/tray { ticks_per_second }
 import ./words
+
+fn with_tray(take tray: Tray) -> World { World { ..World(1), history: History(tray) } }
+
+fn with_one_dry_cell() -> World {
+  var tray = Tray(1)
+  tray.warm(grid.cell_at(vec2(100, 80)), 2)
+  with_tray(tray)
+}
 
 fn World.run(edit self, seconds: Int) {
   for _ in 0..seconds * ticks_per_second { @step() }
@@ -17,7 +25,9 @@ fn World.drag(edit self, from: Vec2, to: Vec2) {
   @obey(:point(to, false))
 }
 
-fn World.grain_at(self, x: F32, y: F32) -> Vec2 { @tray.slab.clay.grains[grid.cell_at(vec2(x, y))] }
+fn World.grain_at(self, x: F32, y: F32) -> Vec2 {
+  @shown().slab.clay.grains[grid.cell_at(vec2(x, y))]
+}
 
 test "the comb's grooves slump away, and its grain stays" {
   var world = World(1)
@@ -50,8 +60,8 @@ test "a held tool works on the clay under it" {
   world.obey(:choose(tool))
   world.obey(:point(place, true))
   world.run(3)
-  expect (world.tray.slab.clay.depths[cell] > 8) == (tool == :thicken)
-  expect (world.tray.slab.clay.depths[cell] < 2.5) == (tool == :thin)
+  expect (world.history.now.slab.clay.depths[cell] > 8) == (tool == :thicken)
+  expect (world.history.now.slab.clay.depths[cell] < 2.5) == (tool == :thin)
   expect (world.report().cracks > 0) == (tool == :dryer)
 }
 
@@ -79,8 +89,7 @@ fn World.run_until_called_finished(edit self) {
 
 test "thin clay, which dries before it has done cracking, isn't called finished until then" {
   set_time_limit(2m)
-  var world = World(1)
-  world.tray.heap(grid.size / 2, 900, -99)
+  var world = with_tray(samples.worked(:thin, 1))
   world.obey(:set_sun(true))
   world.run_until_called_finished()
   pieces = world.report().pieces
@@ -90,22 +99,22 @@ test "thin clay, which dries before it has done cracking, isn't called finished 
 
 test "once any kind of tray is called finished, no crack starts or moves, whatever's done to it" {
   set_time_limit(5m)
-  var world = World { ..World(1), tray: samples.worked(each(Work.all), 1) }
+  var world = with_tray(samples.worked(each(Work.all), 1))
   world.obey(:set_sun(true))
   world.run_until_called_finished()
-  finished = copy world.tray.paths
+  finished = copy world.history.now.paths
   for tool in Tool.all {
     world.obey(:choose(tool))
     world.drag(vec2(20, 50), vec2(200, 120))
     world.obey(:point(vec2(200, 120), true))
     world.run(1)
-    expect world.tray.paths.map(path => path.points) == finished.map(path => path.points)
+    expect world.history.now.paths.map(path => path.points) == finished.map(path => path.points)
   }
 }
 
 test "the stress lens says that clay is about to break until it's finished, and never after" {
   set_time_limit(5m)
-  var world = World { ..World(1), tray: samples.worked(each(Work.all), 1) }
+  var world = with_tray(samples.worked(each(Work.all), 1))
   world.obey(:look(:stress))
   world.obey(:set_sun(true))
   for _ in 0..80 {
@@ -129,8 +138,8 @@ test "the tour finishes a mosaic of each design, and then starts again" {
     is_finished = world.stage() == :finished
     if is_finished { expect world.report().pieces > 100 }
     if is_finished and not was_finished {
-      expect_sound(world.tray)
-      expect_square_meetings(world.tray)
+      expect_sound(world.history.now)
+      expect_square_meetings(world.history.now)
     }
 
     if was_finished and not is_finished { finished += 1 }
@@ -166,7 +175,7 @@ test "choosing a tool during the tour brings wet clay, and combing hard clay is 
 
 test "combing clay that has set is explained, even while a mound is still wet" {
   var world = World(1)
-  world.tray.heap(vec2(240, 130), 30, 5)
+  world.work(:heap(vec2(240, 130), 30, 5))
   world.obey(:set_sun(true))
   world.run(7)
   world.obey(:set_sun(false))
@@ -194,7 +203,8 @@ test "a press is called in vain just when it leaves the clay under it as it was"
     world.obey(:point(place - vec2(9, 0), true))
     world.obey(:point(place, true))
     world.step()
-    (before, after, cell) = (patchy.tray.slab.clay, world.tray.slab.clay, grid.cell_at(place))
+    (before, after, cell) =
+      (patchy.history.now.slab.clay, world.history.now.slab.clay, grid.cell_at(place))
     is_same =
       before.grains[cell] == after.grains[cell] and before.depths[cell] == after.depths[cell]
     expect words.caption(world.report()).contains("has hardened") == is_same
@@ -205,30 +215,25 @@ test "a press is called in vain just when it leaves the clay under it as it was"
 }
 
 test "a crack that can't pay for its first stride isn't counted" {
-  var world = World(1)
-  world.tray.warm(grid.cell_at(vec2(100, 80)), 2)
+  var world = with_one_dry_cell()
   world.run(1)
-  expect world.tray.paths.map(path => path.points.size) == [1, 1]
+  expect world.history.now.paths.map(path => path.points.size) == [1, 1]
   expect world.report().cracks == 0
 }
 
 test "all through a drying, the figures count the cracks that have cut clay, and the plates in it" {
   set_time_limit(5m)
-  var world = World {
-    ..World(1),
-    tray: samples.worked(each(Work.scribbled, Work.combed), each(0..3)),
-  }
-
+  var world = with_tray(samples.worked(each(Work.scribbled, Work.combed), each(0..3)))
   world.obey(:set_sun(true))
   for _ in 0..75 {
     world.run(1)
     var cutting = Set<Int>()
-    for id, arm in world.tray.network.arms {
+    for id, arm in world.history.now.network.arms {
       if arm.trail.size > 1 or arm.ending is not none { cutting.add(id / 2) }
     }
 
     expect world.report().cracks == cutting.size
-    expect world.report().pieces == Set.of(world.tray.plates.owners).size
+    expect world.report().pieces == Set.of(world.history.now.plates.owners).size
   }
 }
 
@@ -247,8 +252,8 @@ test "a visitor who does anything at any time still ends up with a mosaic" {
   world.obey(:set_sun(true))
   world.run(70)
   expect world.stage() == :finished and world.report().pieces > 40
-  expect_sound(world.tray)
-  expect_square_meetings(world.tray)
+  expect_sound(world.history.now)
+  expect_square_meetings(world.history.now)
 }
 
 type Move =
@@ -259,6 +264,8 @@ type Move =
   | look(Lens)
   | set_families(FamilyCount)
   | set_sun(Bool)
+  | look_back(u8)
+  | replay
   | comb
   | crack
   | wait
@@ -273,12 +280,15 @@ fn World.make(edit self, move: Move) {
     :look(lens) => @obey(:look(lens))
     :set_families(count) => @obey(:set_families(count))
     :set_sun(is_on) => @obey(:set_sun(is_on))
+    :look_back(moment) => @obey(:look_back(moment % 12))
+    :replay => @obey(:replay)
     :comb => {
       @drag(vec2(20, 20), vec2(60, 30))
       @obey(:leave)
     }
     :crack => {
-      for cell in grid.cells_near(grid.size / 2, 12) { @tray.warm(cell, 0.4) }
+      @return_to_now()
+      _ = @history.touch(:blow(grid.size / 2, 20, 0.8))
       for _ in 0..10 { @step() }
     }
     :wait => for _ in 0..10 { @step() }
@@ -286,14 +296,15 @@ fn World.make(edit self, move: Move) {
 }
 
 fn is_worked(before: World, after: World) -> Bool {
-  before.tray.slab.clay.grains != after.tray.slab.clay.grains
+  before.history.now.slab.clay.grains != after.history.now.slab.clay.grains
 }
 
 // Whether all that's drawn or said of two worlds' trays is the same.
 fn look_alike(one: World, other: World) -> Bool {
-  one.tray.paths == other.tray.paths
-    and one.tray.slab.stress.stored == other.tray.slab.stress.stored
-    and one.tray.tick == other.tray.tick
+  one.history.now.paths == other.history.now.paths
+    and one.history.now.slab.stress.stored == other.history.now.slab.stress.stored
+    and one.history.now.tick == other.history.now.tick
+    and are_identical(one.shown(), other.shown())
     and (one.hand, one.sunlight, one.lenses) == (other.hand, other.sunlight, other.lenses)
     and one.report() == Report { ..other.report(), can_bring_back: one.report().can_bring_back }
 }
@@ -307,7 +318,8 @@ test "whatever a visitor does, the last cracked tray of theirs that was replaced
   for move in moves {
     (before, was_touring) = (copy world, world.report().is_touring)
     world.make(move)
-    leaving = if not is_tours and before.report().cracks > 0 { some(before) } else { none }
+    is_worth_keeping = not is_tours and before.history.now.crack_count() > 0
+    leaving = if is_worth_keeping { some(World { ..before, is_replaying: false }) } else { none }
     match move {
       :fresh_clay | :demo => {
         expect world.report().cracks == 0
@@ -340,9 +352,7 @@ fn World.finish_mosaic(edit self) {
 
 test "a tray that was away in the middle of drying finishes crack for crack as if left alone" {
   set_time_limit(2m)
-  var alone = World(1)
-  for y in 1..8 { alone.drag(vec2(10, F32(y) * 22), vec2(280, F32(y) * 20)) }
-  alone.obey(:leave)
+  var alone = combed(1)
   alone.obey(:set_sun(true))
   alone.run(20)
 
@@ -444,10 +454,9 @@ test "the sun, or a tool that finds nothing to change, leaves the tray the tour'
 }
 
 test "a tray whose only crack has no length isn't set aside" {
-  var world = World(1)
-  world.tray.warm(grid.cell_at(vec2(100, 80)), 2)
+  var world = with_one_dry_cell()
   world.run(1)
-  expect world.tray.paths.size == 2
+  expect world.history.now.paths.size == 2
   world.obey(:pour)
   expect not world.report().can_bring_back
 }
@@ -457,10 +466,205 @@ test "a dryer that was being held when its tray was set aside doesn't come back 
   world.obey(:choose(:dryer))
   world.obey(:point(vec2(60, 60), true))
   world.run(3)
-  dryness = copy world.tray.slab.clay.dryness
+  dryness = copy world.history.now.slab.clay.dryness
   world.obey(:pour)
   world.obey(:leave)
   world.obey(:bring_back)
   world.run(1)
-  expect world.tray.slab.clay.dryness == dryness
+  expect world.history.now.slab.clay.dryness == dryness
+}
+
+fn combed(seed: Int) -> World {
+  var world = World(seed)
+  for y in 1..8 { world.drag(vec2(10, F32(y) * 22), vec2(280, F32(y) * 20)) }
+  world.obey(:leave)
+  world
+}
+
+fn World.bake(edit self, seconds: Int) {
+  @obey(:set_sun(true))
+  @run(seconds)
+}
+
+fn World.look_back_to(edit self, seconds: Int) { @obey(:look_back(seconds * ticks_per_second)) }
+
+fn World.figures(self) -> (Int, Int, Int) {
+  (@report().cracks, @report().pieces, @report().percent_spent)
+}
+
+fn World.caption(self) -> Text { words.caption(@report()) }
+
+test "a finished tray looks at 12 seconds as it did then, and is wet at the left end" {
+  set_time_limit(2m)
+  var world = combed(1)
+  world.bake(12)
+  noted = copy world
+  world.finish_mosaic()
+  world.look_back_to(12)
+  expect are_identical(world.shown(), noted.shown()) and world.figures() == noted.figures()
+  expect world.report().cracks > 0 and world.caption().starts_with("Looking back, at 12.0 of 4")
+
+  world.look_back_to(0)
+  expect world.shown().slab.clay == combed(1).shown().slab.clay and world.figures() == (0, 1, 0)
+}
+
+test "every lens gives the moment, calls only now finished, and mentions Replay once it is" {
+  set_time_limit(2m)
+  var world = World(1)
+  world.obey(:choose(:dryer))
+  world.finish_mosaic()
+  world.obey(:set_sun(false))
+  latest = world.report().latest
+  for lens in Lens.all {
+    world.obey(:look(lens))
+    expect world.caption().contains("Replay") and not world.caption().contains("Looking back")
+    for moment in [0, 744, latest - 1] {
+      world.obey(:look_back(moment))
+      world.obey(:point(vec2(-5, -5), true))
+      expect world.caption().starts_with("Looking back, at ")
+      for word in ["finished", "is over", "Hold", "Drag", "Dry it", "Choose", "hardened"] {
+        expect not world.caption().contains(word)
+      }
+    }
+
+    world.obey(:look_back(latest))
+  }
+
+  expect words.caption(Report { moment: 744, latest: 2838 })
+    .starts_with("Looking back, at 12.4 of 47.3 seconds.")
+}
+
+test "only time in which clay dried or cracked is counted, and a later stroke shows only later" {
+  set_time_limit(5m)
+  var world = World(1)
+  world.drag(vec2(10, 50), vec2(280, 50))
+  world.bake(3)
+  world.obey(:set_sun(false))
+  world.obey(each(Command.look_back(60), Command.replay))
+  expect not world.report().can_look_back and not world.report().is_looking_back()
+
+  world.run(300)
+  world.drag(vec2(200, 10), vec2(200, 170))
+  world.finish_mosaic()
+  latest = world.report().latest
+  world.run(600)
+  expect world.report().latest == latest and 45 < latest / ticks_per_second < 55
+  for seconds in [2, 4] {
+    world.look_back_to(seconds)
+    expect world.grain_at(100, 50).x > 0.9 and (world.grain_at(200, 130).x < -0.9) == (seconds == 4)
+  }
+}
+
+test "a press on the past does nothing, and after a replay the tray finishes as if left alone" {
+  set_time_limit(2m)
+  var alone = combed(1)
+  alone.obey(:choose(:dryer))
+  alone.bake(20)
+
+  var world = copy alone
+  world.look_back_to(12)
+  seen = copy world
+  world.obey(:point(vec2(100, 80), true))
+  world.run(60)
+  expect are_identical(world.shown(), seen.shown()) and world.report() == seen.report()
+  expect are_identical(world.history.now, alone.history.now)
+
+  // The press isn't always over by the time that the replay is.
+  if each(true, false) { world.obey(:point(vec2(100, 80), false)) }
+  world.obey(:replay)
+  world.run(7)
+  expect world.report().is_replaying and world.report().moment == 19 * ticks_per_second
+  world.run(1)
+  expect world.report() == alone.report() and not world.report().is_replaying
+  world.finish_mosaic()
+  alone.finish_mosaic()
+  expect are_identical(world.history.now, alone.history.now)
+}
+
+test "a replay starts over from now, and is paused by its button or the slider but not by a lens" {
+  var world = World(1)
+  world.bake(12)
+  world.obey(:replay)
+  expect world.report().moment == 0
+  world.obey(:look(:stress))
+  world.run(1)
+  world.obey(each(Command.pause, Command.look_back(60)))
+  world.run(1)
+  expect world.report().moment == 60 and not world.report().is_replaying
+}
+
+test "a tray that was dried by hand, and worked after it cracked, shows twenty moments as they were" {
+  set_time_limit(2m)
+  var world = World(1), rng = random.new(1), seen = List<(Size, Tray)>()
+  for turn in 0..20 {
+    if turn == 6 {
+      expect world.report().cracks > 0
+      before = copy world.shown().slab.clay
+      world.obey(:choose(:thicken))
+      world.obey(:point(vec2(240, 130), true))
+      world.run(1)
+      world.obey(:choose(:comb))
+      world.drag(vec2(200, 20), vec2(260, 160))
+      expect world.shown().slab.clay.depths != before.depths
+      expect world.shown().slab.clay.grains != before.grains
+    }
+
+    world.obey(:choose(:dryer))
+    for _ in 0..40 + rng.below(60) {
+      world.obey(:point(vec2(30 + F32(turn) * 11, 88 + F32(rng.normal()) * 20), true))
+      world.step()
+    }
+
+    seen.push((world.report().latest, world.shown()))
+    world.step()
+  }
+
+  rng.shuffle(edit seen)
+  for (moment, tray) in seen {
+    world.obey(:look_back(moment))
+    expect world.report().is_looking_back() and are_identical(world.shown(), tray)
+  }
+}
+
+test "a tray that's set aside while no crack shows comes back with its past, paused where it was" {
+  set_time_limit(2m)
+  var world = World(1)
+  world.finish_mosaic()
+  whole = copy world
+  world.obey(each(Command.look_back(0), Command.replay))
+  world.obey(:pour)
+  expect world.report() == Report { can_bring_back: true }
+
+  world.obey(:bring_back)
+  world.run(1)
+  expect world.report().moment == 0 and world.figures() == (0, 1, 0)
+  for command in [Command.look_back(whole.report().latest), :choose(:comb), :set_sun(true)] {
+    world.look_back_to(0)
+    world.obey(command)
+    expect are_identical(world.shown(), whole.shown()) and world.report() == whole.report()
+  }
+}
+
+test "looking back stops the tour and keeps its tray, which is still the tour's" {
+  set_time_limit(2m)
+  var world = World(1)
+  world.finish_mosaic()
+  mine = copy world
+  world.obey(:start_tour)
+  world.run(25)
+  tours = copy world.history.now
+  world.obey(each(Command.look_back(60), Command.replay))
+  world.drag(vec2(20, 50), vec2(200, 50))
+  world.run(1)
+  expect not world.report().is_touring and world.report().is_looking_back()
+  expect are_identical(world.history.now, tours)
+
+  world.obey(:pour)
+  world.obey(:bring_back)
+  expect look_alike(world, mine)
+
+  world.obey(:start_tour)
+  world.obey(:look(:memory))
+  world.use_tool(:comb)
+  expect world.would_be_kept()
 }

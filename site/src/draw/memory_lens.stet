@@ -37,8 +37,8 @@ pub fn MemoryLens.color_at(self, place: Vec2) -> Rgb {
 }
 
 fn threads(world: World) -> gpu.Buffer<Thread> {
-  grains = gpu.Buffer.of(world.tray.slab.clay.grains)
-  phase = F32(world.tray.tick % lifetime) / F32(lifetime)
+  grains = gpu.Buffer.of(world.shown().slab.clay.grains)
+  phase = F32(world.shown().tick % lifetime) / F32(lifetime)
   gpu.Buffer.filled_by(thread_count, k => {
     home = vec2(random(3 *% k), random(3 *% k +% 1)) * grid.size
     Thread {

@@ -16,7 +16,7 @@ pub fn Pieces.new() -> Pieces {
 }
 
 pub fn Pieces.catch_up(edit self, world: World) {
-  plates = world.tray.plates
+  plates = world.shown().plates
 
   // Cells only change hands when a plate breaks.
   if @looks.size != plates.all.size { @owners = gpu.Buffer.of(plates.owners.map(id => u32(id))) }

@@ -13,7 +13,7 @@ fn byte(channel: F32) -> u8 { u8(channel.round().to_int_clamped(0, 255)) }
 
 // How alike the closest two pieces of different families look, each in its own shade.
 fn least_difference(world: World) -> F32 {
-  plates = world.tray.plates
+  plates = world.shown().plates
   heads = families.parents(plates, world.family_count)
   looks = looks_of(plates, world)
   pieces = Set.of(plates.owners).keys().map(piece => {

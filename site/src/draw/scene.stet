@@ -3,6 +3,7 @@ import browser
 import graphics { Frame }
 import shading { Rgb, Vec2, rgb, smoothstep, vec2 }
 import ../framing { Framing }
+import ../hand { Hand }
 import ../world { Lenses, World }
 import ./cursor { Cursor }
 import ./gaps { Gaps }
@@ -33,8 +34,14 @@ data Scene {
   blur: F32,
 }
 
-// What's kept on the GPU between frames. `tray_number` says which tray it's for.
-pub type Painter { grit: Grit, stretches: Stretches, pieces: Pieces, tray_number: Int? = none }
+// What's kept on the GPU between frames. It's for the tray with this number, as of this tick.
+pub type Painter {
+  grit: Grit,
+  stretches: Stretches,
+  pieces: Pieces,
+  tray_number: Int? = none,
+  tick: Int = 0,
+}
 
 pub fn Painter.new() -> Painter {
   Painter { grit: Grit(), stretches: Stretches(), pieces: Pieces() }
@@ -42,11 +49,13 @@ pub fn Painter.new() -> Painter {
 
 // Returns where it put the tray.
 pub fn Painter.paint(edit self, canvas: HTMLCanvasElement, world: World) -> Framing {
-  if @tray_number != world.tray_number {
+  // What's been sent can only be added to, so going back in time starts over too.
+  if @tray_number != world.tray_number or world.shown().tick < @tick {
     (@stretches, @pieces, @tray_number) = (Stretches(), Pieces(), world.tray_number)
   }
 
-  @stretches.catch_up(world.tray)
+  @tick = world.shown().tick
+  @stretches.catch_up(world.shown())
   @pieces.catch_up(world)
   @draw(canvas, world)
 }
@@ -57,12 +66,14 @@ fn Painter.draw(self, canvas: HTMLCanvasElement, world: World) -> Framing {
   pixel_size = framing.extent.x / F32(frame.width)
   pixels_per_mm = (1 / pixel_size).ceil().to_int_clamped(3, 7)
 
-  ground = Ground.draw(edit frame, world.tray.slab.clay)
+  // The hand's grooves and sway belong to now.
+  hand = if world.is_looking_back() { Hand() } else { world.hand }
+  ground = Ground.draw(edit frame, world.shown().slab.clay)
   scene = Scene {
     ground,
-    gaps: Gaps.draw(edit frame, world.tray, @stretches, ground, pixels_per_mm),
+    gaps: Gaps.draw(edit frame, world.shown(), @stretches, ground, pixels_per_mm),
     grit: @grit,
-    grooves: Grooves.draw(edit frame, world.hand, world.tray.tick),
+    grooves: Grooves.draw(edit frame, hand, world.shown().tick),
     pieces: @pieces,
     stress: StressLens.draw(edit frame, world),
     memory: MemoryLens.draw(edit frame, world, pixels_per_mm),
@@ -71,8 +82,8 @@ fn Painter.draw(self, canvas: HTMLCanvasElement, world: World) -> Framing {
     blur: pixel_size * 0.6,
   }
 
-  sway = world.hand.sway
-  held = if world.is_tool_useful() { Cursor.of(world.hand) } else { none }
+  sway = hand.sway
+  held = if world.is_tool_useful() { Cursor.of(hand) } else { none }
   frame.render_to_screen(rim.table_color, (edit pass) => pass.fill(pixel => {
     place = framing.place_at(pixel.uv)
     color = scene.color_at(place - sway)

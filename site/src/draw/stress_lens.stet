@@ -20,7 +20,8 @@ pub type StressLens { map: Texture, weights: gpu.Buffer<F32> }
 pub fn StressLens.draw(edit frame: Frame, world: World) -> StressLens {
   map = frame.render_to_texture(grid.columns, grid.rows, transparent, (edit pass) => {
     if world.lenses.stress == 0 { return }
-    loads = gpu.Buffer.of(world.tray.slab.stress.stored.map(amount => F32(amount) / least_strength))
+    loads =
+      gpu.Buffer.of(world.shown().slab.stress.stored.map(amount => F32(amount) / least_strength))
     pass.fill(pixel => gray(loads.items()[grid.cell_at(pixel.position_2d())]))
   })
 
@@ -28,7 +29,7 @@ pub fn StressLens.draw(edit frame: Frame, world: World) -> StressLens {
     return StressLens { map, weights: gpu.Buffer.of(List<F32>()) }
   }
 
-  StressLens { map, weights: weights_of(world.tray.slab.strengths) }
+  StressLens { map, weights: weights_of(world.shown().slab.strengths) }
 }
 
 pub fn StressLens.color_at(self, place: Vec2) -> Rgb {
