@@ -23,7 +23,7 @@ hgroup { grid-area: title; padding: 2rem 0.5rem 0 1.5rem; }
 h1 { font: 400 1.75rem/1.1 var(--font-heading); color: var(--sand); }
 hgroup p { margin-top: 0.6rem; }
 
-.stage { grid-area: stage; display: grid; grid-template: minmax(0, 1fr) 4.2rem / minmax(0, 1fr); }
+.stage { grid-area: stage; display: grid; grid-template: minmax(0, 1fr) 4.5rem / minmax(0, 1fr); }
 canvas { width: 100%; height: 100%; touch-action: none; cursor: crosshair; }
 
 .caption {
@@ -49,17 +49,21 @@ canvas { width: 100%; height: 100%; touch-action: none; cursor: crosshair; }
 .panel h2 { margin: 0 0 0.5rem; font: 400 1rem var(--font-heading); color: var(--sand); }
 .panel h2::before { counter-increment: step; content: counter(step); margin-right: 0.6rem; opacity: 0.6; }
 
-.choices { display: grid; grid-template-columns: 1fr 1fr; gap: 0.4rem; }
-.choices button { justify-content: start; min-height: 2.5rem; padding-inline: 0.7rem; }
+.choices, .sliders { display: grid; grid-template-columns: 1fr 1fr; gap: 0.4rem; }
+.panel button { justify-content: start; min-height: 2.5rem; padding-inline: 0.7rem; }
 .choices button[aria-pressed="true"] { background: var(--sand); color: var(--table); }
 .choices .sun { border-color: #f5b640; color: #f5b640; }
 .choices .sun[aria-pressed="true"]:enabled { background: #f5b640; box-shadow: 0 0 1.2rem #f5b64066; }
-.trays button { gap: 0.25rem; padding-inline-end: 0; white-space: nowrap; }
-.trays button:last-child { grid-column: span 2; }
+.panel .trays button { gap: 0.25rem; padding-inline-end: 0; white-space: nowrap; }
+.panel .trays button:last-child { grid-column: span 2; }
 
-.panel label { display: flex; align-items: center; gap: 0.8rem; margin-top: 0.4rem; white-space: nowrap; }
-.panel label.unused { display: none; }
-.panel input { flex: 1; }
+.sliders { margin-top: 0.4rem; white-space: nowrap; }
+.sliders label, .parent-plates { display: flex; flex: 1; align-items: center; gap: 0.6rem; grid-column: 1 / -1; min-width: 0; }
+.sliders input { flex: 1; width: 0; }
+.parent-plates span { width: 2ch; font-variant-numeric: tabular-nums; color: var(--sand); }
+
+/* It keeps its row, or the controls under it would jump, and on a phone the tray might turn. */
+.parent-plates.unused { visibility: hidden; }
 
 .figures { display: flex; gap: 1.5rem; margin: auto 0 0; }
 .figures div { display: block; }
@@ -73,28 +77,39 @@ canvas { width: 100%; height: 100%; touch-action: none; cursor: crosshair; }
   h1 { font-size: 1.3rem; }
   hgroup p, .panel h2, .figures { display: none; }
   .stage { grid-template-rows: minmax(0, 1fr) 3.4rem; }
-  .caption { font-size: 0.82rem; }
+  .caption { margin-inline: 0.6rem; font-size: 0.82rem; line-height: 1.25; }
   .panel { display: grid; grid-template-columns: 2fr 3fr; grid-auto-flow: dense; gap: 0.4rem; padding: 0 0.6rem 0.6rem; }
   .panel section:not(:has(.sun)) { grid-column: span 2; }
   .choices { grid-template-columns: none; grid-auto-flow: column; grid-auto-columns: minmax(0, 1fr); }
-  .choices button { justify-content: center; gap: 0.25rem; padding-inline: 0; font-size: 0.75rem; }
+  .panel button { justify-content: center; gap: 0.25rem; padding-inline: 0; font-size: 0.75rem; }
 
   /* These three share the sun's row, so their words may wrap. */
   .trays { grid-template-columns: 3fr 3fr 4fr; }
-  .trays button { padding-block: 0; line-height: 1.15; white-space: normal; }
-  .trays button:last-child { grid-column: auto; }
+  .panel .trays button { padding-block: 0; line-height: 1.15; white-space: normal; }
+  .panel .trays button:last-child { grid-column: auto; }
 
-  /* The slider keeps its row, or the canvas would change shape and the tray might turn. */
-  .panel label.unused { display: flex; visibility: hidden; }
+  /* Each slider has a button beside it. */
+  .sliders { grid-template: 2rem 2rem / minmax(0, 1fr) 5.2rem; margin-top: 0.375rem; font-size: 0.75rem; }
+  .sliders label, .parent-plates { grid-column: 1; font-size: inherit; }
+  .sliders button { min-height: 2rem; padding-block: 0; }
 }
 
 @media (max-width: 600px) and (orientation: portrait) {
   .trays svg { display: none; }
 }
 
-@media (max-height: 719px) and (orientation: landscape) {
+/* The longest captions take a fourth line here. */
+@media (max-width: 389px) and (orientation: portrait) {
+  .stage { grid-template-rows: minmax(0, 1fr) 4.2rem; }
+}
+
+@media (max-height: 819px) and (orientation: landscape) {
   hgroup { padding-top: 0.8rem; }
-  hgroup p { display: none; }
   .panel { gap: 0.7rem; padding-block: 0.8rem; }
+  .panel button { min-height: 2.25rem; }
+}
+
+@media (max-height: 719px) and (orientation: landscape) {
+  hgroup p { display: none; }
   .caption { font-size: 0.95rem; }
 }

@@ -58,7 +58,12 @@ view Page() {
         on.pointercancel={let_go(event)}
         on.pointerleave={let_go(event)}
       ></canvas>
-      <p class="caption" role="status">
+      // A screen reader would otherwise read out every tenth of a second of a replay.
+      <p
+        class="caption"
+        role="status"
+        aria-live={if exhibit.report.is_replaying { "off" } else { "polite" }}
+      >
         if exhibit.lacks_gpu {
           "This exhibit needs a browser that has WebGPU."
         } else {

@@ -252,7 +252,7 @@ test "the families are glazed, and pointing at a piece lights it and adds up its
 
   tab.type("Parent plates", "2")
   look_after(tab, 0s)
-  expect hue_count(tab) == 2
+  expect hue_count(tab) == 2 and tab.texts(css(".parent-plates span")) == ["2"]
 
   y = clear_of_cracks(tab, 150.0)
   unlit = color_at(tab, 150.0, y)
@@ -481,14 +481,14 @@ test "on a phone the tray is turned, the controls fit, and only the first finger
   }
 
   tab.finger_down(canvas, 120.0, 60.0)
-  tab.finger_down(canvas, 120.0, 380.0, finger: 2)
-  tab.finger_move(canvas, 270.0, 380.0, finger: 2)
+  tab.finger_down(canvas, 120.0, 330.0, finger: 2)
+  tab.finger_move(canvas, 270.0, 330.0, finger: 2)
   tab.finger_move(canvas, 270.0, 60.0)
   tab.finger_up(finger: 2)
   tab.finger_up()
   look_after(tab, 0s)
   expect contrast(List.filled_by(12, k => tab.color_at(canvas, 195.0, 54.0 + F64(k)))) > 30
-  expect contrast(List.filled_by(12, k => tab.color_at(canvas, 195.0, 374.0 + F64(k)))) < 15
+  expect contrast(List.filled_by(12, k => tab.color_at(canvas, 195.0, 324.0 + F64(k)))) < 15
 }
 
 test "the dryer casts a warm glow before it's pressed" {
@@ -504,7 +504,7 @@ test "the dryer casts a warm glow before it's pressed" {
 
 test "on a canvas that's a hair taller than it's wide, the tool is under the pointer" {
   set_time_limit(20m)
-  (tab, canvas) = (open_exhibit(390, 650), css("canvas"))
+  (tab, canvas) = (open_exhibit(390, 696), css("canvas"))
   tab.click("Families")
   wait(300ms)
   box = tab.bounding_box(canvas)
@@ -529,15 +529,105 @@ test "no button moves or resizes the tray, on a screen of any shape" {
     wait(200ms)
     (box, labels) = (tab.bounding_box(canvas), tab.texts(css("button")))
 
-    // A cracked tray is set aside first, so that every button can be pressed.
-    hold(tab, "Dryer", 144.0, 88.0, 3s)
-    tab.click("Fresh clay")
+    // One cracked tray is set aside and another made, so that every button can be pressed.
+    for _ in 0..2 {
+      tab.click("Fresh clay")
+      hold(tab, "Dryer", 144.0, 88.0, 3s)
+    }
+
     wait(200ms)
     for label in labels + ["Fresh clay"] {
       tab.click(label)
       wait(200ms)
       expect tab.bounding_box(canvas) == box
-      expect tab.is_visible("Parent plates") == (label == "Families")
+
+      // The tray that comes back was left in Families.
+      expect tab.is_visible("Parent plates") == (label is "Families" | "Replay" | "Bring mine back")
     }
   }
+}
+
+fn look_back(tab: BrowserTab, moment: Str) {
+  tab.type("Look back", moment)
+  wait(200ms)
+}
+
+fn is_at_now(tab: BrowserTab) -> Bool {
+  tab.value("Look back") == tab.attribute("Look back", "max")
+    and not caption(tab).starts_with("Looking back")
+}
+
+test "through each lens, a moment is drawn and counted just as it was" {
+  set_time_limit(20m)
+  tab = open_exhibit()
+  point_at(tab, 2.0, 130.0)
+  tab.pointer_down()
+  point_at(tab, 286.0, 60.0)
+  tab.pointer_up()
+  tab.click("Sun")
+  wait(11s)
+  noted = ["Stress", "Clay", "Memory", "Families"].map(lens => {
+    tab.set_gpu_drawing(false)
+    tab.click(lens)
+    look_after(tab, 800ms)
+    (lens, tab.value("Look back"), colors_below(tab, 144.0, 40.0, 150), figures(tab))
+  })
+
+  tab.set_gpu_drawing(false)
+  tab.click("Clay")
+  wait(40s)
+  expect caption(tab).starts_with("The mosaic is finished.") and caption(tab).contains("Replay")
+  for (lens, moment, picture, counts) in noted {
+    tab.set_gpu_drawing(false)
+    tab.click(lens)
+    look_back(tab, moment)
+    look_after(tab, 1s)
+    expect colors_below(tab, 144.0, 40.0, 150) == picture and figures(tab) == counts
+    expect counts[0] != "0" and (lens != "Stress" or picture.any(color => color.r > 200))
+  }
+
+  tab.set_gpu_drawing(false)
+  tab.click("Clay")
+  look_back(tab, "0")
+  look_after(tab, 1s)
+  expect figures(tab) == ["0", "1", "0%"] and dark_lines(colors_below(tab, 200.0, 60.0, 100)) == 0
+  expect caption(tab).starts_with("Looking back, at 0.0 of 4")
+}
+
+test "the slider and Replay wait for a crack, and Replay reads Pause until it reaches now" {
+  set_time_limit(20m)
+  tab = open_exhibit()
+  tab.click("Sun")
+  wait(3s)
+  expect tab.is_disabled("Look back") and tab.is_disabled("Replay")
+  wait(10s)
+  expect is_at_now(tab)
+
+  look_back(tab, "600")
+  tab.click("Replay")
+  wait(1s)
+  tab.click("Pause")
+  wait(1s)
+  expect caption(tab).starts_with("Looking back, at 11.0 of 13.0 seconds.")
+  tab.click("Replay")
+  wait(200ms)
+  look_back(tab, "720")
+  expect tab.value("Look back") == "720"
+  tab.click("Replay")
+  wait(800ms)
+  expect tab.is_visible("Pause")
+  wait(400ms)
+  expect tab.is_visible("Replay") and is_at_now(tab)
+
+  // The slider's place is kept with the tray.
+  look_back(tab, "300")
+  tab.click("Fresh clay")
+  wait(200ms)
+  expect tab.is_disabled("Look back")
+  tab.click("Bring mine back")
+  wait(200ms)
+  expect tab.value("Look back") == "300"
+  tab.click("Comb")
+  wait(200ms)
+  expect is_at_now(tab)
 }

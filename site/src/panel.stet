@@ -47,6 +47,10 @@ pub view Panel(report: Report) {
     <section aria-labelledby="look">
       <h2 id="look">"Look closer"</h2>
       <LensChoices report={report}/>
+      <div class="sliders">
+        <ParentPlates report={report}/>
+        <LookBack report={report}/>
+      </div>
     </section>
     <Figures report={report}/>
     <div class="choices trays">
@@ -78,16 +82,44 @@ view LensChoices(report: Report) {
       </button>
     }
   </div>
-  <label class.unused={report.lens != :families}>
-    "Parent plates"
+}
+
+view ParentPlates(report: Report) {
+  <div class="parent-plates" class.unused={report.lens != :families}>
+    <label>
+      "Parent plates"
+      <input
+        type="range"
+        min="2"
+        max={most_families}
+        value={report.family_count}
+        on.input={send(:set_families(value))}
+      />
+    </label>
+    <span aria-hidden="true">{report.family_count}</span>
+  </div>
+}
+
+view LookBack(report: Report) {
+  <label class="look-back">
+    "Look back"
     <input
       type="range"
-      min="2"
-      max={most_families}
-      value={report.family_count}
-      on.input={send(:set_families(value))}
+      min="0"
+      max={report.latest}
+      value={report.moment}
+      aria-valuetext={words.moment(report)}
+      disabled={not report.can_look_back}
+      on.input={send(:look_back(value))}
     />
   </label>
+  <button
+    disabled={not report.can_look_back}
+    on.click={send(if report.is_replaying { :pause } else { :replay })}
+  >
+    <Icon name={if report.is_replaying { icons.pause } else { icons.rotate_ccw }}/>
+    if report.is_replaying { "Pause" } else { "Replay" }
+  </button>
 }
 
 view Figures(report: Report) {
