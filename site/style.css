@@ -27,6 +27,7 @@ hgroup p { margin-top: 0.6rem; }
 canvas { width: 100%; height: 100%; touch-action: none; cursor: crosshair; }
 
 .caption {
+  align-self: start;
   margin: 0 1rem;
   font: italic 1.1rem/1.35 var(--font-heading);
   color: var(--sand);
@@ -91,6 +92,7 @@ canvas { width: 100%; height: 100%; touch-action: none; cursor: crosshair; }
   /* Each slider has a button beside it. */
   .sliders { grid-template: 2rem 2rem / minmax(0, 1fr) 5.2rem; margin-top: 0.375rem; font-size: 0.75rem; }
   .sliders label, .parent-plates { grid-column: 1; font-size: inherit; }
+  .its-parent { grid-area: 1 / 2; }
   .sliders button { min-height: 2rem; padding-block: 0; }
 }
 

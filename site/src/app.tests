@@ -1,4 +1,6 @@
-import test_tabs { BrowserTab, TestColor, becomes_true, css, open_blank_tab, open_tab, wait }
+import test_tabs {
+  BoundingBox, BrowserTab, TestColor, becomes_true, css, open_blank_tab, open_tab, wait,
+}
 
 with test_tabs
 
@@ -259,8 +261,7 @@ test "the families are glazed, and pointing at a piece lights it and adds up its
   point_at(tab, 150.0, y)
   look_after(tab, 0s)
   expect color_at(tab, 150.0, y).b > unlit.b + 40
-  areas = caption(tab).replace(",", "").split(' ').list().filter_map(word => word.to_int())
-  expect areas.size == 3 and areas[0] > 0 and areas[0] + areas[1] == areas[2]
+  expect areas(tab) is [piece, sibling, parent] and piece > 0 and piece + sibling == parent
 }
 
 test "the stress lens is blue on wet clay, and bright on drying clay except by the rim" {
@@ -537,6 +538,8 @@ test "no button moves or resizes the tray, on a screen of any shape" {
 
     wait(200ms)
     for label in labels + ["Fresh clay"] {
+      // This one needs a pin, and has a test of its own.
+      if label == "Its parent" { continue }
       tab.click(label)
       wait(200ms)
       expect tab.bounding_box(canvas) == box
@@ -630,4 +633,107 @@ test "the slider and Replay wait for a crack, and Replay reads Pause until it re
   tab.click("Comb")
   wait(200ms)
   expect is_at_now(tab)
+}
+
+// The areas that the caption gives, in order.
+fn areas(tab: BrowserTab) -> List<Int> {
+  caption(tab).replace(",", "").split(' ').list().filter_map(word => word.to_int())
+}
+
+fn tap_at(tab: BrowserTab, x: F64, y: F64) {
+  (left, top) = pixel_of(tab, x, y)
+  tab.finger_down(css("canvas"), left, top)
+  tab.finger_up()
+  wait(200ms)
+}
+
+fn is_pin_red(color: TestColor) -> Bool { color.r > 190 and color.g < 90 }
+
+test "a tapped piece stays marked and lit, and Its parent leads up to the whole tray" {
+  set_time_limit(20m)
+  tab = open_exhibit()
+  finish_mosaic(tab)
+  tab.click("Families")
+  look_after(tab, 1s)
+  expect tab.is_disabled("Its parent")
+
+  // These start clear of the pin's mark.
+  unlit = colors_below(tab, 150.0, 85.0, 20)
+  point_at(tab, 150.0, 80.0)
+  look_after(tab, 0s)
+  pointed = colors_below(tab, 150.0, 85.0, 20)
+  tap_at(tab, 150.0, 80.0)
+  point_at(tab, 20.0, 20.0)
+  look_after(tab, 0s)
+  expect colors_below(tab, 150.0, 85.0, 20) == pointed and pointed != unlit
+  expect colors_below(tab, 150.0, 76.0, 16).any(is_pin_red)
+
+  tab.set_gpu_drawing(false)
+  tapped = areas(tab)
+  var presses = 0
+  while not tab.is_disabled("Its parent") {
+    (parent, moment) = (areas(tab)[2], tab.value("Look back").to_int() else 0)
+    tab.click("Its parent")
+    wait(200ms)
+    expect areas(tab)[0] == parent and (tab.value("Look back").to_int() else moment) < moment
+    presses += 1
+  }
+
+  expect presses > 4 and areas(tab) == [50_688]
+  look_after(tab, 0s)
+  expect color_at(tab, 250.0, 150.0).r > 150
+
+  tab.set_gpu_drawing(false)
+  tab.click("Clay")
+  look_after(tab, 1s)
+  expect not colors_below(tab, 150.0, 76.0, 16).any(is_pin_red)
+  tab.set_gpu_drawing(false)
+  tab.click("Families")
+  tab.click("Replay")
+  wait(40s)
+  expect areas(tab) == tapped and is_at_now(tab)
+}
+
+// Nothing needs scrolling to, the caption ends inside its row, and the tray is where it was.
+fn expect_to_fit(tab: BrowserTab, width: Int, height: Int, canvas: BoundingBox) {
+  wait(200ms)
+  for box in tab.bounding_boxes(css("button, input")) {
+    expect box.x >= 0.0 and box.x + box.width <= F64(width) and box.y + box.height <= F64(height)
+  }
+
+  (words, stage) = (tab.bounding_box(css(".caption")), tab.bounding_box(css(".stage")))
+  expect words.y + words.height <= stage.y + stage.height
+  expect not tab.overflows_horizontally(css("html, button"))
+  expect tab.bounding_box(css("canvas")) == canvas
+}
+
+test "on three screens, the controls and captions fit and the tray stays put while looking back" {
+  set_time_limit(20m)
+  tab = open_exhibit()
+  finish_mosaic(tab)
+  for (width, height) in [(320, 568), (390, 700), (1280, 720)] {
+    tab.resize(width, height)
+    wait(200ms)
+    canvas = tab.bounding_box(css("canvas"))
+    for moment in [tab.attribute("Look back", "max") else "", "2400"] {
+      tab.type("Look back", moment)
+      for lens in ["Clay", "Stress", "Memory", "Families"] {
+        tab.click(lens)
+        expect_to_fit(tab, width, height, canvas)
+      }
+    }
+
+    tab.finger_down(css("canvas"), canvas.width / 2.0, canvas.height / 2.0)
+    tab.finger_up()
+    for label in ["Its parent", "Replay", "Pause", "Its parent"] {
+      expect_to_fit(tab, width, height, canvas)
+      tab.click(label)
+    }
+
+    expect_to_fit(tab, width, height, canvas)
+    tab.finger_down(css("canvas"), 2.0, 2.0)
+    tab.finger_up()
+    wait(200ms)
+    expect tab.is_disabled("Its parent")
+  }
 }

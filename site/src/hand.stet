@@ -53,9 +53,9 @@ pub fn Hand.point(edit self, place: Vec2, is_down: Bool, tick: Int) -> List<Touc
 pub fn Hand.leave(edit self) { (@at, @is_pressed, @is_lifted) = (none, false, false) }
 
 // Takes the tool off the clay for the rest of this press.
-pub fn Hand.lift(edit self) {
-  (@is_pressed, @is_lifted) = (false, @is_pressed or @is_lifted)
-}
+pub fn Hand.lift(edit self) { (@is_pressed, @is_lifted) = (false, @is_down()) }
+
+pub fn Hand.is_down(self) -> Bool { @is_pressed or @is_lifted }
 
 fn Hand.pull_comb(edit self, goal: Vec2, tick: Int) -> List<Touch> {
   var touches = List<Touch>()

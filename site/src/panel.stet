@@ -50,6 +50,13 @@ pub view Panel(report: Report) {
       <div class="sliders">
         <ParentPlates report={report}/>
         <LookBack report={report}/>
+        <button
+          class="its-parent"
+          disabled={not report.is_pinned or report.kin is none}
+          on.click={send(:go_to_parent)}
+        >
+          <Icon name={icons.git_fork}/>"Its parent"
+        </button>
       </div>
     </section>
     <Figures report={report}/>

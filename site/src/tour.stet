@@ -4,7 +4,7 @@ import ./rules/tray { ticks_per_second }
 import ./world { Command }
 
 // The past, and the tray that's set aside, are the visitor's to ask for.
-pub type TourCommand = Command where it is not :bring_back | :look_back(_) | :replay
+pub type TourCommand = Command where it is not :bring_back | :look_back(_) | :replay | :go_to_parent
 
 type Cue = give(TourCommand) | pause(ticks: Int) | wait_until_finished
 

@@ -1,5 +1,6 @@
 // What the exhibit says to its visitor.
 import ./hand { Tool }
+import ./rules/grid
 import ./rules/tray { ticks_per_second }
 import ./world { Lens, Report }
 
@@ -56,6 +57,10 @@ fn families_caption(report: Report) -> Text {
       + "add up to their parent's {area(kin.parent)}."
   }
 
+  if report.is_pinned {
+    return "This plate is the whole tray, all {area(grid.cell_count)} of it."
+  }
+
   if report.pieces == 1 {
     if report.is_looking_back() { return "The clay is still one plate." }
     return "The clay is still one plate. Dry it, and watch it divide."
@@ -63,7 +68,12 @@ fn families_caption(report: Report) -> Text {
 
   key =
     "Each color is one of {min(report.family_count, report.pieces)} plates that were once whole."
-  if report.is_touring { key } else { "{key} Point at a piece to see its parent." }
+  if report.is_touring { return key }
+  if report.can_pin {
+    return "{key} Point at a piece to see its parent, or press to pin it."
+  }
+
+  "{key} Point at a piece to see its parent."
 }
 
 fn area(square_millimeters: Int) -> Text { "{square_millimeters.with_commas()} mm²" }

@@ -27,6 +27,7 @@ pub type Command =
   | look_back(moment: Size)
   | replay
   | pause
+  | go_to_parent
   | start_tour
   | pour
   | bring_back
@@ -35,6 +36,7 @@ pub type Command =
 data SetAside {
   history: History,
   past: Glimpse?,
+  pin: Vec2?,
   hand: Hand,
   sunlight: F32,
   lenses: Lenses,
@@ -53,6 +55,7 @@ pub type World {
   // The earlier moment that's being shown, if any. The tray itself waits meanwhile.
   past: Glimpse? = none,
   is_replaying: Bool = false,
+  pin: Vec2? = none,
   lens: Lens = :clay,
   is_sunny: Bool = false,
   tour: Tour = Tour(),
@@ -115,6 +118,7 @@ pub fn World.obey(edit self, command: Command) {
 spec fn is_as_left(kept: SetAside, world: World) -> Bool {
   identical(kept.history, world.history)
     and identical(kept.past, world.past)
+    and identical(kept.pin, world.pin)
     and kept.is_sunny == world.is_sunny
     and kept.lens == world.lens
     and kept.family_count == world.family_count
@@ -136,15 +140,13 @@ fn World.carry_out(edit self, command: Command) {
     }
     :look(lens) => @lens = lens
     :set_families(count) => @family_count = count
-    :look_back(moment) => {
-      @show(moment)
-      @is_replaying = false
-    }
+    :look_back(moment) => @pause_at(moment)
     :replay => {
       if @past is none { @show(0) }
       @is_replaying = @past is not none
     }
     :pause => @is_replaying = false
+    :go_to_parent => @go_to_parent()
     :pour => @pour(is_for_tour: @is_touring)
     :bring_back => @bring_back()
     :start_tour => {
@@ -156,6 +158,10 @@ fn World.carry_out(edit self, command: Command) {
 }
 
 fn World.point(edit self, place: Vec2, is_pressed: Bool) {
+  if is_pressed and not @hand.is_down() and @can_pin() {
+    @pin = if grid.contains(place) { place } else { none }
+  }
+
   touches = @hand.point(place, is_pressed, @history.now.tick)
   if @past is not none {
     @hand.lift()
@@ -163,6 +169,10 @@ fn World.point(edit self, place: Vec2, is_pressed: Bool) {
   }
 
   for touch in touches { @work(touch) }
+}
+
+fn World.can_pin(self) -> Bool {
+  @lens == :families and (@is_looking_back() or @stage() == :finished)
 }
 
 fn World.work(edit self, touch: Touch) {
@@ -179,6 +189,16 @@ fn World.show(edit self, moment: Size) {
   @hand.lift()
 }
 
+fn World.pause_at(edit self, moment: Size) {
+  @show(moment)
+  @is_replaying = false
+}
+
+fn World.go_to_parent(edit self) {
+  piece = @pinned_piece() else return
+  if @history.moment_before(piece) is some(moment) { @pause_at(moment) }
+}
+
 fn World.return_to_now(edit self) { (@past, @is_replaying) = (none, false) }
 
 fn World.has_crack(self) -> Bool { @history.now.crack_count() > 0 }
@@ -187,7 +207,7 @@ fn World.pour(edit self, is_for_tour: Bool) {
   proved require is_for_tour or not @is_touring
 
   @make_room()
-  (@history, @hand) = (History(Tray(@tray_number)), Hand())
+  (@history, @past, @pin, @hand) = (History(Tray(@tray_number)), none, none, Hand())
   (@lens, @is_sunny, @is_tours_tray) = (:clay, false, is_for_tour)
 }
 
@@ -196,7 +216,8 @@ fn World.bring_back(edit self) {
 
   kept = @set_aside.take() else return
   @make_room()
-  (@history, @past, @hand, @is_tours_tray) = (kept.history, kept.past, kept.hand, false)
+  (@history, @past, @pin) = (kept.history, kept.past, kept.pin)
+  (@hand, @is_tours_tray) = (kept.hand, false)
   (@is_sunny, @sunlight) = (kept.is_sunny, kept.sunlight)
   (@lens, @lenses, @family_count) = (kept.lens, kept.lenses, kept.family_count)
 }
@@ -205,14 +226,14 @@ fn World.bring_back(edit self) {
 fn World.make_room(edit self) {
   @tray_number = @tray_number +% 1
   @is_replaying = false
-  past = @past.take()
   if @is_tours_tray or not @has_crack() { return }
 
   // The hand has this tray's grooves. A tool that's being held mustn't still be when it comes back.
   @hand.leave()
   @set_aside = SetAside {
     history: @history,
-    past,
+    past: @past,
+    pin: @pin,
     hand: @hand,
     sunlight: @sunlight,
     lenses: @lenses,
@@ -263,8 +284,15 @@ pub fn World.shown(self) -> read Tray {
 
 pub fn World.is_looking_back(self) -> Bool { @past is not none }
 
-// The piece that the visitor is pointing at, while they look at the families.
+pub fn World.shown_pin(self) -> Vec2? {
+  if @lens == :families { @pin } else { none }
+}
+
+fn World.pinned_piece(self) -> PlateId? { @shown().plates.owners[grid.cell_at(try @shown_pin())] }
+
+// The piece that the visitor has pinned, or else is pointing at, while they look at the families.
 pub fn World.chosen_piece(self) -> PlateId? {
+  if @pinned_piece() is some(piece) { return piece }
   place = try @hand.at
   if @lens != :families or not grid.contains(place) { return none }
   @shown().plates.owners[grid.cell_at(place)]
@@ -296,6 +324,8 @@ pub data Report {
   lens: Lens = :clay,
   family_count: FamilyCount = usual_family_count,
   kin: Kin? = none,
+  can_pin: Bool = false,
+  is_pinned: Bool = false,
   is_touring: Bool = false,
   can_bring_back: Bool = false,
   can_look_back: Bool = false,
@@ -319,6 +349,8 @@ pub fn World.report(self) -> Report {
     lens: @lens,
     family_count: @family_count,
     kin: if @chosen_piece() is some(piece) { families.kin(tray.plates, piece) } else { none },
+    can_pin: @can_pin(),
+    is_pinned: @shown_pin() is not none,
     is_touring: @is_touring,
     can_bring_back: @set_aside is not none,
     can_look_back: @has_crack(),

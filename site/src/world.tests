@@ -266,6 +266,7 @@ type Move =
   | set_sun(Bool)
   | look_back(u8)
   | replay
+  | go_to_parent
   | comb
   | crack
   | wait
@@ -282,6 +283,7 @@ fn World.make(edit self, move: Move) {
     :set_sun(is_on) => @obey(:set_sun(is_on))
     :look_back(moment) => @obey(:look_back(moment % 12))
     :replay => @obey(:replay)
+    :go_to_parent => @obey(:go_to_parent)
     :comb => {
       @drag(vec2(20, 20), vec2(60, 30))
       @obey(:leave)
@@ -305,6 +307,7 @@ fn look_alike(one: World, other: World) -> Bool {
     and one.history.now.slab.stress.stored == other.history.now.slab.stress.stored
     and one.history.now.tick == other.history.now.tick
     and are_identical(one.shown(), other.shown())
+    and one.pin == other.pin
     and (one.hand, one.sunlight, one.lenses) == (other.hand, other.sunlight, other.lenses)
     and one.report() == Report { ..other.report(), can_bring_back: one.report().can_bring_back }
 }
@@ -626,14 +629,16 @@ test "a tray that was dried by hand, and worked after it cracked, shows twenty m
   }
 }
 
-test "a tray that's set aside while no crack shows comes back with its past, paused where it was" {
+test "a tray that's set aside while no crack shows comes back with its past and pin, paused" {
   set_time_limit(2m)
   var world = World(1)
   world.finish_mosaic()
+  world.obey(:look(:families))
+  world.tap(vec2(100, 80))
   whole = copy world
   world.obey(each(Command.look_back(0), Command.replay))
   world.obey(:pour)
-  expect world.report() == Report { can_bring_back: true }
+  expect world.report() == Report { can_bring_back: true } and world.pin is none
 
   world.obey(:bring_back)
   world.run(1)
@@ -667,4 +672,71 @@ test "looking back stops the tour and keeps its tray, which is still the tour's"
   world.obey(:look(:memory))
   world.use_tool(:comb)
   expect world.would_be_kept()
+}
+
+fn World.tap(edit self, place: Vec2) {
+  @obey(:point(place, true))
+  @obey(:point(place, false))
+  @obey(:leave)
+}
+
+test "only a new press pins, in Families, on a finished tray or on the past" {
+  set_time_limit(2m)
+  (here, there) = (vec2(100, 80), vec2(200, 120))
+  var world = World(1)
+  world.obey(:look(:families))
+  world.bake(20)
+  world.tap(here)
+  expect world.pin is none
+
+  if each(true, false) { world.run(35) } else { world.look_back_to(19) }
+  world.drag(here, there)
+  expect world.shown_pin() == here
+  expect world.chosen_piece() == world.shown().plates.owners[grid.cell_at(here)]
+  world.tap(there)
+  expect world.shown_pin() == there
+
+  world.obey(:look(:clay))
+  world.tap(here)
+  hidden = world.report()
+  world.obey(:go_to_parent)
+  expect world.shown_pin() is none and world.chosen_piece() is none and world.report() == hidden
+  world.obey(:look(:families))
+  expect world.shown_pin() == there
+  world.tap(vec2(-3, 80))
+  expect world.pin is none and world.report().kin is none
+}
+
+test "Its parent goes up through a piece's ancestors to the whole tray, and Replay comes back down" {
+  set_time_limit(5m)
+  var world = combed(each(0..2))
+  world.finish_mosaic()
+  world.obey(:look(:families))
+  place = each(vec2(100, 80), vec2(288, 0))
+  world.tap(place)
+  plates = copy world.shown().plates
+  var lit: List<PlateId> = [plates.owners[grid.cell_at(place)]]
+  while world.report().kin is some(kin) {
+    expect world.caption().contains("their parent's {kin.parent.with_commas()} mm²")
+    if world.is_looking_back() { world.obey(:replay) }
+    world.obey(:go_to_parent)
+    (child, found) = (lit[lit.size - 1], world.chosen_piece() else panic("it's pinned"))
+    expect found != child and plates.came_from(child, found) and not world.report().is_replaying
+
+    // A tick later the child is there, along with any ancestor that was passed over.
+    var next = copy world
+    next.obey(:look_back(world.report().moment + 1))
+    expect next.chosen_piece() is some(piece) and plates.came_from(piece, child)
+    lit.push(found)
+  }
+
+  expect lit.size > 4 and world.caption().ends_with("the whole tray, all 50,688 mm² of it.")
+  world.obey(:replay)
+  var divided: List<PlateId> = [0]
+  while world.report().is_replaying {
+    world.step()
+    if world.chosen_piece() is some(piece) and not divided.has(piece) { divided.push(piece) }
+  }
+
+  expect divided == lit.reversed()
 }

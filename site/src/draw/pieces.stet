@@ -24,7 +24,9 @@ pub fn Pieces.catch_up(edit self, world: World) {
 }
 
 fn looks_of(plates: Plates, world: World) -> List<Piece> {
-  chosen = world.chosen_piece()
+  // Merely passing over clay that's still whole doesn't light it.
+  is_lit = plates.piece_count() > 1 or world.shown_pin() is not none
+  chosen = if is_lit { world.chosen_piece() } else { none }
   colors = families.colors(plates, world.family_count)
   List.filled_by(plates.all.size, id => {
     seed = 3 * families.founder(plates, id)
@@ -38,8 +40,8 @@ fn looks_of(plates: Plates, world: World) -> List<Piece> {
 
 // The chosen piece is whitened, the rest of its parent stays lit, and all else is dimmed.
 fn spotlit(glaze: Rgb, plates: Plates, piece: PlateId, chosen: PlateId) -> Rgb {
-  parent = plates.all[chosen].parent else return glaze
   if piece == chosen { return glaze.mix(shading.white, 0.7) }
+  parent = plates.all[chosen].parent else return glaze
   if plates.came_from(piece, parent) { glaze.mix(shading.white, 0.2) } else { glaze * 0.6 }
 }
 

@@ -13,6 +13,7 @@ import ./ground { Ground }
 import ./light { Light }
 import ./memory_lens { MemoryLens }
 import ./pieces { Pieces }
+import ./pin
 import ./rim
 import ./stress_lens { StressLens }
 import ./stretches { Stretches }
@@ -84,9 +85,11 @@ fn Painter.draw(self, canvas: HTMLCanvasElement, world: World) -> Framing {
 
   sway = hand.sway
   held = if world.is_tool_useful() { Cursor.of(hand) } else { none }
+  pinned = world.shown_pin()
   frame.render_to_screen(rim.table_color, (edit pass) => pass.fill(pixel => {
     place = framing.place_at(pixel.uv)
-    color = scene.color_at(place - sway)
+    var color = scene.color_at(place - sway)
+    if pinned is some(spot) { color = pin.over(color, place - sway - spot, scene.blur) }
     if held is some(tool) { tool.over(color, place, scene.blur) } else { color }
   }))
 

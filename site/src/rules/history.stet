@@ -1,5 +1,6 @@
 // A tray and its past. The clay does the same thing whenever the same things are done to it, so the
 // past is kept as a journal of those, with a few snapshots to start from.
+import ./plates { PlateId }
 import ./touch { Touch }
 import ./tray { Tray }
 
@@ -16,8 +17,8 @@ type Deed = touch(Touch) | tick(is_sunny: Bool)
 data Run { deed: Deed, from: Int, to: Int }
 
 // A moment is the end of a tick in which clay dried or a crack moved, but moment 0 is just before
-// the first of those. This is how many deeds had been done by then.
-data Mark { deed_count: Int }
+// the first of those. This is how many deeds had been done by then, and how many plates made.
+data Mark { deed_count: Int, plate_count: Size }
 
 // The tray as it was at a moment.
 pub data Glimpse { moment: Size, tray: Tray }
@@ -95,7 +96,7 @@ fn Deed.effort(self) -> Int {
 // After a long wait or a lot of work, the very next moment gets a snapshot. So looking back doesn't
 // have to go through that again.
 fn History.mark(edit self) {
-  @marks.push(Mark { deed_count: @deed_count })
+  @marks.push(Mark { deed_count: @deed_count, plate_count: @now.plates.all.size })
   if @snapshots.last() is some(last) and @effort - last.effort < effort_between_snapshots { return }
   glimpse = Frozen.of(Glimpse { moment: @latest(), tray: @now })
   @snapshots.push(Snapshot { glimpse, effort: @effort })
@@ -106,6 +107,11 @@ fn History.mark(edit self) {
 fn least_needed(snapshots: [Snapshot]) -> Int {
   inner = List.filled_by(snapshots.size - 2, k => k + 1)
   inner.min_by(k => snapshots[k + 1].effort - snapshots[k - 1].effort) else panic("there are many")
+}
+
+// The last moment before a plate broke from its parent. The whole tray has none.
+pub fn History.moment_before(self, plate: PlateId) -> Size? {
+  @marks.find_last_where(mark => mark.plate_count <= plate)
 }
 
 // Works out how the tray was. It goes on from `last` if that's quicker, as it is in a replay.
