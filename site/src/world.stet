@@ -33,7 +33,7 @@ pub type Command =
   | bring_back
 
 // A tray that's off the table, with all that's needed to go on as it was left.
-data SetAside {
+type SetAside {
   history: History,
   past: Glimpse?,
   pin: Vec2?,
@@ -44,6 +44,7 @@ data SetAside {
   lens: Lens,
   is_sunny: Bool,
 }
+  claim is_true_to(@history, @past)
 
 pub type World {
   pub readonly history: History,
@@ -66,7 +67,16 @@ pub type World {
   // This goes up whenever the tray is replaced, and is the seed of one that's poured.
   pub readonly tray_number: Int,
 }
-  claim if @is_touring { @is_tours_tray }
+  claim if @is_touring { @is_tours_tray and @past is none }
+  claim if @is_replaying { @past is not none }
+  claim is_true_to(@history, @past)
+
+// What a visitor sees on looking back is what the tray really was at that moment.
+spec fn is_true_to(history: History, past: Glimpse?) -> Bool {
+  if past is some(seen) {
+    seen.moment < history.latest() and history.was(seen.moment, seen.tray)
+  }
+}
 
 pub fn World.new(seed: Int) -> World {
   World { history: History(Tray(seed)), hand: Hand(), tray_number: seed }
@@ -91,8 +101,21 @@ pub fn World.obey(edit self, command: Command) {
   }
 
   claim if command is :bring_back and old @set_aside is some(kept) {
-    is_as_left(kept, self) and not @is_touring
+    is_as_left(kept, self) and not @is_touring and not @is_replaying
   }
+
+  // Looking back never changes a tray, and nor does a press on the past.
+  claim if command is :look_back(_) | :replay | :pause | :go_to_parent
+      or (old @past is not none and command is :point(_, _) | :look(_) | :set_families(_)) {
+    identical(@history, old @history) and @is_sunny == old @is_sunny
+  }
+
+  // Any earlier moment of a cracked tray can be had.
+  claim if command is :look_back(moment) and moment < @history.latest() and @has_crack() {
+    @past?.moment == moment and not @is_replaying
+  }
+
+  claim if command is :choose(_) | :set_sun(_) { @past is none }
 
   // A new tray is the tour's just if the tour poured it. Only the pointer makes it the visitor's,
   // and it is theirs once they've changed it.
@@ -125,7 +148,9 @@ spec fn is_as_left(kept: SetAside, world: World) -> Bool {
 }
 
 fn World.carry_out(edit self, command: Command) {
-  proved require not (@is_touring and command is :bring_back)
+  proved require if @is_touring {
+    command is not :bring_back | :look_back(_) | :replay | :go_to_parent
+  }
 
   match command {
     :point(place, is_pressed) => @point(place, is_pressed)
@@ -168,7 +193,14 @@ fn World.point(edit self, place: Vec2, is_pressed: Bool) {
     return
   }
 
-  for touch in touches { @work(touch) }
+  for touch in touches {
+    invariant @past is none and identical(@history.now.paths, (old @history).now.paths)
+    invariant if @is_tours_tray {
+      old @is_tours_tray and (@is_touring or identical(@history, old @history))
+    }
+
+    @work(touch)
+  }
 }
 
 fn World.can_pin(self) -> Bool {
@@ -176,10 +208,14 @@ fn World.can_pin(self) -> Bool {
 }
 
 fn World.work(edit self, touch: Touch) {
+  proved require @past is none
+
   if @history.touch(touch) and not @is_touring { @is_tours_tray = false }
 }
 
 fn World.show(edit self, moment: Size) {
+  proved require not @is_touring
+
   if moment >= @history.latest() or not @has_crack() {
     @return_to_now()
     return
@@ -190,11 +226,15 @@ fn World.show(edit self, moment: Size) {
 }
 
 fn World.pause_at(edit self, moment: Size) {
+  proved require not @is_touring
+
   @show(moment)
   @is_replaying = false
 }
 
 fn World.go_to_parent(edit self) {
+  proved require not @is_touring
+
   piece = @pinned_piece() else return
   if @history.moment_before(piece) is some(moment) { @pause_at(moment) }
 }
@@ -247,9 +287,14 @@ pub fn World.step(edit self) {
   // Neither time nor the tour touches the tray that's set aside.
   claim identical(@set_aside, old @set_aside)
 
-  // A tray only changes hands here if the visitor's tool affects it.
-  claim if @is_tours_tray != old @is_tours_tray {
-    old @is_tours_tray and not @is_touring and Touch.affects returned true
+  // The tour's tray becomes the visitor's just when a tool that they hold affects its clay.
+  claim @is_tours_tray == (old @is_tours_tray and not (old self).is_visitor_working())
+
+  // The tray waits while its past is shown, and a replay goes on by one moment.
+  claim if old @past is some(seen) {
+    identical(@history, old @history)
+      and if not old @is_replaying { identical(@past, old @past) }
+      and if old @is_replaying and @past is some(next) { next.moment == seen.moment + 1 }
   }
 
   if @is_touring {
@@ -271,6 +316,12 @@ pub fn World.step(edit self) {
   @lenses.stress = eased(@lenses.stress, @lens == :stress)
   @lenses.memory = eased(@lenses.memory, @lens == :memory)
   @lenses.families = eased(@lenses.families, @lens == :families)
+}
+
+spec fn World.is_visitor_working(self) -> Bool {
+  var hand = @hand
+  held = hand.step(@history.now.tick)
+  not @is_touring and @past is none and held is some(touch) and touch.affects(@history.now)
 }
 
 fn eased(level: F32, is_on: Bool) -> F32 {
@@ -342,6 +393,15 @@ pub data Report {
 pub fn Report.is_looking_back(self) -> Bool { @moment < @latest }
 
 pub fn World.report(self) -> Report {
+  // The moment that the caption gives is the one that's drawn and counted.
+  claim if result.is_looking_back() {
+    @history.was(result.moment, @shown())
+  } else {
+    identical(@shown(), @history.now)
+  }
+
+  claim result.cracks == @shown().crack_count() and result.pieces == @shown().plates.piece_count()
+
   tray = @shown()
   Report {
     tool: @hand.tool,

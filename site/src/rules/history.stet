@@ -26,8 +26,10 @@ pub data Glimpse { moment: Size, tray: Tray }
 // `effort` is what it would take to get here from the start.
 data Snapshot { glimpse: Frozen<Glimpse>, effort: Int }
 
+// `trays` is only for proofs. It has `now` as it really was at first, and after each deed.
 pub type History {
   pub readonly now: Tray,
+  trays: ProofOnly<List<Tray>>,
   journal: List<Run> = [],
   deed_count: Int = 0,
   marks: List<Mark> = [],
@@ -35,14 +37,60 @@ pub type History {
   effort: Int = 0,
   has_dried_this_tick: Bool = false,
 }
+  claim @deed_count >= 0 and @trays.size == @deed_count + 1 and identical(@trays[@deed_count], @now)
+  // The journal has no gaps, and each of its deeds leads from one of those trays to the next.
+  claim @deed_count == end_of(@journal, @journal.size)
+  claim every k, run in @journal {
+    run.from == end_of(@journal, k) and 0 <= run.from < run.to <= @deed_count
+  }
+  claim every run in @journal {
+    every k in run.from..run.to { identical(@trays[k + 1], run.deed.done_to(@trays[k])) }
+  }
+  claim every mark in @marks {
+    0 <= mark.deed_count <= @deed_count
+      and mark.plate_count == @trays[mark.deed_count].plates.all.size
+  }
+  claim every later in 0..@marks.size {
+    every earlier in 0..later { @marks[earlier].deed_count <= @marks[later].deed_count }
+  }
+  claim every snapshot in @snapshots { @was(snapshot.glimpse.moment, snapshot.glimpse.tray) }
+  claim @snapshots.size <= 48
 
-pub fn History.new(take tray: Tray) -> History { History { now: tray } }
+spec fn end_of(journal: [Run], count: Int) -> Int {
+  if 0 < count <= journal.size { journal[count - 1].to } else { 0 }
+}
+
+// Whether this has all of an earlier history's moments, unchanged.
+spec fn History.continues(self, earlier: History) -> Bool {
+  @marks.size >= earlier.marks.size
+    and @trays.size >= earlier.trays.size
+    and (every k, mark in earlier.marks { @marks[k] == mark })
+    and every k, tray in earlier.trays { identical(@trays[k], tray) }
+}
+
+// Whether the tray really was like this at this moment.
+pub spec fn History.was(self, moment: Int, tray: Tray) -> Bool {
+  0 <= moment < @marks.size
+    and 0 <= @marks[moment].deed_count < @trays.size
+    and identical(tray, @trays[@marks[moment].deed_count])
+}
+
+pub fn History.new(take tray: Tray) -> History { History { trays: proof_only([tray]), now: tray } }
 
 // The number of the moment that stands for now.
 pub fn History.latest(self) -> Size { max(@marks.size - 1, 0) }
 
 // Returns whether the touch affected the clay. One that didn't leaves no trace.
 pub fn History.touch(edit self, touch: Touch) -> Bool {
+  claim @continues(old self)
+  claim result == touch.affects(old @now)
+  claim identical(@now.paths, (old @now).paths)
+  claim if result {
+    identical(@now, Deed.touch(touch).done_to(old @now))
+  } else {
+    identical(self, old self)
+  }
+
   if not touch.affects(@now) { return false }
   if touch is :blow(_, _, _) { @note_drying() }
   @record(:touch(touch))
@@ -50,6 +98,14 @@ pub fn History.touch(edit self, touch: Touch) -> Bool {
 }
 
 pub fn History.step(edit self, is_sunny: Bool) {
+  claim @continues(old self)
+  claim identical(@now, Deed.tick(is_sunny).done_to(old @now))
+
+  // A new moment is the tray as this tick leaves it.
+  claim if @latest() != (old self).latest() {
+    @latest() == (old self).latest() + 1 and @was(@latest(), @now)
+  }
+
   // The sun falls on one band at a time, but to the eye it's drying any clay that's still damp.
   if is_sunny and not @now.slab.clay.is_dry() { @note_drying() }
   spent = @now.slab.stress.spent
@@ -74,6 +130,12 @@ fn History.record(edit self, deed: Deed) {
   }
 
   @deed_count += 1
+  @trays = proof_only(@trays + [@now])
+}
+
+fn Deed.done_to(self, take tray: Tray) -> Tray {
+  @apply(edit tray)
+  tray
 }
 
 fn Deed.apply(self, edit tray: Tray) {
@@ -111,12 +173,19 @@ fn least_needed(snapshots: [Snapshot]) -> Int {
 
 // The last moment before a plate broke from its parent. The whole tray has none.
 pub fn History.moment_before(self, plate: PlateId) -> Size? {
+  claim every moment, mark in @marks {
+    is_there = plate < @trays[mark.deed_count].plates.all.size
+    if result == moment { not is_there } else { is_there or moment < (result else 0) }
+  }
+
   @marks.find_last_where(mark => mark.plate_count <= plate)
 }
 
 // Works out how the tray was. It goes on from `last` if that's quicker, as it is in a replay.
 pub fn History.recall(self, moment: Size, take last: Glimpse?) -> Glimpse {
   require moment < @marks.size
+  proved require if last is some(near) { @was(near.moment, near.tray) }
+  claim result.moment == moment and @was(moment, result.tray)
 
   snapshot = @snapshots.last_where(kept => kept.glimpse.moment <= moment)
     else panic("moment 0 has a snapshot")
@@ -131,7 +200,16 @@ pub fn History.recall(self, moment: Size, take last: Glimpse?) -> Glimpse {
 }
 
 fn History.redo(self, edit tray: Tray, from: Int, to: Int) {
-  for run in @journal {
-    for _ in max(run.from, from)..min(run.to, to) { run.deed.apply(edit tray) }
+  proved require 0 <= from <= to <= @deed_count and identical(tray, @trays[from])
+  claim identical(tray, @trays[to])
+
+  for k, run in @journal {
+    invariant identical(tray, @trays[min(max(end_of(@journal, k), from), to)])
+
+    for done in max(run.from, from)..min(run.to, to) {
+      invariant identical(tray, @trays[min(done, to)])
+
+      run.deed.apply(edit tray)
+    }
   }
 }
