@@ -20,7 +20,11 @@ var commands: List<Command> = [:start_tour]
 // The GPU has a new number each time that it's started, and none while it's lost.
 var gpu_number: Int? = none
 
-pub fn send(command: Command) { @commands.push(command) }
+pub fn send(command: Command) {
+  // An earlier moment takes a while to work out, so one that would never be drawn is skipped.
+  if command is :look_back(_) and @commands.last() is some(:look_back(_)) { _ = @commands.pop() }
+  @commands.push(command)
+}
 
 // A browser may take its GPU away, as after a long sleep, and then have none for a while.
 task find_gpu {

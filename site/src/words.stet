@@ -30,7 +30,7 @@ table tool_hint(tool: Tool) -> Str {
 pub fn caption(report: Report) -> Text {
   about = lens_caption(report)
   if report.is_looking_back() { return "Looking back, at {moment(report)}. {about}" }
-  if report.stage == :finished { "{about} Press Replay to see it again." } else { about }
+  if report.stage == :finished { "{about} Press Replay to watch it crack." } else { about }
 }
 
 pub fn moment(report: Report) -> Text {

@@ -4,8 +4,8 @@ import ./plates { PlateId }
 import ./touch { Touch }
 import ./tray { Tray }
 
-// A snapshot takes a few megabytes.
-const most_snapshots = 48
+// A snapshot takes 3 to 4 MB in a browser, and a tray's past has to stay under 200.
+const most_snapshots = 40
 
 // One is taken when the work since the last comes to about a second of sunshine.
 const effort_between_snapshots = 6000
@@ -54,7 +54,7 @@ pub type History {
     every earlier in 0..later { @marks[earlier].deed_count <= @marks[later].deed_count }
   }
   claim every snapshot in @snapshots { @was(snapshot.glimpse.moment, snapshot.glimpse.tray) }
-  claim @snapshots.size <= 48
+  claim @snapshots.size <= 40
 
 spec fn end_of(journal: [Run], count: Int) -> Int {
   if 0 < count <= journal.size { journal[count - 1].to } else { 0 }
@@ -204,6 +204,7 @@ fn History.redo(self, edit tray: Tray, from: Int, to: Int) {
   claim identical(tray, @trays[to])
 
   for k, run in @journal {
+    // The tray has got to the start of this run, as far as that's within `from..to`.
     invariant identical(tray, @trays[min(max(end_of(@journal, k), from), to)])
 
     for done in max(run.from, from)..min(run.to, to) {
