@@ -117,12 +117,12 @@ pub fn World.obey(edit self, command: Command) {
 
   claim if command is :choose(_) | :set_sun(_) { @past is none }
 
-  // A new tray is the tour's just if the tour poured it. Only the pointer makes it the visitor's,
-  // and it is theirs once they've changed it.
+  // A new tray is the tour's just if the tour poured it. It becomes the visitor's just when their
+  // pointer does something to its clay.
   claim if @tray_number != old @tray_number {
     @is_tours_tray == (command is :start_tour)
   } else if command is :point(_, _) {
-    if @is_tours_tray { old @is_tours_tray and identical(@history, old @history) }
+    @is_tours_tray == (old @is_tours_tray and @history.deed_count == (old @history).deed_count)
   } else {
     @is_tours_tray == old @is_tours_tray
   }
@@ -195,9 +195,9 @@ fn World.point(edit self, place: Vec2, is_pressed: Bool) {
 
   for touch in touches {
     invariant @past is none and identical(@history.now.paths, (old @history).now.paths)
-    invariant if @is_tours_tray {
-      old @is_tours_tray and (@is_touring or identical(@history, old @history))
-    }
+    invariant @history.deed_count >= (old @history).deed_count
+    invariant @is_tours_tray
+      == (old @is_tours_tray and (@is_touring or @history.deed_count == (old @history).deed_count))
 
     @work(touch)
   }
@@ -293,8 +293,14 @@ pub fn World.step(edit self) {
   // The tray waits while its past is shown, and a replay goes on by one moment.
   claim if old @past is some(seen) {
     identical(@history, old @history)
-      and if not old @is_replaying { identical(@past, old @past) }
-      and if old @is_replaying and @past is some(next) { next.moment == seen.moment + 1 }
+      and @is_sunny == old @is_sunny
+      and if not old @is_replaying {
+        identical(@past, old @past)
+      } else if seen.moment + 1 < @history.latest() and @has_crack() {
+        @is_replaying and @past?.moment == seen.moment + 1
+      } else {
+        @past is none
+      }
   }
 
   if @is_touring {

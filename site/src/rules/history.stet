@@ -31,7 +31,7 @@ pub type History {
   pub readonly now: Tray,
   trays: ProofOnly<List<Tray>>,
   journal: List<Run> = [],
-  deed_count: Int = 0,
+  pub readonly deed_count: Int = 0,
   marks: List<Mark> = [],
   snapshots: List<Snapshot> = [],
   effort: Int = 0,
@@ -173,6 +173,7 @@ fn least_needed(snapshots: [Snapshot]) -> Int {
 
 // The last moment before a plate broke from its parent. The whole tray has none.
 pub fn History.moment_before(self, plate: PlateId) -> Size? {
+  claim if result is some(found) { found < @marks.size }
   claim every moment, mark in @marks {
     is_there = plate < @trays[mark.deed_count].plates.all.size
     if result == moment { not is_there } else { is_there or moment < (result else 0) }
