@@ -33,8 +33,12 @@ The page opens on a tour of five designs, until someone touches it. "Watch a dem
 
 - **No crack starts within 2 mm of another, or of the rim,** however much stress is there, and
   cracks don't branch. The Stress lens shows that margin as blue or gray.
-- **The tray is for a pointer or a finger.** A keyboard reaches the buttons and the slider, but
-  can't use a tool or ask for a piece's area.
+- **The tray is for a pointer or a finger.** A keyboard reaches the buttons and the sliders, but
+  can't use a tool, pin a spot or ask for a piece's area.
+- **A moment is worked out again when it's asked for.** In a sun-dried tray that took a quarter of a
+  second at most, and after ten minutes of the dryer, up to two seconds. Either past took 115 to
+  135 MB, or 180 if the tray was also shaken all through. Those were measured by hand in Chromium,
+  and not on a phone. A tray that's set aside keeps its own past as well.
 - **A reload forgets both trays,** the one on the table and the one that's set aside.
 
 ## The rules
@@ -92,14 +96,32 @@ the page's runtime not to do either itself.
 - A running crack's glow is drawn over the lens, and does light the clay beside it.
 
 **What a visitor sees on looking back is what the tray really was at that moment.**
+- Proved: the tray that's shown is identical to the real one at the moment that's reported, and its
+  cracks and plates are the ones counted. A moment never changes once it has passed, and the slider
+  can ask for any earlier one of a cracked tray. A replay goes on by one moment a tick.
+- Proved: the moment that's looked up for "Its parent" is the last at which the plate didn't exist.
+  That the pin is then in its parent, or in an ancestor that broke in the same tick, is only tested.
+- Only tested: which ticks count as moments, that the first is just before any drying, that each
+  lens draws the same picture as it did, and all else about the pin. A tick of sun counts while any
+  clay is damp, and one of the dryer while any under it is.
+- Proved: a past has at most 40 snapshots of its tray. Only tested: that it doesn't grow while the
+  tray stands idle, and that in the sun no moment is over two seconds of drying from a snapshot.
 
 **Looking back never changes a tray.** It goes on to the same cracks as if no one had looked.
+- Proved: the slider, "Replay", "Pause" and "Its parent" leave the tray, its past and its sun as
+  they were. So do a press, a lens and the passing of time, while an earlier moment is shown.
+  Choosing a tool or the sun returns to now.
+- Only tested: that the tray then finishes crack for crack as one that was left alone, even if a
+  press on the past is still held.
 
 **A tray that's brought back goes on exactly as if it had never been away.**
 - Proved: no command loses a visitor's cracks. Their tray stays on the table or is set aside, and
   only another cracked tray of theirs displaces it. Neither time nor the tour changes it while it's
-  there. It comes back identical, with its sun, lens and parent plates, and any tour ends.
-- Only tested: the count that says whether a tray shows a crack, that each button sends its command,
+  there. It comes back identical, with its sun, lens, parent plates, past and pin, paused at the
+  moment that was shown, and any tour ends.
+- Proved: the tour's tray becomes the visitor's just when a tool of theirs is found to affect its
+  clay. That this finding is right is only tested.
+- Only tested: the count that says whether a tray has a crack, that each button sends its command,
   that the tool and its grooves come back too, and that the picture is the same.
 
 ## Only tested
@@ -124,8 +146,9 @@ measured over an arm's last two strides.
 | Thin all over, and shaken hard | 50% or more |
 
 Nothing about the picture is proved. Page tests look in it for the clay, the rim, the comb, grooves,
-ripples, mounds, cracks and each lens, and read the captions. It has only been run on Chromium's
-software GPU.
+ripples, mounds, cracks, the pin and each lens, and read the captions. They find that the controls
+and captions fit on screens of 320 by 568, 390 by 700 and 1280 by 720. It has only been run on
+Chromium's software GPU.
 
 ## The code
 
@@ -137,10 +160,14 @@ side also turns straight for it over its last 2.5 mm, whatever the grain.
 - rules/ is the clay, and runs on the CPU. Start at tray.stet. The claims in stress.stet,
   network.stet and plates.stet are about one part each, and those in slab.stet, parting.stet and
   tray.stet join them. inspection.tests has what's expected of any mosaic.
+- rules/history.stet holds a tray with its past. Every tick, and every touch of a tool, goes through
+  it and into a journal, from which any moment can be done again.
 - world.stet takes commands from the visitor or from tour.stet, and hand.stet has the tools.
 - draw/ has the shaders. Start at scene.stet.
 - app.stet, panel.stet and words.stet are the page, and exhibit.stet runs the world for it.
 
 The page uses Stet's look and icons. It leaves out widgets/tabs, since the lenses tint one picture
 and have no panels to switch, and widgets/tooltips and widgets/toasts, since the caption under the
-tray explains each tool, stays put and works on a touch screen.
+tray explains each tool, stays put and works on a touch screen. The sliders are the browser's own,
+since widgets/range_slider has two thumbs. It leaves out extra/undo, which keeps a whole value for
+each step, where a tray has thousands of moments of some megabytes each.
