@@ -17,13 +17,22 @@ slump out of sight. Dry it, and your strokes come back as the directions of its 
 - **Follow a piece's ancestors.** In Families, a press on a finished tray or on the past pins a
   spot, and one off the clay removes the pin. The plate that holds it stays lit, and "Its parent"
   goes to the last moment before that plate broke away.
-- **Get it back.** A visitor's tray that has a crack is set aside when a button replaces it, in
-  place of any that was set aside before. "Bring mine back" returns it with its sun, lens, parent
-  plates, tool, past and pin, paused at the moment that was shown, so two cracked trays change
-  places. A tray that the tour poured is only the visitor's once their own tool has changed its
-  clay. The dryer counts, and the sun and looking back don't.
+- **Get it back.** A visitor's tray that has a crack is set aside when a button or the returning
+  tour replaces it, in place of any that was set aside before. "Bring mine back" returns it with its
+  sun, lens, parent plates, tool, past and pin, paused at the moment that was shown, so two cracked
+  trays change places. A tray that the tour poured is only the visitor's once their own tool has
+  changed its clay. The dryer counts, and the sun and looking back don't.
 
 The page opens on a tour of five designs, until someone touches it. "Watch a demo" starts it again.
+**The tour also returns by itself, after two minutes in which nobody has used the exhibit,** on
+fresh clay and with its next design. For the last ten seconds the caption asks "Still there?"
+
+- **Use** is a button, a slider, a press on the tray or moving the pointer over it. A press or a key
+  anywhere else on the page counts too. A press counts for as long as it's held, and a pointer that
+  only rests doesn't.
+- **Watching counts.** The two minutes start afresh whenever clay dries, a crack moves or a replay
+  plays. Sun on a finished tray doesn't count, and nor does a paused look back.
+- **Time only counts** while the page is shown and no tour is playing.
 
     stet run                  # serves it at http://127.0.0.1:8080
     stet prove                # proves the claims
