@@ -5,9 +5,10 @@ import graphics
 import ./draw/scene { Painter }
 import ./framing { Framing }
 import ./rules/tray { ticks_per_second }
-import ./world { Command, Report, World }
+import ./world { Command, Report, World, most_steps_per_frame }
 
 const step_seconds = 1.0 / F64(ticks_per_second)
+const longest_gap = (F64(most_steps_per_frame) + 0.25) * step_seconds
 
 pub var report = Report {}
 pub var lacks_gpu = false
@@ -60,7 +61,7 @@ fn play_on_gpu(number: Int, canvas: HTMLCanvasElement, edit world: World) {
     for command in replace(edit @commands, []) { world.obey(command) }
 
     // Steps are all the same length. A hidden tab gets no frames, so the gap is limited.
-    unspent = min(unspent + (now - last_frame) / 1000.0, 6.25 * step_seconds)
+    unspent = min(unspent + (now - last_frame) / 1000.0, longest_gap)
     last_frame = now
     while unspent >= step_seconds {
       world.step()

@@ -6,10 +6,16 @@ import ./rules/grid
 import ./rules/history { Glimpse, History }
 import ./rules/plates { PlateId }
 import ./rules/touch { Touch }
-import ./rules/tray { Tray }
+import ./rules/tray { Tray, ticks_per_second }
 import ./tour { Tour }
 
 const usual_family_count = 18
+
+pub const most_steps_per_frame = 6
+
+// The tour returns after two minutes without use. A frame's steps make up for the time before its
+// commands came, so the first of them aren't part of those minutes.
+const ticks_until_tour = 120 * ticks_per_second + most_steps_per_frame
 
 // The ways of looking at the clay.
 pub type Lens = clay | stress | memory | families
@@ -64,6 +70,8 @@ pub type World {
   // A tray that the tour poured stays the tour's until the visitor's tool changes its clay.
   is_tours_tray: Bool = false,
   set_aside: SetAside? = none,
+  // How long it's been since anyone used the exhibit, or had anything to watch.
+  idle_ticks: Size = 0,
   // This goes up whenever the tray is replaced, and is the seed of one that's poured.
   pub readonly tray_number: Int,
 }
@@ -127,6 +135,7 @@ pub fn World.obey(edit self, command: Command) {
     @is_tours_tray == old @is_tours_tray
   }
 
+  if not @is_only_resting(command) { @idle_ticks = 0 }
   if @is_touring {
     if command is :point(_, false) | :leave { return }
     (@is_touring, @hand) = (false, Hand())
@@ -136,6 +145,11 @@ pub fn World.obey(edit self, command: Command) {
   }
 
   @carry_out(command)
+}
+
+// A browser may report a pointer that hasn't moved, as it does when a hovering pen tilts.
+fn World.is_only_resting(self, command: Command) -> Bool {
+  command is :point(place, false) and @hand.at == place
 }
 
 spec fn is_as_left(kept: SetAside, world: World) -> Bool {
@@ -284,14 +298,24 @@ fn World.make_room(edit self) {
 }
 
 pub fn World.step(edit self) {
-  // Neither time nor the tour touches the tray that's set aside.
-  claim identical(@set_aside, old @set_aside)
+  spec tour_returns = old @idle_ticks >= ticks_until_tour
+
+  claim @is_touring == (old @is_touring or tour_returns)
+
+  // The returning tour sets a visitor's cracked tray aside. Nothing else that time or the tour does
+  // touches the tray that's there.
+  claim if tour_returns and not old @is_tours_tray and (old @history).now.crack_count() > 0 {
+    @set_aside is some(kept) and is_as_left(kept, old self)
+  } else {
+    identical(@set_aside, old @set_aside)
+  }
 
   // The tour's tray becomes the visitor's just when a tool that they hold affects its clay.
-  claim @is_tours_tray == (old @is_tours_tray and not (old self).is_visitor_working())
+  claim @is_tours_tray
+    == (tour_returns or (old @is_tours_tray and not (old self).is_visitor_working()))
 
   // The tray waits while its past is shown, and a replay goes on by one moment.
-  claim if old @past is some(seen) {
+  claim if old @past is some(seen) and not tour_returns {
     identical(@history, old @history)
       and @is_sunny == old @is_sunny
       and if not old @is_replaying {
@@ -303,9 +327,14 @@ pub fn World.step(edit self) {
       }
   }
 
+  if @idle_ticks >= ticks_until_tour { @obey(:start_tour) }
+  is_in_use = @is_touring or @is_replaying or @hand.is_down()
+  latest = @history.latest()
+
   if @is_touring {
+    spec kept = @set_aside
     for command in @tour.step(@stage() == :finished) {
-      invariant @is_touring and identical(@set_aside, old @set_aside)
+      invariant @is_touring and identical(@set_aside, kept)
 
       @carry_out(command)
     }
@@ -317,6 +346,9 @@ pub fn World.step(edit self) {
     if @hand.step(@history.now.tick) is some(touch) { @work(touch) }
     @history.step(@is_sunny)
   }
+
+  // The past gets a new moment just when clay dries or a crack moves.
+  @idle_ticks = if is_in_use or @history.latest() != latest { 0 } else { @idle_ticks + 1 }
 
   @sunlight = eased(@sunlight, @is_sunny)
   @lenses.stress = eased(@lenses.stress, @lens == :stress)

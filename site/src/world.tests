@@ -19,6 +19,14 @@ fn World.run(edit self, seconds: Int) {
   for _ in 0..seconds * ticks_per_second { @step() }
 }
 
+// Lets time pass with a visitor there, who only moves the pointer so that the tour stays away.
+fn World.stay(edit self, seconds: Int) {
+  for second in 0..seconds {
+    @obey(:point(vec2(F32(second % 2), 0), false))
+    @run(1)
+  }
+}
+
 fn World.drag(edit self, from: Vec2, to: Vec2) {
   @obey(:point(from, true))
   @obey(:point(to, true))
@@ -546,11 +554,11 @@ test "only time in which clay dried or cracked is counted, and a later stroke sh
   world.obey(each(Command.look_back(60), Command.replay))
   expect not world.report().can_look_back and not world.report().is_looking_back()
 
-  world.run(300)
+  world.stay(300)
   world.drag(vec2(200, 10), vec2(200, 170))
   world.finish_mosaic()
   latest = world.report().latest
-  world.run(600)
+  world.stay(600)
   expect world.report().latest == latest and 45 < latest / ticks_per_second < 55
   for seconds in [2, 4] {
     world.look_back_to(seconds)
@@ -739,4 +747,173 @@ test "Its parent goes up through a piece's ancestors to the whole tray, and Repl
   }
 
   expect divided == lit.reversed()
+}
+
+// Leaves the exhibit alone until the tour starts, and returns how many whole seconds that took.
+fn World.seconds_until_tour(edit self) -> Int {
+  for tick in 0..600 * ticks_per_second {
+    @step()
+    if @report().is_touring { return tick / ticks_per_second }
+  }
+
+  panic("the tour never came back")
+}
+
+// Leaves a mosaic that was finished a moment ago, under the sun.
+fn finished_mosaic() -> World {
+  var world = combed(1)
+  world.finish_mosaic()
+  world
+}
+
+test "the tour returns after two minutes, and pours away a tray that has no crack" {
+  var world = World(1)
+  world.drag(vec2(20, 20), vec2(200, 20))
+  expect world.seconds_until_tour() == 120
+  expect world.grain_at(110, 20) == Vec2.zero() and not world.report().can_bring_back
+}
+
+test "any command starts the two minutes afresh, but not a pointer that's only resting" {
+  set_time_limit(2m)
+  resting = Command.point(vec2(20, 50), false)
+  var left = World(1)
+  left.make(:crack)
+  left.obey(resting)
+  left.run(100)
+  for command in [
+    Command.point(vec2(21, 50), false), :leave, :choose(:comb), :set_sun(false), :look(:clay),
+    :set_families(5), :look_back(1), :replay, :pause, :go_to_parent, :pour, :bring_back,
+  ] {
+    var world = copy left
+    world.obey(command)
+    expect world.seconds_until_tour() == 120
+  }
+
+  var untouched = copy left
+  left.obey(resting)
+  expect left.seconds_until_tour() == untouched.seconds_until_tour()
+}
+
+test "a press keeps the tour away for as long as it's held, even on the past" {
+  set_time_limit(2m)
+  var world = World(1)
+  if each(true, false) {
+    world.bake(12)
+    world.look_back_to(5)
+  }
+
+  world.obey(:point(vec2(100, 80), true))
+  for _ in 0..300 {
+    world.run(1)
+    expect not world.report().is_touring
+  }
+
+  world.obey(each(Command.point(vec2(100, 80), false), Command.leave))
+  expect world.seconds_until_tour() == 120
+}
+
+test "the tour waits two minutes after the drying, and the mosaic can be had back much later" {
+  set_time_limit(5m)
+  var world = combed(1)
+  world.bake(160)
+  expect world.stage() == :finished and not world.report().is_touring
+  mine = copy world
+  expect 160 + world.seconds_until_tour() == 120 + mine.report().latest / ticks_per_second
+
+  world.run(600)
+  world.obey(:bring_back)
+  expect world.shown().paths == mine.shown().paths and world.report() == mine.report()
+  expect world.report().is_sunny and world.seconds_until_tour() == 120
+}
+
+test "cracks that run on after the sun is off keep the tour away too" {
+  set_time_limit(2m)
+  var world = with_tray(samples.worked(:thin, 1))
+  world.bake(12)
+  world.obey(:set_sun(false))
+  var watched = copy world, last_move = 0
+  for tick in 1..60 * ticks_per_second {
+    spent = watched.shown().slab.stress.spent
+    watched.step()
+    if watched.shown().slab.stress.spent != spent { last_move = tick }
+  }
+
+  expect last_move > 2 * ticks_per_second
+  expect world.seconds_until_tour() == (last_move + ticks_until_tour) / ticks_per_second
+}
+
+test "a paused look back gives way to the tour, comes back, and finishes as if left alone" {
+  set_time_limit(2m)
+  var alone = combed(1)
+  alone.bake(20)
+
+  var world = copy alone
+  world.look_back_to(16)
+  world.obey(:look(:families))
+  world.tap(vec2(100, 80))
+  expect world.seconds_until_tour() == 120
+  world.run(30)
+  world.obey(:bring_back)
+  expect world.caption().starts_with("Looking back, at 16.0 of 20.0 seconds.")
+  expect world.report().lens == :families and world.shown_pin() == vec2(100, 80)
+
+  world.obey(:replay)
+  world.run(4 + 40)
+  alone.run(40)
+  expect world.stage() == :finished and are_identical(world.shown(), alone.shown())
+}
+
+test "the tour returns two minutes after a replay ends" {
+  set_time_limit(2m)
+  var world = finished_mosaic()
+  length = world.report().latest
+  world.obey(:replay)
+  expect world.seconds_until_tour() == (length + ticks_until_tour) / ticks_per_second
+}
+
+test "the returning tour keeps the tray that's set aside, unless it takes a cracked one's place" {
+  set_time_limit(2m)
+  var world = World(1)
+  world.make(:crack)
+  var expected = copy world.shown().paths
+  world.obey(:pour)
+  if each(true, false) {
+    world.make(:crack)
+    world.run(30)
+    expected = world.shown().paths
+  }
+
+  // The second time, it replaces a cracked tray of its own.
+  _ = world.seconds_until_tour()
+  world.run(25)
+  world.obey(:set_sun(false))
+  expect world.report().cracks > 0
+  _ = world.seconds_until_tour()
+  world.obey(:bring_back)
+  expect world.shown().paths == expected
+}
+
+test "the tour is never cut short, and one that was stopped returns with its next design" {
+  set_time_limit(5m)
+  var world = World(1), finished = 0
+  world.obey(:start_tour)
+  while finished < 8 {
+    (number, lens) = (world.tray_number, world.lens)
+    world.step()
+    if world.tray_number != number {
+      // Each design ends on its families.
+      expect lens == :families
+      finished += 1
+    }
+  }
+
+  world.obey(:look(:memory))
+  var asked = copy world
+  expect not world.report().is_sunny and world.seconds_until_tour() == 120
+  expect world.report().lens == :clay and not world.report().can_bring_back
+
+  asked.obey(:start_tour)
+  asked.run(20)
+  world.run(20)
+  expect world.tour.shown == 10 and world.shown().slab.clay.grains == asked.shown().slab.clay.grains
 }
