@@ -737,3 +737,76 @@ test "on three screens, the controls and captions fit and the tray stays put whi
     expect tab.is_disabled("Its parent")
   }
 }
+
+const warning = "Still there? The demo is about to start."
+
+fn is_touring(tab: BrowserTab) -> Bool { tab.is_visible("Touch the tray to make your own.") }
+
+// Leaves the page alone. The tour mustn't be early, or over a second late.
+fn expect_tour_in_two_minutes(tab: BrowserTab) {
+  wait(109s)
+  expect caption(tab) != warning and not is_touring(tab)
+  wait(2s)
+  expect caption(tab) == warning
+  wait(9s)
+  expect not is_touring(tab)
+  wait(1s)
+  expect is_touring(tab)
+}
+
+test "with the pointer resting on the tray, the caption warns and then the tour returns" {
+  set_time_limit(20m)
+  tab = open_exhibit()
+  point_at(tab, 50.0, 130.0)
+  tab.pointer_down()
+  point_at(tab, 250.0, 130.0)
+  tab.pointer_up()
+  wait(109s)
+  expect caption(tab).starts_with("Drag to comb the clay")
+  point_at(tab, 250.0, 130.0)
+  wait(2s)
+  expect caption(tab) == warning
+  wait(10s)
+  expect is_touring(tab) and tab.is_disabled("Bring mine back")
+
+  // A touch ends it as usual.
+  tab.pointer_down()
+  tab.pointer_up()
+  expect_tour_in_two_minutes(tab)
+}
+
+test "a move or a button answers the warning, and the mosaic comes back after the tour" {
+  set_time_limit(20m)
+  tab = open_exhibit()
+  finish_mosaic(tab)
+  counts = figures(tab)
+  wait(114s)
+  expect caption(tab) == warning
+  point_at(tab, 50.0, 130.0)
+  wait(200ms)
+  expect caption(tab).starts_with("The mosaic is finished.")
+
+  wait(115s)
+  expect caption(tab) == warning
+  tab.click("Stress")
+  expect_tour_in_two_minutes(tab)
+  tab.click("Bring mine back")
+  wait(200ms)
+  expect figures(tab) == counts and caption(tab).starts_with("Drying is over")
+  expect tab.attribute("Sun", "aria-pressed") == "true"
+}
+
+test "time doesn't count while the page is hidden" {
+  set_time_limit(20m)
+  tab = open_exhibit()
+  wait(60s)
+  tab.hide()
+  wait(10m)
+  tab.show()
+  wait(49s)
+  expect caption(tab).starts_with("Drag to comb the clay")
+  wait(10s)
+  expect caption(tab) == warning
+  wait(2s)
+  expect is_touring(tab)
+}

@@ -28,6 +28,7 @@ table tool_hint(tool: Tool) -> Str {
 }
 
 pub fn caption(report: Report) -> Text {
+  if report.is_tour_near { return "Still there? The demo is about to start." }
   about = lens_caption(report)
   if report.is_looking_back() { return "Looking back, at {moment(report)}. {about}" }
   if report.stage == :finished { "{about} Press Replay to watch it crack." } else { about }

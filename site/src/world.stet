@@ -16,6 +16,7 @@ pub const most_steps_per_frame = 6
 // The tour returns after two minutes without use. A frame's steps make up for the time before its
 // commands came, so the first of them aren't part of those minutes.
 const ticks_until_tour = 120 * ticks_per_second + most_steps_per_frame
+const warning_ticks = 10 * ticks_per_second
 
 // The ways of looking at the clay.
 pub type Lens = clay | stress | memory | families
@@ -416,6 +417,7 @@ pub data Report {
   can_pin: Bool = false,
   is_pinned: Bool = false,
   is_touring: Bool = false,
+  is_tour_near: Bool = false,
   can_bring_back: Bool = false,
   can_look_back: Bool = false,
   moment: Size = 0,
@@ -450,6 +452,7 @@ pub fn World.report(self) -> Report {
     can_pin: @can_pin(),
     is_pinned: @shown_pin() is not none,
     is_touring: @is_touring,
+    is_tour_near: @idle_ticks > ticks_until_tour - warning_ticks,
     can_bring_back: @set_aside is not none,
     can_look_back: @has_crack(),
     moment: @past?.moment else @history.latest(),

@@ -759,13 +759,6 @@ fn World.seconds_until_tour(edit self) -> Int {
   panic("the tour never came back")
 }
 
-// Leaves a mosaic that was finished a moment ago, under the sun.
-fn finished_mosaic() -> World {
-  var world = combed(1)
-  world.finish_mosaic()
-  world
-}
-
 test "the tour returns after two minutes, and pours away a tray that has no crack" {
   var world = World(1)
   world.drag(vec2(20, 20), vec2(200, 20))
@@ -805,7 +798,7 @@ test "a press keeps the tour away for as long as it's held, even on the past" {
   world.obey(:point(vec2(100, 80), true))
   for _ in 0..300 {
     world.run(1)
-    expect not world.report().is_touring
+    expect not world.report().is_touring and not world.report().is_tour_near
   }
 
   world.obey(each(Command.point(vec2(100, 80), false), Command.leave))
@@ -865,7 +858,8 @@ test "a paused look back gives way to the tour, comes back, and finishes as if l
 
 test "the tour returns two minutes after a replay ends" {
   set_time_limit(2m)
-  var world = finished_mosaic()
+  var world = combed(1)
+  world.finish_mosaic()
   length = world.report().latest
   world.obey(:replay)
   expect world.seconds_until_tour() == (length + ticks_until_tour) / ticks_per_second
@@ -900,6 +894,7 @@ test "the tour is never cut short, and one that was stopped returns with its nex
   while finished < 8 {
     (number, lens) = (world.tray_number, world.lens)
     world.step()
+    expect world.idle_ticks == 0
     if world.tray_number != number {
       // Each design ends on its families.
       expect lens == :families
@@ -916,4 +911,26 @@ test "the tour is never cut short, and one that was stopped returns with its nex
   asked.run(20)
   world.run(20)
   expect world.tour.shown == 10 and world.shown().slab.clay.grains == asked.shown().slab.clay.grains
+}
+
+test "the warning is the whole caption for just the last ten seconds, in any lens and on the past" {
+  set_time_limit(2m)
+  var left = World(1)
+  left.make(:crack)
+  left.run(30)
+  if each(true, false) { left.obey(:look_back(1)) }
+  for lens in Lens.all {
+    var world = copy left
+    world.obey(:look(lens))
+    usual = world.caption()
+    for _ in 0..ticks_until_tour - 600 { world.step() }
+    expect world.caption() == usual
+    for _ in 0..600 {
+      world.step()
+      expect world.caption() == "Still there? The demo is about to start."
+    }
+
+    world.step()
+    expect world.report().is_touring and not world.report().is_tour_near
+  }
 }
