@@ -40,7 +40,14 @@ fn let_go(event: PointerEvent) {
 }
 
 view Page() {
-  <main class="exhibit dark">
+  <main
+    class="exhibit dark"
+    on.pointerdown={exhibit.begin_press(event)}
+    on.pointerup={exhibit.end_press(event)}
+    on.pointercancel={exhibit.end_press(event)}
+    on.pointerleave={exhibit.end_press(event)}
+    on.keydown={exhibit.notice_visitor()}
+  >
     <hgroup>
       <h1>"Mud Remembers"</h1>
       <p>

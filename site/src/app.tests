@@ -1,5 +1,5 @@
 import test_tabs {
-  BoundingBox, BrowserTab, TestColor, becomes_true, css, open_blank_tab, open_tab, wait,
+  BoundingBox, BrowserTab, TestColor, becomes_true, css, open_blank_tab, open_tab, role, wait,
 }
 
 with test_tabs
@@ -809,4 +809,66 @@ test "time doesn't count while the page is hidden" {
   expect caption(tab) == warning
   wait(2s)
   expect is_touring(tab)
+}
+
+test "a press on the tray, a button or a slider keeps the tour away while it's held" {
+  set_time_limit(20m)
+  tab = open_exhibit()
+  tab.click("Families")
+  wait(200ms)
+  usual = caption(tab)
+  (target, time) =
+    each((css("canvas"), 5m), (role(:button, "Sun"), 125s), (css(".parent-plates input"), 125s))
+  tab.hover(target)
+  tab.pointer_down()
+  wait(time)
+  expect caption(tab) == usual
+
+  // Sliding off the button first leaves the sun off.
+  tab.point_at(css("h1"), 5.0, 5.0)
+  tab.pointer_up()
+  expect_tour_in_two_minutes(tab)
+}
+
+test "a second finger keeps the tour away after the first has lifted, until it's interrupted" {
+  set_time_limit(20m)
+  (tab, canvas) = (open_exhibit(), css("canvas"))
+  tab.finger_down(canvas, 120.0, 160.0)
+  tab.finger_down(canvas, 220.0, 160.0, finger: 2)
+  tab.finger_up()
+  wait(125s)
+  expect caption(tab).starts_with("Drag to comb the clay")
+  tab.cancel_touch()
+  expect_tour_in_two_minutes(tab)
+}
+
+test "a press or a key that does nothing else answers the warning, but doesn't end the tour" {
+  set_time_limit(20m)
+  tab = open_on_tour()
+  tab.finger_down(css(".caption small"), 20.0, 5.0)
+  tab.press("left")
+  wait(200ms)
+  expect is_touring(tab)
+
+  // The words under the finger go away, and its lifting still has to be heard.
+  tab.click("Fresh clay")
+  wait(200ms)
+  tab.finger_up()
+  for is_key in [true, false] {
+    wait(115s)
+    expect caption(tab) == warning
+    if is_key { tab.press("left") } else { tap_disabled_button(tab) }
+    wait(200ms)
+    expect caption(tab).starts_with("Drag to comb the clay")
+  }
+
+  wait(120s)
+  expect is_touring(tab)
+}
+
+fn tap_disabled_button(tab: BrowserTab) {
+  expect tab.is_disabled("Bring mine back")
+  (row, button) = (tab.bounding_box(css(".trays")), tab.bounding_box("Bring mine back"))
+  tab.finger_down(css(".trays"), button.x - row.x + 20.0, button.y - row.y + 9.0)
+  tab.finger_up()
 }

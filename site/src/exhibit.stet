@@ -18,6 +18,11 @@ pub var drawn_at: Framing? = none
 
 var commands: List<Command> = [:start_tour]
 
+// The pointers that are down anywhere on the page, and whether one or a key has been pressed or let
+// go since the last frame.
+var presses = Set<Int>()
+var was_touched = false
+
 // The GPU has a new number each time that it's started, and none while it's lost.
 var gpu_number: Int? = none
 
@@ -25,6 +30,18 @@ pub fn send(command: Command) {
   // An earlier moment takes a while to work out, so one that would never be drawn is skipped.
   if command is :look_back(_) and @commands.last() is some(:look_back(_)) { _ = @commands.pop() }
   @commands.push(command)
+}
+
+pub fn notice_visitor() { @was_touched = true }
+
+// Another mouse button may open a menu, and then its release is never heard.
+pub fn begin_press(event: PointerEvent) {
+  notice_visitor()
+  if event.button == 0 { @presses.add(event.id) }
+}
+
+pub fn end_press(event: PointerEvent) {
+  if @presses.swap_remove(event.id) { notice_visitor() }
 }
 
 // A browser may take its GPU away, as after a long sleep, and then have none for a while.
@@ -59,6 +76,7 @@ fn play_on_gpu(number: Int, canvas: HTMLCanvasElement, edit world: World) {
     now = await Window.next_frame()
     if @gpu_number != number { return }
     for command in replace(edit @commands, []) { world.obey(command) }
+    if replace(edit @was_touched, false) or not @presses.is_empty() { world.notice_visitor() }
 
     // Steps are all the same length. A hidden tab gets no frames, so the gap is limited.
     unspent = min(unspent + (now - last_frame) / 1000.0, longest_gap)

@@ -148,6 +148,13 @@ pub fn World.obey(edit self, command: Command) {
   @carry_out(command)
 }
 
+// For use that gives no command, such as a finger that's held on a slider. It doesn't end the tour.
+pub fn World.notice_visitor(edit self) {
+  claim identical(self, World { ..old self, idle_ticks: 0 })
+
+  @idle_ticks = 0
+}
+
 // A browser may report a pointer that hasn't moved, as it does when a hovering pen tilts.
 fn World.is_only_resting(self, command: Command) -> Bool {
   command is :point(place, false) and @hand.at == place
