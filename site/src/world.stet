@@ -52,6 +52,7 @@ type SetAside {
   is_sunny: Bool,
 }
   claim is_true_to(@history, @past)
+  claim not @hand.is_down()
 
 pub type World {
   pub readonly history: History,
@@ -78,6 +79,8 @@ pub type World {
 }
   claim if @is_touring { @is_tours_tray and @past is none }
   claim if @is_replaying { @past is not none }
+  // The tour neither warns nor returns under a held tool, in a replay, or while it's playing.
+  claim if @hand.is_down() or @is_replaying or @is_touring { @idle_ticks == 0 }
   claim is_true_to(@history, @past)
 
 // What a visitor sees on looking back is what the tray really was at that moment.
@@ -136,6 +139,13 @@ pub fn World.obey(edit self, command: Command) {
     @is_tours_tray == old @is_tours_tray
   }
 
+  // Every command is use, but for a pointer that's still where it was and isn't pressed.
+  claim if command is :point(place, false) and (old @hand).at == place {
+    @idle_ticks == old @idle_ticks
+  } else {
+    @idle_ticks == 0
+  }
+
   if not @is_only_resting(command) { @idle_ticks = 0 }
   if @is_touring {
     if command is :point(_, false) | :leave { return }
@@ -174,6 +184,8 @@ fn World.carry_out(edit self, command: Command) {
     command is not :bring_back | :look_back(_) | :replay | :go_to_parent
   }
 
+  proved require @idle_ticks == 0 or command is :point(_, false)
+
   match command {
     :point(place, is_pressed) => @point(place, is_pressed)
     :leave => @hand.leave()
@@ -205,6 +217,8 @@ fn World.carry_out(edit self, command: Command) {
 }
 
 fn World.point(edit self, place: Vec2, is_pressed: Bool) {
+  proved require @idle_ticks == 0 or not is_pressed
+
   if is_pressed and not @hand.is_down() and @can_pin() {
     @pin = if grid.contains(place) { place } else { none }
   }
@@ -310,6 +324,16 @@ pub fn World.step(edit self) {
 
   claim @is_touring == (old @is_touring or tour_returns)
 
+  // Each tick brings the tour nearer, unless there's a press or something to watch.
+  claim if @is_touring
+      or old @is_replaying
+      or (old @hand).is_down()
+      or @history.latest() != (old @history).latest() {
+    @idle_ticks == 0
+  } else {
+    @idle_ticks == old @idle_ticks + 1
+  }
+
   // The returning tour sets a visitor's cracked tray aside. Nothing else that time or the tour does
   // touches the tray that's there.
   claim if tour_returns and not old @is_tours_tray and (old @history).now.crack_count() > 0 {
@@ -362,6 +386,26 @@ pub fn World.step(edit self) {
   @lenses.stress = eased(@lenses.stress, @lens == :stress)
   @lenses.memory = eased(@lenses.memory, @lens == :memory)
   @lenses.families = eased(@lenses.families, @lens == :families)
+}
+
+// Whatever state the exhibit is in, the tour stays away for two minutes after someone uses it, and
+// for one frame's steps more. This is only here for its claim.
+pub fn World.used_and_left(take self, command: Command, ticks: Size) -> World {
+  proved require command is not :start_tour and ticks <= 2 * 60 * 60 + 6
+
+  // Passing over the tray doesn't end a tour, and a pointer that's only resting isn't use.
+  proved require if @is_touring { command is not :point(_, false) | :leave }
+  proved require if command is :point(place, false) { @hand.at != place }
+  claim not result.is_touring
+
+  @obey(command)
+  for tick in 0..ticks {
+    invariant not @is_touring and @idle_ticks <= tick
+
+    @step()
+  }
+
+  self
 }
 
 spec fn World.is_visitor_working(self) -> Bool {
@@ -448,6 +492,9 @@ pub fn World.report(self) -> Report {
   }
 
   claim result.cracks == @shown().crack_count() and result.pieces == @shown().plates.piece_count()
+
+  // The warning is for the last ten seconds.
+  claim result.is_tour_near == (ticks_until_tour - @idle_ticks < 10 * 60)
 
   tray = @shown()
   Report {
