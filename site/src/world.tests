@@ -934,3 +934,12 @@ test "the warning is the whole caption for just the last ten seconds, in any len
     expect world.report().is_touring and not world.report().is_tour_near
   }
 }
+
+test "a tray that has waited into the warning cracks as it did before the tour could return" {
+  set_time_limit(2m)
+  var world = combed(1)
+  world.run(115)
+  expect world.report().is_tour_near
+  world.finish_mosaic()
+  expect world.figures() == (698, 388, 73) and world.shown().slab.stress.spent == 9_007_723_016
+}
