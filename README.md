@@ -48,6 +48,8 @@ fresh clay and with its next design. For the last ten seconds the caption asks "
   second at most, and after ten minutes of the dryer, up to two seconds. Either past took 115 to
   135 MB, or 180 if the tray was also shaken all through. Those were measured by hand in Chromium,
   and not on a phone. A tray that's set aside keeps its own past as well.
+- **The two minutes are counted in the world's ticks,** as drying is. So they stretch on a machine
+  that draws fewer than ten frames a second, and stop while its GPU is lost.
 - **A reload forgets both trays,** the one on the table and the one that's set aside.
 
 ## The rules
@@ -118,20 +120,32 @@ the page's runtime not to do either itself.
 
 **Looking back never changes a tray.** It goes on to the same cracks as if no one had looked.
 - Proved: the slider, "Replay", "Pause" and "Its parent" leave the tray, its past and its sun as
-  they were. So do a press, a lens and the passing of time, while an earlier moment is shown.
-  Choosing a tool or the sun returns to now.
+  they were. So do a press, a lens and the passing of time, while an earlier moment is shown,
+  until the tour returns. Choosing a tool or the sun returns to now.
 - Only tested: that the tray then finishes crack for crack as one that was left alone, even if a
   press on the past is still held.
 
 **A tray that's brought back goes on exactly as if it had never been away.**
-- Proved: no command loses a visitor's cracks. Their tray stays on the table or is set aside, and
-  only another cracked tray of theirs displaces it. Neither time nor the tour changes it while it's
-  there. It comes back identical, with its sun, lens, parent plates, past and pin, paused at the
-  moment that was shown, and any tour ends.
+- Proved: no command loses a visitor's cracks, and nor does the tour's return. Their tray stays on
+  the table or is set aside, and only another cracked tray of theirs displaces it. Nothing else that
+  time or the tour does changes it while it's there. It comes back identical, with its sun, lens,
+  parent plates, past and pin, paused at the moment that was shown, and any tour ends.
 - Proved: the tour's tray becomes the visitor's just when a tool of theirs is found to affect its
   clay. That this finding is right is only tested.
 - Only tested: the count that says whether a tray has a crack, that each button sends its command,
   that the tool and its grooves come back too, and that the picture is the same.
+
+**The tour never starts by itself within two minutes of anyone using the exhibit.**
+- Proved: it stays away for two minutes of ticks after any command, other than "Watch a demo" or a
+  pointer that's resting where it was. It neither warns nor returns while a tool is held, a replay
+  plays or it's already playing.
+- Proved: the wait starts afresh at each new moment of the tray's past. Every other tick without use
+  counts, the tour returns just when the wait is over, and the warning is on for its last ten
+  seconds.
+- Only tested: that the wait is no more than a second over two minutes, and that drying and moving
+  cracks are what make new moments. That the page hears each press, key and move, counts no time
+  while it's hidden, and shows the warning's words. That the tour returns on fresh clay with its
+  next design, and that a tray which has waited cracks as it did before.
 
 ## Only tested
 
@@ -171,7 +185,8 @@ side also turns straight for it over its last 2.5 mm, whatever the grain.
   tray.stet join them. inspection.tests has what's expected of any mosaic.
 - rules/history.stet holds a tray with its past. Every tick, and every touch of a tool, goes through
   it and into a journal, from which any moment can be done again.
-- world.stet takes commands from the visitor or from tour.stet, and hand.stet has the tools.
+- world.stet takes commands from the visitor or from tour.stet, and counts the time until the tour
+  returns. hand.stet has the tools.
 - draw/ has the shaders. Start at scene.stet.
 - app.stet, panel.stet and words.stet are the page, and exhibit.stet runs the world for it.
 
