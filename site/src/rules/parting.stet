@@ -28,6 +28,7 @@ pub fn extend(edit network: Network, edit plates: Plates, arm: ArmId, way: Way) 
   network.extend(arm, way)
   may_part = network.arms[arm].ending is not none and plates.owners[one] == plates.owners[other]
   if may_part and network.cuts.piece_apart(one, other) is some(piece) {
+    // The piece that has come free was all in one plate.
     prove every cell: Cell {
       if piece[cell] { plates.owners[one] == plates.owners[cell] }
     } by {
