@@ -815,7 +815,8 @@ test "the tour waits two minutes after the drying, and the mosaic can be had bac
 
   world.run(600)
   world.obey(:bring_back)
-  expect world.shown().paths == mine.shown().paths and world.report() == mine.report()
+  expect world.shown().paths == mine.shown().paths and mine.report().is_tour_near
+  expect world.report() == Report { ..mine.report(), is_tour_near: false }
   expect world.report().is_sunny and world.seconds_until_tour() == 120
 }
 
