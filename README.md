@@ -54,20 +54,26 @@ fresh clay and with its next design. For the last ten seconds the caption asks "
 
 ## The rules
 
-The proofs are about the millimeter grid that cracks cut along, and about calls that return. They
-don't show that the world never panics or hangs. Those about when a crack may start or move trust
-the page's runtime not to do either itself.
+The clay is a grid of cells, each a millimeter square, and a tick is a sixtieth of a second. A crack
+grows both ways from its start, as two arms. An arm moves a stride at a time, and cuts between the
+cells from corner to corner. Clay is overloaded where its stress exceeds its strength.
+
+The proofs are about that grid, and about what the exhibit does with a command once it has one.
+**Nothing about the controls, the caption's words or the picture is proved,** so a button, a slider
+or a press could send the wrong command, or none. Nor is it proved that the exhibit never crashes or
+hangs. The proofs trust the page's runtime not to start or move a crack itself.
 
 **A crack advances only where stored stress can pay for it.**
 - Proved: only drying builds stress. All of it is either still stored or was spent, and no cell's is
   ever negative. A payment goes through just when the stress that's offered covers the price. It
   then spends all that was offered, and one that fails changes nothing.
-- Proved: a crack only moves after a payment at its own tip has gone through, and gets one stride
-  for each. A tip in wet clay can't pay. What pays is all in one plate, which touches the tip, and
-  is less than 2 mm ahead of the tip or behind it. It may lie beyond another crack in that plate.
-- Only tested: that a stride is a millimeter, or under three if it ends an arm. That what pays is
-  near the crack on each side, and is the plate ahead where two touch the tip. That a crack halts at
-  wet clay or for want of stress, and goes on once the clay has dried further.
+- Proved: a crack moves at most one stride for each payment at its own tip. A tip in wet clay can't
+  pay. The clay that pays is all in one plate, which touches the tip, and is less than 2 mm ahead of
+  the tip or behind it. It may lie beyond another crack in that plate.
+- Only tested: how much stress drying builds and how much a tip is offered, and so that cracks move
+  at all. That a crack halts at wet clay or for want of stress, and goes on after more drying.
+- Only tested: that a stride is a millimeter, or under three if it ends an arm. That the clay which
+  pays is near the crack on each side, and is in the plate ahead where two touch the tip.
 - The price was tuned by eye, and tests hold it. In open clay a crack needs about a quarter of the
   stress that would start one.
 
@@ -81,11 +87,11 @@ the page's runtime not to do either itself.
 
 **New cracks start where stress most exceeds the clay's strength.**
 - Proved: every crack starts at the top left corner of an overloaded cell, and no cell has a greater
-  excess just then. The tray looks at least every 62 ticks, which is about a second, and starts one
+  excess just then. The tray checks at least every 62 ticks, which is about a second, and starts one
   if any cell is overloaded.
-- Proved: the cells within 2 mm of the rim, or of a crack both across the tray and down it, are some
-  ten thousand times as strong as the rest. No others are, and none of those is more than a fifth
-  stronger than another.
+- Proved: the cells within 2 mm of the rim or of a crack are some ten thousand times as strong as
+  the rest. That 2 mm is measured across and down, so it's a square around each corner of a crack.
+  Among the rest, no cell is more than a fifth stronger than another.
 - Only tested: that drying never builds enough stress to break those strong cells. That a crack
   doesn't start on another, or on the rim, is checked at run time.
 - Proved: when no cell is overloaded and every tip is waiting for more stress, no crack starts or
@@ -94,9 +100,9 @@ the page's runtime not to do either itself.
   a stride.
 
 **The areas of a plate's children add up exactly to the parent's.**
-- Proved: they do, in whole square millimeters. The areas that are looked up for the caption are the
-  piece's, its parent's and the rest of that parent. Every cell is in one unbroken plate, whose area
-  is the number of its cells.
+- Proved: they do, in whole square millimeters. Every cell is in one unbroken plate, whose area is
+  the number of its cells. The three areas that are looked up for a piece are its own, its parent's
+  and the rest of that parent. That it's the piece being pointed at is only tested.
 - Proved: two cells are in the same plate just when uncut clay joins them, and no plate is empty.
   Each move of an arm cuts the one side that it runs along.
 
@@ -107,45 +113,49 @@ the page's runtime not to do either itself.
 - A running crack's glow is drawn over the lens, and does light the clay beside it.
 
 **What a visitor sees on looking back is what the tray really was at that moment.**
-- Proved: the tray that's shown is identical to the real one at the moment that's reported, and its
-  cracks and plates are the ones counted. A moment never changes once it has passed, and the slider
-  can ask for any earlier one of a cracked tray. A replay goes on by one moment a tick.
-- Proved: the moment that's looked up for "Its parent" is the last at which the plate didn't exist.
-  That the pin is then in its parent, or in an ancestor that broke in the same tick, is only tested.
+- Proved: the tray that's shown is identical to the real one at that moment, and the counts of
+  cracks and plates are taken from it. A moment never changes once it has passed, and any earlier
+  one of a cracked tray is shown if it's asked for. A replay goes on by one moment a tick.
+- Proved: the moment that's looked up for "Its parent" is the last before the plate existed. Only
+  tested: that the button goes there, and lights the parent. If that parent was itself made in the
+  same tick, an older ancestor is lit instead.
 - Only tested: which ticks count as moments, that the first is just before any drying, that each
   lens draws the same picture as it did, and all else about the pin. A tick of sun counts while any
   clay is damp, and one of the dryer while any under it is.
-- Proved: a past has at most 40 snapshots of its tray. Only tested: that it doesn't grow while the
-  tray stands idle, and that in the sun no moment is over two seconds of drying from a snapshot.
+- Proved: a past has at most 40 snapshots of its tray. That doesn't limit its memory, since it also
+  lists all that was done to the clay. Only tested: that it doesn't grow while the tray stands idle,
+  and that in the sun no moment is over two seconds of drying from a snapshot.
 
 **Looking back never changes a tray.** It goes on to the same cracks as if no one had looked.
 - Proved: the slider, "Replay", "Pause" and "Its parent" leave the tray, its past and its sun as
-  they were. So do a press, a lens and the passing of time, while an earlier moment is shown,
-  until the tour returns. Choosing a tool or the sun returns to now.
+  they were. While an earlier moment is shown, so do a press, a change of lens, and waiting, until
+  the tour returns. Choosing a tool or the sun returns to now.
 - Only tested: that the tray then finishes crack for crack as one that was left alone, even if a
   press on the past is still held.
 
 **A tray that's brought back goes on exactly as if it had never been away.**
-- Proved: no command loses a visitor's cracks, and nor does the tour's return. Their tray stays on
-  the table or is set aside, and only another cracked tray of theirs displaces it. Nothing else that
-  time or the tour does changes it while it's there. It comes back identical, with its sun, lens,
-  parent plates, past and pin, paused at the moment that was shown, and any tour ends.
-- Proved: the tour's tray becomes the visitor's just when a tool of theirs is found to affect its
-  clay. That this finding is right is only tested.
-- Only tested: the count that says whether a tray has a crack, that each button sends its command,
-  that the tool and its grooves come back too, and that the picture is the same.
+- Proved: when a button or the returning tour replaces a visitor's cracked tray, it's set aside. It
+  stays there unchanged until it's brought back, or until the next such tray takes its place.
+- **Only one tray is kept, and visitors aren't told apart.** So a mosaic that's set aside is lost
+  when anyone's cracked tray is set aside after it, even by the returning tour.
+- Proved: it comes back identical, with its sun, lens, parent plates, past and pin, at the moment
+  that was shown. It isn't replaying, and any tour ends.
+- Proved: the tour's tray becomes the visitor's just when their tool counts as changing its clay.
+  Which touches count is only tested.
+- Only tested: telling whether a tray has a crack, that the tool and its grooves come back too, and
+  that the tray then finishes crack for crack as one that was left alone.
 
 **The tour never starts by itself within two minutes of anyone using the exhibit.**
-- Proved: it stays away for two minutes of ticks after any command, other than "Watch a demo" or a
-  pointer that's resting where it was. It neither warns nor returns while a tool is held, a replay
-  plays or it's already playing.
-- Proved: the wait starts afresh at each new moment of the tray's past. Every other tick without use
-  counts, the tour returns just when the wait is over, and the warning is on for its last ten
-  seconds.
-- Only tested: that the wait is no more than a second over two minutes, and that drying and moving
-  cracks are what make new moments. That the page hears each press, key and move, counts no time
-  while it's hidden, and shows the warning's words. That the tour returns on fresh clay with its
-  next design, and that a tray which has waited cracks as it did before.
+- Proved: it stays away for two minutes, counted in ticks, after a button other than "Watch a demo",
+  a slider, or a press or a move on the tray. It neither warns nor returns while the tray is being
+  pressed, a replay plays or the tour is already playing.
+- Proved: the wait also starts afresh whenever the tray's past gains a moment. Otherwise it runs
+  down while nobody uses the exhibit. The tour returns just when it's over, and the warning is on
+  for its last ten seconds.
+- Only tested: that a key, or a press that's held off the tray, counts as use. That drying and
+  moving cracks are what add moments, that no time counts while the page is hidden, and that the
+  wait is no more than a second over two minutes. That the tour returns on fresh clay with its next
+  design, and that waiting doesn't change how a tray cracks.
 
 ## Only tested
 
@@ -168,10 +178,10 @@ measured over an arm's last two strides.
 | Combed all over, or shaken hard | 65% or more |
 | Thin all over, and shaken hard | 50% or more |
 
-Nothing about the picture is proved. Page tests look in it for the clay, the rim, the comb, grooves,
-ripples, mounds, cracks, the pin and each lens, and read the captions. They find that the controls
-and captions fit on screens of 320 by 568, 390 by 700 and 1280 by 720. It has only been run on
-Chromium's software GPU.
+Page tests look in the picture for the clay, the rim, the comb, grooves, ripples, mounds, cracks,
+the pin and each lens. They press the buttons and read the captions, and set the sliders without
+dragging them. They find that the controls and captions fit on screens of 320 by 568, 390 by 700 and
+1280 by 720. The page has only been run on Chromium's software GPU.
 
 ## The code
 
