@@ -944,3 +944,75 @@ test "a tray that has waited into the warning cracks as it did before the tour c
   world.finish_mosaic()
   expect world.figures() == (698, 388, 73) and world.shown().slab.stress.spent == 9_007_723_016
 }
+
+fn World.leave_for_tour(edit self) { _ = @seconds_until_tour() }
+
+// A pinned mosaic, then fresh clay that the dryer has only just cracked, and then the tour. This
+// returns the exhibit, and the two trays as they were left.
+fn with_two_trays_left() -> (World, World, World) {
+  var world = combed(1)
+  world.finish_mosaic()
+  world.obey(:look(:families))
+  world.tap(vec2(100, 80))
+  mosaic = copy world
+  world.obey(:pour)
+  world.obey(:choose(:dryer))
+  world.obey(:point(vec2(60, 60), true))
+  while world.report().cracks == 0 { world.step() }
+  world.obey(:leave)
+  world.run(60)
+  barely_cracked = copy world
+  world.leave_for_tour()
+  (world, mosaic, barely_cracked)
+}
+
+// Presses "Bring mine back" once for each of these trays.
+fn World.expect_back(edit self, trays: [World]) {
+  for left in trays {
+    expect @report().can_bring_back
+    @obey(:bring_back)
+    expect @shown().paths == left.shown().paths and @shown_pin() == left.shown_pin()
+    expect @report() == Report { ..left.report(), can_bring_back: @report().can_bring_back }
+  }
+}
+
+test "a mosaic that was set aside waits behind the tray that the returning tour replaces" {
+  set_time_limit(2m)
+  (left, mosaic, barely_cracked) = with_two_trays_left()
+  var world = copy left
+  world.expect_back([barely_cracked, mosaic])
+  expect world.lens == :families and world.shown_pin() == vec2(100, 80) and world.is_sunny
+  world.expect_back([barely_cracked])
+}
+
+test "both trays outlast ten minutes of the tour, and its return over a tray with no crack" {
+  set_time_limit(5m)
+  (left, mosaic, barely_cracked) = with_two_trays_left()
+  var world = copy left
+  world.run(600)
+  world.tap(vec2(100, 80))
+  world.drag(vec2(20, 50), vec2(200, 50))
+  world.leave_for_tour()
+  world.expect_back([barely_cracked, mosaic])
+}
+
+test "a third tray joins the back, goes in front if the tour returns, and is alone after fresh clay" {
+  set_time_limit(5m)
+  (left, first, second) = with_two_trays_left()
+  var world = copy left
+  world.tap(vec2(100, 80))
+  world.finish_mosaic()
+  third = copy world
+  world.expect_back([second, first, third])
+
+  world = copy third
+  world.leave_for_tour()
+  world.expect_back([third, second, third])
+
+  for command in [Command.pour, :start_tour] {
+    world = copy third
+    world.obey(command)
+    world.expect_back([third])
+    expect not world.report().can_bring_back
+  }
+}
