@@ -334,6 +334,9 @@ pub fn World.step(edit self) {
     @idle_ticks == old @idle_ticks + 1
   }
 
+  // Waiting never loses the tray that "Bring mine back" would have given.
+  claim if old @set_aside is some(front) { @set_aside is some(kept) and identical(kept, front) }
+
   // The returning tour sets a visitor's cracked tray aside. Nothing else that time or the tour does
   // touches the tray that's there.
   claim if tour_returns and not old @is_tours_tray and (old @history).now.crack_count() > 0 {

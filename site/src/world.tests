@@ -278,8 +278,10 @@ type Move =
   | comb
   | crack
   | wait
+  | walk_away
 
 // `crack` is a quick way to get cracks, even in the tour's tray. Most of the clay stays wet.
+// `walk_away` skips to the tour's return.
 fn World.make(edit self, move: Move) {
   match move {
     :fresh_clay => @obey(:pour)
@@ -302,6 +304,11 @@ fn World.make(edit self, move: Move) {
       for _ in 0..10 { @step() }
     }
     :wait => for _ in 0..10 { @step() }
+    :walk_away if @is_touring or @is_replaying => {}
+    :walk_away => {
+      @idle_ticks = ticks_until_tour
+      @step()
+    }
   }
 }
 
@@ -320,26 +327,32 @@ fn look_alike(one: World, other: World) -> Bool {
     and one.report() == Report { ..other.report(), can_bring_back: one.report().can_bring_back }
 }
 
-test "whatever a visitor does, the last cracked tray of theirs that was replaced can come back" (
-  moves: List<Move>,
-) {
-  set_time_limit(5m)
-  var world = World(1), kept: World? = none, is_tours = false
+// Makes these moves on a cracked tray, beside a plain list of the trays that should be waiting.
+fn expect_trays_to_wait(moves: [Move]) {
+  var world = World(1), waiting = List<World>(), is_tours = false
   world.make(:crack)
   for move in moves {
     (before, was_touring) = (copy world, world.report().is_touring)
     world.make(move)
-    is_worth_keeping = not is_tours and before.history.now.crack_count() > 0
-    leaving = if is_worth_keeping { some(World { ..before, is_replaying: false }) } else { none }
+    var leaving = List<World>()
+    if not is_tours and before.history.now.crack_count() > 0 {
+      leaving.push(World { ..before, is_replaying: false })
+    }
+
     match move {
       :fresh_clay | :demo => {
         expect world.report().cracks == 0
-        if leaving is not none { kept = leaving }
+        if not leaving.is_empty() { waiting = leaving }
         is_tours = move == :demo
       }
-      :bring_back if kept is some(left) => {
-        expect look_alike(world, left)
-        (kept, is_tours) = (leaving, false)
+      :walk_away if not was_touring and not before.is_replaying => {
+        expect world.report().is_touring and world.report().cracks == 0
+        (waiting, is_tours) = (leaving + waiting, true)
+        waiting.truncate(2)
+      }
+      :bring_back if not waiting.is_empty() => {
+        expect look_alike(world, waiting.remove(0))
+        (waiting, is_tours) = (waiting + leaving, false)
       }
       :choose(_) | :comb if was_touring => is_tours = false
       :comb if is_worked(before, world) => is_tours = false
@@ -347,13 +360,36 @@ test "whatever a visitor does, the last cracked tray of theirs that was replaced
       else => {}
     }
 
-    expect world.report().can_bring_back == (kept is not none)
+    expect world.report().can_bring_back == not waiting.is_empty()
   }
 
-  if kept is some(left) {
+  for left in waiting {
     world.obey(:bring_back)
     expect look_alike(world, left)
   }
+}
+
+test "whatever a visitor does, the trays that should be waiting come back in turn" (
+  moves: List<Move>,
+) {
+  set_time_limit(5m)
+  expect_trays_to_wait(moves)
+}
+
+// Random moves seldom get as far as two trays that are waiting.
+test "with two trays waiting, any three changes of tray leave the right ones, in order" {
+  set_time_limit(5m)
+  var moves: List<Move> = [:fresh_clay, :crack, :walk_away]
+  for _ in 0..3 {
+    moves += match each(0..4) {
+      0 => [:comb, :crack]
+      1 => [:fresh_clay]
+      2 => [:bring_back]
+      else => [:walk_away]
+    }
+  }
+
+  expect_trays_to_wait(moves)
 }
 
 fn World.finish_mosaic(edit self) {
