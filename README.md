@@ -18,10 +18,13 @@ slump out of sight. Dry it, and your strokes come back as the directions of its 
   spot, and one off the clay removes the pin. The plate that holds it stays lit, and "Its parent"
   goes to the last moment before that plate broke away.
 - **Get it back.** A visitor's tray that has a crack is set aside when a button or the returning
-  tour replaces it, in place of any that was set aside before. "Bring mine back" returns it with its
-  sun, lens, parent plates, tool, past and pin, paused at the moment that was shown, so two cracked
-  trays change places. A tray that the tour poured is only the visitor's once their own tool has
-  changed its clay. The dryer counts, and the sun and looking back don't.
+  tour replaces it. "Bring mine back" returns it with its sun, lens, parent plates, tool, past and
+  pin, paused at the moment that was shown. A tray that the tour poured is only the visitor's once
+  their own tool has changed its clay. The dryer counts, and the sun and looking back don't.
+- **Up to two trays wait,** one behind the other. The returning tour puts the tray that it sets
+  aside in front, and forgets any that was already behind. "Bring mine back" gives the one in front,
+  and a tray that it sets aside joins the back, so repeated presses show each in turn. Any other
+  button that sets a tray aside keeps only that one.
 
 The page opens on a tour of five designs, until someone touches it. "Watch a demo" starts it again.
 **The tour also returns by itself, after two minutes in which nobody has used the exhibit,** on
@@ -50,7 +53,7 @@ fresh clay and with its next design. For the last ten seconds the caption asks "
   and not on a phone. A tray that's set aside keeps its own past as well.
 - **The two minutes are counted in the world's ticks,** as drying is. So they stretch on a machine
   that draws fewer than ten frames a second, and stop while its GPU is lost.
-- **A reload forgets both trays,** the one on the table and the one that's set aside.
+- **A reload forgets all the trays,** the one on the table and those that are waiting.
 
 ## The rules
 
@@ -134,10 +137,12 @@ hangs. The proofs trust the page's runtime not to start or move a crack itself.
   press on the past is still held.
 
 **A tray that's brought back goes on exactly as if it had never been away.**
-- Proved: when a button or the returning tour replaces a visitor's cracked tray, it's set aside. It
-  stays there unchanged until it's brought back, or until the next such tray takes its place.
-- **Only one tray is kept, and visitors aren't told apart.** So a mosaic that's set aside is lost
-  when anyone's cracked tray is set aside after it, even by the returning tour.
+- Proved: when a button or the returning tour replaces a visitor's cracked tray, it's set aside. At
+  most two wait, in the order that's given above, and each is unchanged while it does.
+- Proved: the tour's return never loses a visitor's cracked tray that's on the table, nor the one
+  that "Bring mine back" would have given just before.
+- **Visitors aren't told apart.** So a mosaic that's waiting is lost when "Fresh clay" or "Watch a
+  demo" sets aside anyone's cracked tray, or when the returning tour has put two in front of it.
 - Proved: it comes back identical, with its sun, lens, parent plates, past and pin, at the moment
   that was shown. It isn't replaying, and any tour ends.
 - Proved: the tour's tray becomes the visitor's just when their tool counts as changing its clay.

@@ -3,7 +3,7 @@ import ./designs { Design, Stroke }
 import ./rules/tray { ticks_per_second }
 import ./world { Command }
 
-// The past, and the tray that's set aside, are the visitor's to ask for.
+// The past, and the trays that are set aside, are the visitor's to ask for.
 pub type TourCommand = Command where it is not :bring_back | :look_back(_) | :replay | :go_to_parent
 
 type Cue = give(TourCommand) | pause(ticks: Int) | wait_until_finished

@@ -71,7 +71,8 @@ pub type World {
   is_touring: Bool = false,
   // A tray that the tour poured stays the tour's until the visitor's tool changes its clay.
   is_tours_tray: Bool = false,
-  set_aside: SetAside? = none,
+  // The trays that are waiting to be brought back, with the next one first.
+  set_aside: List<SetAside> = [],
   // How long it's been since anyone used the exhibit, or had anything to watch.
   idle_ticks: Size = 0,
   // This goes up whenever the tray is replaced, and is the seed of one that's poured.
@@ -82,6 +83,7 @@ pub type World {
   // The tour neither warns nor returns under a held tool, in a replay, or while it's playing.
   claim if @hand.is_down() or @is_replaying or @is_touring { @idle_ticks == 0 }
   claim is_true_to(@history, @past)
+  claim @set_aside.size <= 2
 
 // What a visitor sees on looking back is what the tray really was at that moment.
 spec fn is_true_to(history: History, past: Glimpse?) -> Bool {
@@ -97,22 +99,28 @@ pub fn World.new(seed: Int) -> World {
 // Anything that the visitor does ends the tour, except passing over the tray.
 pub fn World.obey(edit self, command: Command) {
   spec was_mosaic = not old @is_tours_tray and (old @history).now.crack_count() > 0
-  spec brings_back = command is :bring_back and old @set_aside is not none
+  spec brings_back = command is :bring_back and not (old @set_aside).is_empty()
 
   // No command loses a visitor's cracks. They're still on the table, or they've been set aside.
   claim if was_mosaic {
     identical(@history.now.paths, (old @history).now.paths)
-      or (@set_aside is some(kept) and identical(kept.history, old @history))
+      or (@set_aside.last() is some(kept) and identical(kept.history, old @history))
   }
 
-  // Only such a tray is set aside, and nothing else displaces the one that's being kept.
-  claim if was_mosaic and (brings_back or command is :pour | :start_tour) {
-    @set_aside is some(kept) and is_as_left(kept, old self)
+  // Only such a tray is set aside. It joins the back as the one in front returns, and otherwise
+  // it's the only one that's kept. Nothing else displaces those that are waiting.
+  claim if brings_back {
+    spec others = (old @set_aside).size - 1
+    @set_aside.size == others + (if was_mosaic { 1 } else { 0 })
+      and (if others > 0 { identical(@set_aside[0], (old @set_aside)[1]) })
+      and if was_mosaic { is_as_left(@set_aside[others], old self) }
+  } else if was_mosaic and command is :pour | :start_tour {
+    @set_aside.size == 1 and is_as_left(@set_aside[0], old self)
   } else {
-    if brings_back { @set_aside is none } else { identical(@set_aside, old @set_aside) }
+    identical(@set_aside, old @set_aside)
   }
 
-  claim if command is :bring_back and old @set_aside is some(kept) {
+  claim if command is :bring_back and (old @set_aside).first() is some(kept) {
     is_as_left(kept, self) and not @is_touring and not @is_replaying
   }
 
@@ -282,7 +290,7 @@ fn World.has_crack(self) -> Bool { @history.now.crack_count() > 0 }
 fn World.pour(edit self, is_for_tour: Bool) {
   proved require is_for_tour or not @is_touring
 
-  @make_room()
+  if @make_room() is some(left) { @set_aside = [left] }
   (@history, @past, @pin, @hand) = (History(Tray(@tray_number)), none, none, Hand())
   (@lens, @is_sunny, @is_tours_tray) = (:clay, false, is_for_tour)
 }
@@ -290,23 +298,34 @@ fn World.pour(edit self, is_for_tour: Bool) {
 fn World.bring_back(edit self) {
   proved require not @is_touring
 
-  kept = @set_aside.take() else return
-  @make_room()
+  if @set_aside.is_empty() { return }
+  kept = @set_aside.remove(0)
+  if @make_room() is some(left) { @set_aside.push(left) }
   (@history, @past, @pin) = (kept.history, kept.past, kept.pin)
   (@hand, @is_tours_tray) = (kept.hand, false)
   (@is_sunny, @sunlight) = (kept.is_sunny, kept.sunlight)
   (@lens, @lenses, @family_count) = (kept.lens, kept.lenses, kept.family_count)
 }
 
-// Gets ready for another tray. This one is set aside if it's the visitor's and has a crack.
-fn World.make_room(edit self) {
+// Nobody asked for this, so the tray that was in front isn't forgotten. It waits behind this one.
+fn World.resume_tour(edit self) {
+  is_displaced = @is_worth_keeping() and not @set_aside.is_empty()
+  front = if is_displaced { some(@set_aside.remove(0)) } else { none }
+  @obey(:start_tour)
+  if front is some(kept) { @set_aside.push(kept) }
+}
+
+fn World.is_worth_keeping(self) -> Bool { not @is_tours_tray and @has_crack() }
+
+// Gets ready for another tray, and returns this one if it's to be set aside.
+fn World.make_room(edit self) -> SetAside? {
   @tray_number = @tray_number +% 1
   @is_replaying = false
-  if @is_tours_tray or not @has_crack() { return }
+  if not @is_worth_keeping() { return none }
 
   // The hand has this tray's grooves. A tool that's being held mustn't still be when it comes back.
   @hand.leave()
-  @set_aside = SetAside {
+  SetAside {
     history: @history,
     past: @past,
     pin: @pin,
@@ -335,12 +354,16 @@ pub fn World.step(edit self) {
   }
 
   // Waiting never loses the tray that "Bring mine back" would have given.
-  claim if old @set_aside is some(front) { @set_aside is some(kept) and identical(kept, front) }
+  claim if (old @set_aside).first() is some(front) {
+    any kept in @set_aside { identical(kept, front) }
+  }
 
-  // The returning tour sets a visitor's cracked tray aside. Nothing else that time or the tour does
-  // touches the tray that's there.
+  // The returning tour puts a visitor's cracked tray in front of that one. Nothing else that time
+  // or the tour does touches the trays that are waiting.
   claim if tour_returns and not old @is_tours_tray and (old @history).now.crack_count() > 0 {
-    @set_aside is some(kept) and is_as_left(kept, old self)
+    @set_aside.size == min((old @set_aside).size + 1, 2)
+      and is_as_left(@set_aside[0], old self)
+      and if @set_aside.size == 2 { identical(@set_aside[1], (old @set_aside)[0]) }
   } else {
     identical(@set_aside, old @set_aside)
   }
@@ -362,7 +385,7 @@ pub fn World.step(edit self) {
       }
   }
 
-  if @idle_ticks >= ticks_until_tour { @obey(:start_tour) }
+  if @idle_ticks >= ticks_until_tour { @resume_tour() }
   is_in_use = @is_touring or @is_replaying or @hand.is_down()
   latest = @history.latest()
 
@@ -510,7 +533,7 @@ pub fn World.report(self) -> Report {
     is_pinned: @shown_pin() is not none,
     is_touring: @is_touring,
     is_tour_near: @idle_ticks > ticks_until_tour - warning_ticks,
-    can_bring_back: @set_aside is not none,
+    can_bring_back: not @set_aside.is_empty(),
     can_look_back: @has_crack(),
     moment: @past?.moment else @history.latest(),
     latest: @history.latest(),

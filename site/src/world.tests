@@ -902,7 +902,7 @@ test "the tour returns two minutes after a replay ends" {
   expect world.seconds_until_tour() == (length + ticks_until_tour) / ticks_per_second
 }
 
-test "the returning tour keeps the tray that's set aside, unless it takes a cracked one's place" {
+test "the returning tour leaves the tray that's set aside in front, unless it replaces another" {
   set_time_limit(2m)
   var world = World(1)
   world.make(:crack)
