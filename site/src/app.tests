@@ -1,6 +1,7 @@
 import test_tabs {
   BoundingBox, BrowserTab, TestColor, becomes_true, css, open_blank_tab, open_tab, role, wait,
 }
+import ./families { most_families }
 
 with test_tabs
 
@@ -871,4 +872,83 @@ fn tap_disabled_button(tab: BrowserTab) {
   (row, button) = (tab.bounding_box(css(".trays")), tab.bounding_box("Bring mine back"))
   tab.finger_down(css(".trays"), button.x - row.x + 20.0, button.y - row.y + 9.0)
   tab.finger_up()
+}
+
+type Pointer = mouse | finger
+
+fn Pointer.press(self, tab: BrowserTab, target: Str, x: F64, y: F64) {
+  if self == :finger { return tab.finger_down(target, x, y) }
+  tab.point_at(target, x, y)
+  tab.pointer_down()
+}
+
+fn Pointer.move(self, tab: BrowserTab, target: Str, x: F64, y: F64) {
+  if self == :finger { tab.finger_move(target, x, y) } else { tab.point_at(target, x, y) }
+}
+
+fn Pointer.let_go(self, tab: BrowserTab) {
+  if self == :finger { tab.finger_up() } else { tab.pointer_up() }
+}
+
+fn number(text: Str?) -> Int { text?.to_int() else panic("it's a number") }
+
+// Where the middle of a slider's thumb is, at this fraction of the way along. It's 16 pixels wide.
+fn thumb_at(tab: BrowserTab, slider: Str, fraction: F64) -> (F64, F64) {
+  box = tab.bounding_box(slider)
+  (8.0 + (box.width - 16.0) * fraction, box.height / 2.0)
+}
+
+fn Pointer.press_thumb(self, tab: BrowserTab, slider: Str, fraction: F64) {
+  (x, y) = thumb_at(tab, slider, fraction)
+  @press(tab, slider, x, y)
+}
+
+fn Pointer.drag_thumb(self, tab: BrowserTab, slider: Str, fraction: F64) {
+  (x, y) = thumb_at(tab, slider, fraction)
+  @move(tab, slider, x, y)
+}
+
+fn way_along_parent_plates(count: Int) -> F64 { F64(count - 2) / F64(most_families - 2) }
+
+fn expect_parent_plates(tab: BrowserTab, count: Int) {
+  expect tab.value("Parent plates") == "{count}"
+  expect tab.texts(css(".parent-plates span")) == ["{count}"]
+}
+
+test "Parent plates stays under the pointer, on the way out and back, and where it's let go" {
+  set_time_limit(20m)
+  (tab, pointer) = (open_exhibit(), each(Pointer.all))
+  tab.click("Families")
+  wait(200ms)
+  pointer.press_thumb(tab, "Parent plates", way_along_parent_plates(18))
+  for count in [19, 20, 21, 20] {
+    pointer.drag_thumb(tab, "Parent plates", way_along_parent_plates(count))
+    wait(300ms)
+    expect_parent_plates(tab, count)
+  }
+
+  pointer.let_go(tab)
+  wait(300ms)
+  expect_parent_plates(tab, 20)
+}
+
+test "Look back stays under the pointer, and returns to now when it's dragged back to its end" {
+  set_time_limit(20m)
+  (tab, pointer) = (open_exhibit(), each(Pointer.all))
+  tab.click("Sun")
+  wait(17s)
+  tab.click("Sun")
+  wait(3s)
+  latest = number(tab.attribute("Look back", "max"))
+  pointer.press_thumb(tab, "Look back", 1.0)
+  pointer.drag_thumb(tab, "Look back", 0.5)
+  wait(1s)
+  moment = number(tab.value("Look back"))
+  expect (2 * moment - latest).abs() < latest / 50
+  expect caption(tab).starts_with("Looking back, at {(F64(moment) / 60.0).to_fixed(1)} of")
+
+  pointer.drag_thumb(tab, "Look back", 1.0)
+  pointer.let_go(tab)
+  wait(300ms)
+  expect is_at_now(tab)
 }
