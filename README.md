@@ -184,9 +184,10 @@ measured over an arm's last two strides.
 | Thin all over, and shaken hard | 50% or more |
 
 Page tests look in the picture for the clay, the rim, the comb, grooves, ripples, mounds, cracks,
-the pin and each lens. They press the buttons and read the captions, and set the sliders without
-dragging them. They find that the controls and captions fit on screens of 320 by 568, 390 by 700 and
-1280 by 720. The page has only been run on Chromium's software GPU.
+the pin and each lens. They press the buttons and read the captions. They drag the sliders by mouse
+and by finger, and find that the thumb stays under the pointer and the value is the one where it's
+let go. They find that the controls and captions fit on screens of 320 by 568, 390 by 700 and 1280
+by 720. The page has only been run on Chromium's software GPU.
 
 ## The code
 
@@ -203,7 +204,8 @@ side also turns straight for it over its last 2.5 mm, whatever the grain.
 - world.stet takes commands from the visitor or from tour.stet, and counts the time until the tour
   returns. hand.stet has the tools.
 - draw/ has the shaders. Start at scene.stet.
-- app.stet, panel.stet and words.stet are the page, and exhibit.stet runs the world for it.
+- app.stet, panel.stet, slider.stet and words.stet are the page, and exhibit.stet runs the world for
+  it.
 
 The page uses Stet's look and icons. It leaves out widgets/tabs, since the lenses tint one picture
 and have no panels to switch, and widgets/tooltips and widgets/toasts, since the caption under the

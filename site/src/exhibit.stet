@@ -18,6 +18,18 @@ pub var drawn_at: Framing? = none
 
 var commands: List<Command> = [:start_tour]
 
+// Where the sliders are. The page puts a slider back to its value straight after each move, so that
+// can't wait for the next frame's report.
+pub live family_count = match @commands.last_where(command => command is :set_families(_)) {
+  some(:set_families(count)) => count
+  else => @report.family_count
+}
+
+pub live moment = match @commands.last_where(command => command is :look_back(_)) {
+  some(:look_back(asked)) => asked
+  else => @report.moment
+}
+
 // The pointers that are down anywhere on the page, and whether one or a key has been pressed or let
 // go since the last frame.
 var presses = Set<Int>()

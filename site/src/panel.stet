@@ -3,6 +3,7 @@ import icons { Icon }
 import ./exhibit { send }
 import ./families { most_families }
 import ./hand { Tool }
+import ./slider { Slider }
 import ./words
 import ./world { Lens, Report }
 
@@ -95,29 +96,27 @@ view ParentPlates(report: Report) {
   <div class="parent-plates" class.unused={report.lens != :families}>
     <label>
       "Parent plates"
-      <input
-        type="range"
-        min="2"
-        max={most_families}
-        value={report.family_count}
-        on.input={send(:set_families(value))}
+      <Slider
+        least={2}
+        most={most_families}
+        at={exhibit.family_count}
+        on.slide={send(:set_families(value))}
       />
     </label>
-    <span aria-hidden="true">{report.family_count}</span>
+    <span aria-hidden="true">{exhibit.family_count}</span>
   </div>
 }
 
 view LookBack(report: Report) {
   <label class="look-back">
     "Look back"
-    <input
-      type="range"
-      min="0"
-      max={report.latest}
-      value={report.moment}
+    <Slider
+      least={0}
+      most={report.latest}
+      at={exhibit.moment}
       aria-valuetext={words.moment(report)}
       disabled={not report.can_look_back}
-      on.input={send(:look_back(value))}
+      on.slide={send(:look_back(value))}
     />
   </label>
   <button
