@@ -1042,3 +1042,71 @@ test "after a drag, a thumb follows a replay, Its parent and a change of tray" {
   expect_parent_plates(tab, count)
   expect number(tab.value("Look back")) == moment
 }
+
+// The page is hidden and shown again, and no release reaches it.
+fn change_tabs(tab: BrowserTab) {
+  tab.hide()
+  wait(1s)
+  tab.show()
+}
+
+fn hold_and_change_tabs(tab: BrowserTab) {
+  point_at(tab, 50.0, 130.0)
+  tab.pointer_down()
+  wait(1s)
+  change_tabs(tab)
+}
+
+fn rest_and_cross_tray(tab: BrowserTab) {
+  wait(5s)
+  for k in 1..=10 {
+    wait(1s)
+    point_at(tab, 50.0 + F64(k) * 20.0, 130.0)
+  }
+}
+
+test "a dryer that was held when the page was hidden dries no more clay, and the tour returns" {
+  set_time_limit(20m)
+  tab = open_exhibit()
+  tab.click("Dryer")
+  hold_and_change_tabs(tab)
+
+  // The crack that it started runs on for a moment.
+  wait(2s)
+  dried = (figures(tab), tab.attribute("Look back", "max"))
+  rest_and_cross_tray(tab)
+  expect (figures(tab), tab.attribute("Look back", "max")) == dried and dried.1 != "0"
+  expect_tour_in_two_minutes(tab)
+}
+
+fn has_memory(tab: BrowserTab) -> Bool {
+  colors_below(tab, 200.0, 122.0, 30).any(color => color.r >= 70 or color.r >= color.b)
+}
+
+test "a comb that was held when the page was hidden leaves nothing in Memory, until a new press" {
+  set_time_limit(20m)
+  tab = open_exhibit()
+  tab.click("Memory")
+  hold_and_change_tabs(tab)
+  rest_and_cross_tray(tab)
+  look_after(tab, 0s)
+  expect not has_memory(tab)
+
+  tab.set_gpu_drawing(false)
+  tab.pointer_up()
+  tab.pointer_down()
+  point_at(tab, 100.0, 130.0)
+  tab.pointer_up()
+  look_after(tab, 8s)
+  expect has_memory(tab)
+}
+
+test "a press on the title doesn't keep the tour away once the page has been hidden" {
+  set_time_limit(20m)
+  tab = open_exhibit()
+  tab.hover(css("h1"))
+  tab.pointer_down()
+  wait(1s)
+  change_tabs(tab)
+  expect_tour_in_two_minutes(tab)
+}
