@@ -3,6 +3,8 @@ import test_tabs {
   BoundingBox, BrowserTab, TestColor, becomes_true, css, open_blank_tab, open_tab, role, wait,
 }
 import ./families { most_families }
+import ./hand { Tool }
+import ./words
 
 with test_tabs
 
@@ -1108,5 +1110,57 @@ test "a press on the title doesn't keep the tour away once the page has been hid
   tab.pointer_down()
   wait(1s)
   change_tabs(tab)
+  expect_tour_in_two_minutes(tab)
+}
+
+// The ways for a press to end with no release reaching the page.
+table Ending     | pointer: Pointer {
+  mouse_hidden   | :mouse
+  finger_hidden  | :finger
+  seen_unpressed | :mouse
+}
+
+// The tab's own pointer stays down, so its later moves say that it is.
+fn Ending.happen(self, tab: BrowserTab, target: Str) {
+  if self == :seen_unpressed { tab.fire_event(target, "pointermove") } else { change_tabs(tab) }
+}
+
+test "however a press ends, no tool changes the clay afterward" {
+  set_time_limit(20m)
+  (tab, canvas, ending) = (open_exhibit(), css("canvas"), each(Ending.all))
+  look_after(tab, 0s)
+  untouched = colors_below(tab, 190.0, 90.0, 100)
+  for tool in Tool.all {
+    tab.set_gpu_drawing(false)
+    tab.click(words.tool_name(tool))
+    (right, y) = pixel_of(tab, 250.0, 130.0)
+    ending.pointer.press(tab, canvas, right, y)
+    wait(200ms)
+    ending.happen(tab, canvas)
+    for x in [190.0, 100.0] {
+      ending.pointer.move(tab, canvas, pixel_of(tab, x, 130.0).0, y)
+      wait(500ms)
+    }
+
+    look_after(tab, 0s)
+    expect colors_below(tab, 190.0, 90.0, 100) == untouched
+    ending.pointer.let_go(tab)
+  }
+}
+
+test "however a press ends, and wherever it began, the tour returns two minutes later" {
+  set_time_limit(20m)
+  (tab, ending) = (open_exhibit(), each(Ending.all))
+  tab.click("Families")
+  wait(200ms)
+  targets = [css("canvas"), css("h1"), css(".parent-plates input")]
+  if ending.pointer == :finger {
+    for k, target in targets { tab.finger_down(target, 9.0, 9.0, finger: k + 1) }
+  } else {
+    Pointer.mouse.press(tab, each(targets), 9.0, 9.0)
+  }
+
+  wait(1s)
+  ending.happen(tab, css("h1"))
   expect_tour_in_two_minutes(tab)
 }

@@ -39,6 +39,8 @@ pub fn Hand.new() -> Hand { Hand {} }
 
 // Returns what the comb does on its way.
 pub fn Hand.point(edit self, place: Vec2, is_down: Bool, tick: Int) -> List<Touch> {
+  claim if not old @is_pressed { result.is_empty() and identical(@moved, old @moved) }
+
   @is_lifted = @is_lifted and is_down
   is_pressed = is_down and not @is_lifted
 
@@ -73,6 +75,10 @@ fn Hand.pull_comb(edit self, goal: Vec2, tick: Int) -> List<Touch> {
 
 // The other tools work for as long as they're held.
 pub fn Hand.step(edit self, tick: Int) -> Touch? {
+  // Once a press has ended, all that can be left of it is a shake from before this tick.
+  claim if not old @is_pressed and old @moved == Vec2.zero() { result is none }
+  claim @moved == Vec2.zero()
+
   @furrows.retain(furrow => tick - furrow.tick < slumping_ticks)
   @sway *= 0.85
   motion = replace(edit @moved, Vec2.zero())

@@ -130,6 +130,11 @@ pub fn World.obey(edit self, command: Command) {
     identical(@history, old @history) and @is_sunny == old @is_sunny
   }
 
+  // Leaving ends a press without working the clay, and it takes a new one to put the tool down.
+  claim if command is :leave or (command is :point(_, false) and not (old @hand).is_pressed) {
+    identical(@history, old @history) and (old @is_touring or not @hand.is_down())
+  }
+
   // Any earlier moment of a cracked tray can be had.
   claim if command is :look_back(moment) and moment < @history.latest() and @has_crack() {
     @past?.moment == moment and not @is_replaying
