@@ -33,6 +33,8 @@ fresh clay and with its next design. For the last ten seconds the caption asks "
 - **Use** is a button, a slider, a press on the tray or moving the pointer over it. A press or a key
   anywhere else on the page counts too. A press counts for as long as it's held, and a pointer that
   only rests doesn't.
+- **A press also ends** when the page is hidden, or when its mouse is next seen with no button down.
+  It then neither works the clay nor keeps the tour away, and using the tool again takes a new one.
 - **Watching counts.** The two minutes start afresh whenever clay dries, a crack moves or a replay
   plays. Sun on a finished tray doesn't count, and nor does a paused look back.
 - **Time only counts** while the page is shown and no tour is playing.
@@ -161,6 +163,12 @@ hangs. The proofs trust the page's runtime not to start or move a crack itself.
   moving cracks are what add moments, that no time counts while the page is hidden, and that the
   wait is no more than a second over two minutes. That the tour returns on fresh clay with its next
   design, and that waiting doesn't change how a tray cracks.
+
+**Once a press has ended, it changes no clay and doesn't keep the tour away.**
+- Proved: once the exhibit is told that the pointer has left, no tool is down, and moving the
+  pointer changes no clay. A tool that isn't down does nothing in a tick, but for a last shake that
+  was dragged before the press ended.
+- Only tested: that the page notices the end of a press, and that the tour then returns on time.
 
 ## Only tested
 

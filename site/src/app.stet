@@ -33,19 +33,41 @@ fn follow(event: PointerEvent, is_pressed: Bool) {
   exhibit.send(:point(framing.place_at(vec2(F32(event.x), F32(event.y)) / size), is_pressed))
 }
 
-fn let_go(event: PointerEvent) {
-  if @held_by is some(id) and id != event.id { return }
+fn let_go(pointer: Int) {
+  if @held_by is some(id) and id != pointer { return }
   @held_by = none
   exhibit.send(:leave)
+}
+
+// The page doesn't hear a release that happens elsewhere, as in another tab. These listeners come
+// before the tray's own, which would pull the comb to where the mouse is now.
+fn listen_for_missed_releases() {
+  document.on_visibilitychange(_ => {
+    if document.hidden {
+      for pointer in exhibit.presses.keys() { drop_press(pointer) }
+    }
+  })
+
+  document.on_pointermove(
+    event => if event.buttons == 0 { drop_press(event.pointer_id) },
+    capture: true,
+  )
+  document.on_pointerdown(event => drop_press(event.pointer_id), capture: true)
+}
+
+fn drop_press(pointer: Int) {
+  if @held_by == pointer { let_go(pointer) }
+  exhibit.end_press(pointer)
 }
 
 view Page() {
   <main
     class="exhibit dark"
+    on.mount={listen_for_missed_releases()}
     on.pointerdown={exhibit.begin_press(event)}
-    on.pointerup={exhibit.end_press(event)}
-    on.pointercancel={exhibit.end_press(event)}
-    on.pointerleave={exhibit.end_press(event)}
+    on.pointerup={exhibit.end_press(event.id)}
+    on.pointercancel={exhibit.end_press(event.id)}
+    on.pointerleave={exhibit.end_press(event.id)}
     on.keydown={exhibit.notice_visitor()}
   >
     <hgroup>
@@ -62,8 +84,8 @@ view Page() {
         on.pointerdown={follow(event, event.button == 0)}
         on.pointermove={follow(event, @held_by is not none)}
         on.pointerup={follow(event, false)}
-        on.pointercancel={let_go(event)}
-        on.pointerleave={let_go(event)}
+        on.pointercancel={let_go(event.id)}
+        on.pointerleave={let_go(event.id)}
       ></canvas>
       // A screen reader would otherwise read out every tenth of a second of a replay.
       <p

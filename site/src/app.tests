@@ -1164,3 +1164,16 @@ test "however a press ends, and wherever it began, the tour returns two minutes 
   ending.happen(tab, css("h1"))
   expect_tour_in_two_minutes(tab)
 }
+
+test "a new press ends one whose release was missed, and nothing is combed between the two" {
+  set_time_limit(20m)
+  tab = open_exhibit()
+  look_after(tab, 0s)
+  untouched = colors_below(tab, 190.0, 90.0, 100)
+  tab.set_gpu_drawing(false)
+  point_at(tab, 250.0, 130.0)
+  tab.pointer_down()
+  tab.fire_event(css("canvas"), "pointerdown")
+  look_after(tab, 0s)
+  expect colors_below(tab, 190.0, 90.0, 100) == untouched
+}

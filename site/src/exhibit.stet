@@ -32,7 +32,7 @@ pub live moment = match @commands.last_where(command => command is :look_back(_)
 
 // The pointers that are down anywhere on the page, and whether one or a key has been pressed or let
 // go since the last frame.
-var presses = Set<Int>()
+pub var presses = Set<Int>()
 var was_touched = false
 
 // The GPU has a new number each time that it's started, and none while it's lost.
@@ -52,8 +52,8 @@ pub fn begin_press(event: PointerEvent) {
   if event.button == 0 { @presses.add(event.id) }
 }
 
-pub fn end_press(event: PointerEvent) {
-  if @presses.swap_remove(event.id) { notice_visitor() }
+pub fn end_press(pointer: Int) {
+  if @presses.swap_remove(pointer) { notice_visitor() }
 }
 
 // A browser may take its GPU away, as after a long sleep, and then have none for a while.
