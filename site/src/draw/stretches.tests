@@ -1,5 +1,8 @@
+import shading { vec2 }
 import ../rules/inspection { Line, is_within }
 import ../rules/samples { Work }
+import ../visits
+import ../world { World }
 
 test "the stretches cover every arm once, however they're batched" {
   var tray = Tray(1), stretches = Stretches()
@@ -49,5 +52,46 @@ test "an arm's gap tapers to its tip while it grows, and stays open to its end o
   for arm, path in tray.paths {
     beyond_tip = closing.items()[arm] - knot(path, path.points.size - 1).along
     expect if tray.growing.has(arm) { beyond_tip == 0 } else { beyond_tip >= F32(taper_length) }
+  }
+}
+
+// The cracks that are drawn, by their numbers. Nothing else makes a spark, a pit or a gap.
+fn cracks_drawn(stretches: Stretches, tray: Tray) -> List<Int> {
+  var drawn = Set<Int>()
+  for batch in stretches.batches + [stretches.newest(tray)] {
+    for part in batch.items() { drawn.add(part.arm / 2) }
+  }
+
+  drawn.keys().sorted()
+}
+
+fn is_drawn_afresh(crack: Int, tray: Tray) -> Bool {
+  var stretches = Stretches()
+  stretches.catch_up(tray)
+  cracks_drawn(stretches, tray).has(crack)
+}
+
+test "in thick, shaken clay, a crack that never pays for a stride is never drawn" {
+  set_time_limit(2m)
+  var world = World(12)
+  visits.sweep(edit world, :thicken)
+  world.obey(:choose(:shake))
+  for k in 0..12 {
+    world.obey(:point(vec2(144, if k % 2 == 0 { 88 } else { 148 }), true))
+    for _ in 0..6 { world.step() }
+  }
+
+  world.obey(:leave)
+  world.obey(:set_sun(true))
+  visits.wait_until_finished(edit world)
+  expect (world.report().cracks, world.report().pieces) == (447, 82)
+  expect world.shown().paths.size / 2 == 447 + 18
+  arm = world.shown().paths.find_where(path => path.points[0].at == vec2(104, 36))
+    else panic("a crack starts there")
+  expect not is_drawn_afresh(arm / 2, world.shown()) and is_drawn_afresh(0, world.shown())
+  for moment in [3616, 3617] {
+    world.obey(:look_back(moment))
+    expect (arm < world.shown().paths.size) == (moment == 3617)
+    expect world.report().cracks == 380 and not is_drawn_afresh(arm / 2, world.shown())
   }
 }
