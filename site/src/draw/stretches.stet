@@ -22,7 +22,7 @@ pub data Stretch { from: Knot, to: Knot, arm: u32 }
 pub type Stretches {
   pub readonly batches: List<gpu.Buffer<Stretch>> = [],
   unsent: List<Stretch> = [],
-  covered: List<Int> = [],
+  covered: List<Size> = [],
 }
 
 pub fn Stretches.new() -> Stretches { Stretches {} }
@@ -62,6 +62,9 @@ pub fn Stretches.newest(self, tray: Tray) -> gpu.Buffer<Stretch> {
 }
 
 fn stretch(arm: Int, path: Path, from: Int, to: Int) -> Stretch {
+  // Starting is free, so a stretch has to end at a later point, which was paid for.
+  proved require to > 0
+
   Stretch { from: knot(path, from), to: knot(path, to), arm: u32(arm) }
 }
 

@@ -95,3 +95,19 @@ test "in thick, shaken clay, a crack that never pays for a stride is never drawn
     expect world.report().cracks == 380 and not is_drawn_afresh(arm / 2, world.shown())
   }
 }
+
+test "all through any drying, the cracks that are drawn are just those that have cut clay" {
+  set_time_limit(5m)
+  var tray = samples.worked(each(Work.thick, Work.scribbled, Work.thin), 1), stretches = Stretches()
+  if each(true, false) { tray.shake(vec2(0, 90)) }
+  for _ in 0..70 * 4 {
+    for _ in 0..ticks_per_second / 4 { tray.step(true) }
+    stretches.catch_up(tray)
+    var cutting = Set<Int>()
+    for id, arm in tray.network.arms {
+      if arm.trail.size > 1 or arm.ending is not none { cutting.add(id / 2) }
+    }
+
+    expect cracks_drawn(stretches, tray) == cutting.keys()
+  }
+}
