@@ -101,8 +101,11 @@ hangs. The proofs trust the page's runtime not to start or move a crack itself.
   doesn't start on another, or on the rim, is checked at run time.
 - Proved: when no cell is overloaded and every tip is waiting for more stress, no crack starts or
   moves without more drying. That nothing cracks once the caption says "finished" is only tested.
-- Cracks start one at a time. Starting is free, but one isn't seen or counted until it has paid for
-  a stride.
+- Cracks start one at a time. Starting is free, but one isn't counted until it has paid for a
+  stride, and until then no lens shows a spark, a pit or a gap for it. It may still stop another
+  crack, and it has its gray margin in the Stress lens.
+- Proved: each piece of line that's made for drawing ends past its crack's start. Only tested: that
+  the cracks which are sent to be drawn are then just those that have cut clay.
 
 **The areas of a plate's children add up exactly to the parent's.**
 - Proved: they do, in whole square millimeters. Every cell is in one unbroken plate, whose area is

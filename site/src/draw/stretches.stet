@@ -52,10 +52,11 @@ fn can_skip(path: Path, index: Int) -> Bool {
   (on_shortcut - points[index].at).length() <= greatest_stray
 }
 
-// All that isn't in a batch yet, out to the tips of the growing arms.
+// All that isn't in a batch yet, out to the tips of the growing arms that have paid for a stride.
 pub fn Stretches.newest(self, tray: Tray) -> gpu.Buffer<Stretch> {
-  tips = tray.growing.map(arm => {
-    stretch(arm, tray.paths[arm], @covered[arm], tray.paths[arm].points.size - 1)
+  tips = tray.growing.filter_map(arm => {
+    last = tray.paths[arm].points.size - 1
+    if last > 0 { stretch(arm, tray.paths[arm], @covered[arm], last) } else { none }
   })
 
   gpu.Buffer.of(@unsent + tips)

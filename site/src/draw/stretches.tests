@@ -39,6 +39,8 @@ test "each arm is drawn from end to end, and within a twentieth of a millimeter 
 
   for arm, lines in drawn {
     path = tray.paths[arm]
+    expect lines.is_empty() == (path.points.size == 1)
+    if lines.is_empty() { continue }
     expect [path.points[0].at] + lines.map(line => line.to)
       == lines.map(line => line.from) + [path.tip()]
     expect path.points.all(point => is_within(0.051, point.at, lines))
