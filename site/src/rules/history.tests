@@ -1,6 +1,8 @@
 import math
 import random { Rng }
 import shading { Vec2, direction, vec2 }
+import ../visits
+import ../world { World }
 import ./grid
 import ./samples { Work, are_identical }
 import ./tray { ticks_per_second }
@@ -108,14 +110,14 @@ test "the past doesn't grow while a tray stands idle, or while a tool is held in
   expect history.size() == finished
 }
 
-// The most effort that recalling any one moment could take.
-fn History.worst_effort(self) -> Int {
+// The most that recalling any one moment could take, given the cost of each deed.
+fn History.worst_recall(self, cost: fn(Deed) -> Int) -> Int {
   var worst = 0
   for k, snapshot in @snapshots {
     last = (@snapshots.get(k + 1)?.glimpse.moment else @marks.size) - 1
     (from, to) = (@marks[snapshot.glimpse.moment].deed_count, @marks[last].deed_count)
     worst = max(worst, @journal.sum(run => {
-      max(min(run.to, to) - max(run.from, from), 0) * run.deed.effort()
+      max(min(run.to, to) - max(run.from, from), 0) * cost(run.deed)
     }))
   }
 
@@ -132,5 +134,23 @@ test "in the sun, no moment is over two seconds from a snapshot, even after wait
   }
 
   history.run(75, true)
-  expect history.worst_effort() <= 2 * ticks_per_second * Deed.tick(true).effort()
+  expect history.worst_recall(deed => deed.effort())
+    <= 2 * ticks_per_second * Deed.tick(true).effort()
+}
+
+// This doesn't go by the past's own idea of effort. A tick takes a browser a millisecond or two.
+fn History.most_ticks_redone(self) -> Int {
+  @worst_recall(deed => if deed is :tick(_) { 1 } else { 0 })
+}
+
+test "in thin clay that cracks on with the sun off, no moment is over two seconds from a snapshot" {
+  set_time_limit(2m)
+  var world = World(1)
+  visits.sweep(edit world, :thin)
+  world.obey(:set_sun(true))
+  for _ in 0..32 * ticks_per_second { world.step() }
+  world.obey(:set_sun(false))
+  visits.wait_until_finished(edit world)
+  expect world.report().cracks == 1082
+  expect world.history.most_ticks_redone() <= 2 * ticks_per_second
 }
