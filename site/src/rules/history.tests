@@ -154,3 +154,16 @@ test "in thin clay that cracks on with the sun off, no moment is over two second
   expect world.report().cracks == 1082
   expect world.history.most_ticks_redone() <= 2 * ticks_per_second
 }
+
+test "whenever the sun is off, and for however long, no moment is over four seconds of work away" {
+  set_time_limit(10m)
+  (work, longest_spell) = (each(Work.thin, Work.scribbled, Work.thick), each(2, 30))
+  var history = History(samples.worked(work, 1)), rng = random.new(longest_spell)
+  while not history.now.slab.clay.is_dry() {
+    history.run(1 + rng.below(longest_spell), true)
+    history.run([1, 10, 100][rng.below(3)], false)
+  }
+
+  history.run(60, false)
+  expect history.now.is_at_rest() and history.most_ticks_redone() <= 4 * ticks_per_second
+}
