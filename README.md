@@ -49,10 +49,14 @@ fresh clay and with its next design. For the last ten seconds the caption asks "
   cracks don't branch. The Stress lens shows that margin as blue or gray.
 - **The tray is for a pointer or a finger.** A keyboard reaches the buttons and the sliders, but
   can't use a tool, pin a spot or ask for a piece's area.
-- **A moment is worked out again when it's asked for.** In a sun-dried tray that took a quarter of a
-  second at most, and after ten minutes of the dryer, up to two seconds. Either past took 115 to
-  135 MB, or 180 if the tray was also shaken all through. Those were measured by hand in Chromium,
-  and not on a phone. A tray that's set aside keeps its own past as well.
+- **A moment is worked out again when it's asked for.** In a sun-dried tray that took 0.3 seconds at
+  most, whenever the sun was turned off. The exception was thick, shaken clay that was dried in very
+  many short spells, which took half a second after 70 or 140 of them, and a second after 420. After
+  ten minutes of the dryer it took up to two seconds.
+- **A past stays under 200 MB, and the three trays together under 600,** which is the one on the
+  table and the two that can wait. A past took 110 to 135 MB, or 180 if the tray was also shaken all
+  through, and the whole page took 510 MB with three that were. These times and sizes were measured
+  by hand in Chromium, and not on a phone.
 - **The two minutes are counted in the world's ticks,** as drying is. So they stretch on a machine
   that draws fewer than ten frames a second, and stop while its GPU is lost.
 - **A reload forgets all the trays,** the one on the table and those that are waiting.
@@ -132,7 +136,9 @@ hangs. The proofs trust the page's runtime not to start or move a crack itself.
   clay is damp, and one of the dryer while any under it is.
 - Proved: a past has at most 40 snapshots of its tray. That doesn't limit its memory, since it also
   lists all that was done to the clay. Only tested: that it doesn't grow while the tray stands idle,
-  and that in the sun no moment is over two seconds of drying from a snapshot.
+  and that in the sun no moment is over two seconds of drying from a snapshot. If the sun is turned
+  off and on, that's four seconds in the trays that are tested, not counting the time that they
+  stood at rest, which is passed over quickly.
 
 **Looking back never changes a tray.** It goes on to the same cracks as if no one had looked.
 - Proved: the slider, "Replay", "Pause" and "Its parent" leave the tray, its past and its sun as

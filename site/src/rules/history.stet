@@ -10,8 +10,12 @@ const most_snapshots = 40
 // One is taken when the work since the last comes to about a second of sunshine.
 const effort_between_snapshots = 6000
 
+// After a spell of sun each waiting tip tries to pay again. In thick, shaken clay, hundreds fail.
+const effort_of_a_stall = 10
+
 // Everything that ever happens to a tray. Deeds are numbered in the order that they were done.
-type Deed = touch(Touch) | tick(is_sunny: Bool)
+// `rest` is a tick with no sun, in a tray that's at rest.
+type Deed = touch(Touch) | tick(is_sunny: Bool) | rest
 
 // The deeds numbered `from..to`, which are all the same. So a day of standing idle is one run.
 data Run { deed: Deed, from: Int, to: Int }
@@ -55,6 +59,7 @@ pub type History {
   }
   claim every snapshot in @snapshots { @was(snapshot.glimpse.moment, snapshot.glimpse.tray) }
   claim @snapshots.size <= 40
+  claim if @journal.last()?.deed is some(:rest) { @now.is_at_rest() }
 
 spec fn end_of(journal: [Run], count: Int) -> Int {
   if 0 < count <= journal.size { journal[count - 1].to } else { 0 }
@@ -115,15 +120,25 @@ pub fn History.step(edit self, is_sunny: Bool) {
   if replace(edit @has_dried_this_tick, false) or @now.slab.stress.spent != spent { @mark() }
 }
 
+// The journal often knows, which saves looking at every cell.
+fn History.is_at_rest(self) -> Bool { @journal.last()?.deed is some(:rest) or @now.is_at_rest() }
+
 fn History.note_drying(edit self) {
   if @marks.is_empty() { @mark() }
   @has_dried_this_tick = true
 }
 
-fn History.record(edit self, deed: Deed) {
-  deed.apply(edit @now)
+fn History.record(edit self, done: Deed) {
+  proved require done is not :rest
+
+  deed = if done is :tick(false) and @is_at_rest() { Deed.rest } else { done }
+  done.apply(edit @now)
+  prove if deed is :rest { (old @now).is_at_rest() }
+  prove if deed is :rest { identical(@now, (old @now).rested()) }
+  prove identical(@now, deed.done_to(old @now))
   @effort += deed.effort()
-  if @journal.last() is some(run) and deed is :tick(_) and run.deed == deed {
+  if deed is :tick(false) { @effort += @now.stall_count() * effort_of_a_stall }
+  if @journal.last() is some(run) and deed is :tick(_) | :rest and run.deed == deed {
     @journal[@journal.size - 1].to += 1
   } else {
     @journal.push(Run { deed, from: @deed_count, to: @deed_count + 1 })
@@ -142,21 +157,23 @@ fn Deed.apply(self, edit tray: Tray) {
   match self {
     :touch(touch) => touch.apply(edit tray)
     :tick(is_sunny) => tray.step(is_sunny)
+    :rest => tray.rest()
   }
 }
 
-// Roughly how long it takes in a browser, where a tick of sunshine is 100.
+// Roughly how long it takes in a browser, where a tick of sunshine is 100. Running cracks take
+// about as long as that, with the sun or without.
 fn Deed.effort(self) -> Int {
   match self {
-    :tick(false) => 1
+    :rest => 0
     :touch(:comb(_, _, _)) => 10
-    :tick(true) | :touch(:heap(_, _, _) | :blow(_, _, _)) => 100
+    :tick(_) | :touch(:heap(_, _, _) | :blow(_, _, _)) => 100
     :touch(:shake(_)) => 200
   }
 }
 
-// After a long wait or a lot of work, the very next moment gets a snapshot. So looking back doesn't
-// have to go through that again.
+// After a lot of work, the very next moment gets a snapshot. So looking back doesn't have to go
+// through that again.
 fn History.mark(edit self) {
   @marks.push(Mark { deed_count: @deed_count, plate_count: @now.plates.all.size })
   if @snapshots.last() is some(last) and @effort - last.effort < effort_between_snapshots { return }

@@ -167,3 +167,23 @@ test "whenever the sun is off, and for however long, no moment is over four seco
   history.run(60, false)
   expect history.now.is_at_rest() and history.most_ticks_redone() <= 4 * ticks_per_second
 }
+
+// One takes a browser about a twelfth of a millisecond.
+test "in thick, shaken clay that's dried in short spells, no moment is 4,000 failed payments away" {
+  set_time_limit(5m)
+  var tray = samples.worked(:thick, 1)
+  tray.shake(vec2(0, 90))
+  var history = History(tray), failed: List<Int> = [0]
+  for tick in 0..70 * 5 * ticks_per_second {
+    history.step(tick / ticks_per_second % 5 == 0)
+    failed.push(failed[tick] + history.now.stall_count())
+  }
+
+  expect failed[failed.size - 1] > 20_000
+  for moment, mark in history.marks {
+    snapshot = history.snapshots.last_where(kept => kept.glimpse.moment <= moment)
+      else panic("moment 0 has a snapshot")
+    expect failed[mark.deed_count] - failed[history.marks[snapshot.glimpse.moment].deed_count]
+      < 4000
+  }
+}

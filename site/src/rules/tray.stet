@@ -96,18 +96,33 @@ pub fn Tray.step(edit self, is_sunny: Bool) {
   // In a tray that's at rest, no crack starts or moves without more drying.
   claim if (old self).is_at_rest() and not is_sunny { @network.arms == (old @network).arms }
 
+  // So `rest` can stand in for such a tick.
+  claim if (old self).is_at_rest() and not is_sunny { identical(self, (old self).rested()) }
+
   @tick += 1
   if is_sunny { @shine() }
   if @tick >= @next_break { @start_crack() }
   for arm in copy @growing {
     invariant if (old self).is_at_rest() and not is_sunny {
-      @is_at_rest() and @growing == old @growing and @network.arms == (old @network).arms
+      @is_at_rest() and identical(self, (old self).rested())
     }
 
     if @is_ready(arm) { @grow(arm) }
   }
 
   @growing.retain(arm => @network.arms[arm].ending is none)
+}
+
+// All that a tick with no sun does to a tray that's at rest. It takes next to no time.
+pub fn Tray.rest(edit self) {
+  @tick += 1
+  if @tick >= @next_break { @next_break = @tick + bands }
+}
+
+pub spec fn Tray.rested(self) -> Tray {
+  var tray = self
+  tray.rest()
+  tray
 }
 
 fn Tray.shine(edit self) {
@@ -149,11 +164,16 @@ fn Tray.is_ready(self, arm: ArmId) -> Bool {
   @tick - stall.tick >= ticks_per_second / 2 and @slab.stress.built > stall.built
 }
 
+// How many arms tried to pay in the last tick, and couldn't.
+pub fn Tray.stall_count(self) -> Int { @growing.count(arm => @paths[arm].stall?.tick == @tick) }
+
 // Whether the cracks have spent all that they can, so that none moves without more drying.
 pub fn Tray.is_at_rest(self) -> Bool {
-  @slab.breaking_point() is none and @growing.all(arm => {
-    @paths[arm].stall is some(stall) and stall.built == @slab.stress.built
+  are_all_waiting = @growing.all(arm => {
+    @network.arms[arm].ending is none and @paths[arm].stall?.built == @slab.stress.built
   })
+
+  are_all_waiting and @slab.breaking_point() is none
 }
 
 fn Tray.grow(edit self, arm: ArmId) {
