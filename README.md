@@ -174,9 +174,9 @@ hangs. The proofs trust the page's runtime not to start or move a crack itself.
   design, and that waiting doesn't change how a tray cracks.
 
 **Once a press has ended, it changes no clay and doesn't keep the tour away.**
-- Proved: once the exhibit is told that the pointer has left, no tool is down, and moving the
-  pointer changes no clay. A tool that isn't down does nothing in a tick, but for a last shake that
-  was dragged before the press ended.
+- Proved: once the exhibit is told that the pointer has left, the visitor's tool isn't down, and
+  moving the pointer without a press changes no clay. A tool that isn't down does nothing in a tick,
+  but for a last shake that was dragged before the press ended.
 - Only tested: that the page notices the end of a press, and that the tour then returns on time.
 
 ## Only tested

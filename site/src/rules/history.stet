@@ -133,9 +133,12 @@ fn History.record(edit self, done: Deed) {
 
   deed = if done is :tick(false) and @is_at_rest() { Deed.rest } else { done }
   done.apply(edit @now)
+
+  // What goes in the journal has the same effect as what was done.
   prove if deed is :rest { (old @now).is_at_rest() }
   prove if deed is :rest { identical(@now, (old @now).rested()) }
   prove identical(@now, deed.done_to(old @now))
+
   @effort += deed.effort()
   if deed is :tick(false) { @effort += @now.stall_count() * effort_of_a_stall }
   if @journal.last() is some(run) and deed is :tick(_) | :rest and run.deed == deed {

@@ -169,6 +169,7 @@ pub fn Tray.stall_count(self) -> Int { @growing.count(arm => @paths[arm].stall?.
 
 // Whether the cracks have spent all that they can, so that none moves without more drying.
 pub fn Tray.is_at_rest(self) -> Bool {
+  // An arm that has ended isn't waiting, though it stays in `growing` to the end of its tick.
   are_all_waiting = @growing.all(arm => {
     @network.arms[arm].ending is none and @paths[arm].stall?.built == @slab.stress.built
   })
