@@ -1177,3 +1177,145 @@ test "a new press ends one whose release was missed, and nothing is combed betwe
   look_after(tab, 0s)
   expect colors_below(tab, 190.0, 90.0, 100) == untouched
 }
+
+test "Parent plates keeps its value on fresh clay, and in the returning tour" {
+  set_time_limit(20m)
+  tab = open_exhibit()
+  tab.click("Families")
+  wait(200ms)
+  tab.type("Parent plates", "5")
+  tab.click("Fresh clay")
+  tab.click("Families")
+  wait(200ms)
+  expect_parent_plates(tab, 5)
+
+  expect becomes_true(121s, () => is_touring(tab))
+  expect becomes_true(90s, () => tab.is_visible("Parent plates"))
+  expect_parent_plates(tab, 5)
+  expect is_touring(tab) and caption(tab).starts_with("Each color is one of 5 plates")
+}
+
+test "Bring mine back pours away a stroke that hasn't been dried, and is then disabled" {
+  set_time_limit(20m)
+  tab = open_exhibit()
+  finish_mosaic(tab)
+  counts = figures(tab)
+  tab.click("Fresh clay")
+  point_at(tab, 50.0, 130.0)
+  tab.pointer_down()
+  point_at(tab, 250.0, 130.0)
+  tab.pointer_up()
+  wait(200ms)
+  expect figures(tab) == ["0", "1", "0%"]
+
+  tab.click("Bring mine back")
+  wait(200ms)
+  expect figures(tab) == counts and caption(tab).starts_with("The mosaic is finished.")
+  expect tab.is_disabled("Bring mine back")
+}
+
+test "a tray that was left in a replay comes back from behind another, paused, with its lens and sun" {
+  set_time_limit(20m)
+  tab = open_exhibit()
+  tab.click("Sun")
+  wait(20s)
+  look_back(tab, "900")
+  tab.click("Stress")
+  tab.click("Replay")
+  wait(1s)
+  tab.click("Fresh clay")
+  tab.click("Sun")
+  wait(12s)
+  tab.click("Sun")
+  expect becomes_true(3m, () => is_touring(tab))
+
+  for _ in 0..2 {
+    tab.click("Bring mine back")
+    wait(1s)
+  }
+
+  expect tab.attribute("Stress", "aria-pressed") == "true"
+  expect tab.attribute("Sun", "aria-pressed") == "true" and tab.is_visible("Replay")
+  expect caption(tab).starts_with("Looking back, at 16.0 of 20.0 seconds.")
+}
+
+test "a tray comes back with its tool, and fresh clay comes with the comb" {
+  set_time_limit(20m)
+  tab = open_exhibit()
+  hold(tab, "Dryer", 200.0, 100.0, 4s)
+  tab.click("Fresh clay")
+  tab.click("Thin")
+  wait(200ms)
+  for (button, tool) in [("Bring mine back", "Dryer"), ("Fresh clay", "Comb")] {
+    tab.click(button)
+    wait(200ms)
+    expect tab.attribute(tool, "aria-pressed") == "true"
+  }
+}
+
+test "a right click counts as use, but doesn't end the tour, use the tool or stay held" {
+  set_time_limit(20m)
+  tab = open_on_tour()
+  tab.right_click(css("canvas"))
+  wait(1s)
+  expect is_touring(tab)
+
+  tab.click("Fresh clay")
+  tab.click("Dryer")
+  wait(100s)
+  tab.right_click(css("canvas"))
+  wait(100s)
+  expect caption(tab).starts_with("Hold to dry one spot.")
+  expect tab.attribute("Look back", "max") == "0"
+  wait(21s)
+  expect is_touring(tab)
+}
+
+test "the arrows, End and Home move Parent plates" {
+  set_time_limit(20m)
+  tab = open_exhibit()
+  tab.click("Families")
+  wait(200ms)
+  tab.focus("Parent plates")
+  for (name, count) in [("right", 19), ("right", 20), ("end", 36), ("home", 2)] {
+    tab.press(name)
+    wait(200ms)
+    expect_parent_plates(tab, count)
+  }
+}
+
+test "the left arrow looks back by one moment, Home to the wet clay, and End returns to now" {
+  set_time_limit(20m)
+  tab = open_exhibit()
+  tab.click("Sun")
+  wait(17s)
+  tab.click("Sun")
+  wait(10s)
+  (latest, counts) = (number(tab.value("Look back")), figures(tab))
+  tab.focus("Look back")
+  tab.press("left")
+  wait(200ms)
+  expect number(tab.value("Look back")) == latest - 1 and caption(tab).starts_with("Looking back")
+  tab.press("home")
+  wait(200ms)
+  expect figures(tab) == ["0", "1", "0%"]
+  tab.press("end")
+  wait(200ms)
+  expect is_at_now(tab) and figures(tab) == counts
+}
+
+test "no clay dries while the page is hidden, and it then goes on as usual" {
+  set_time_limit(20m)
+  tab = open_exhibit()
+  tab.click("Sun")
+  wait(12s)
+  before = number(tab.attribute("Look back", "max"))
+  tab.hide()
+  wait(1m)
+  tab.show()
+  wait(100ms)
+  shown = number(tab.attribute("Look back", "max"))
+  expect before <= shown < before + 30
+  wait(2s)
+  expect number(tab.attribute("Look back", "max")) == shown + 120
+}
