@@ -2,7 +2,16 @@
 // both ways from where it starts, so crack n has the arms 2n and 2n + 1.
 import ./cuts { Corner, Cuts, Way, corner_count, is_on_rim, next_corner }
 
+pub type CrackId = Size
 pub type ArmId = Size
+
+pub const arms_per_crack = 2
+
+pub fn crack_of(arm: ArmId) -> CrackId { arm / arms_per_crack }
+
+pub fn arms_of(crack: CrackId) -> [ArmId; 2] {
+  [arms_per_crack * crack, arms_per_crack * crack + 1]
+}
 
 // `trail` has the corners that an arm has passed through. `ending` is the one where it met a crack
 // or the rim.
@@ -19,7 +28,7 @@ fn Arm.has_just_left(self, corner: Corner) -> Bool {
 pub type Network {
   pub readonly arms: List<Arm>,
   pub readonly cuts: Cuts,
-  pub readonly crack_at: List<Size?>,
+  pub readonly crack_at: List<CrackId?>,
 } where crack_at.size == corner_count
   claim every id, arm in @arms {
     every corner in arm.trail { @crack_at[corner] == id / 2 and not is_on_rim(corner) }
@@ -58,7 +67,7 @@ pub fn Network.is_unbroken(self, corner: Corner) -> Bool {
 pub fn Network.start(edit self, corner: Corner) {
   require @is_unbroken(corner) and @arms.size % 2 == 0
 
-  @crack_at[corner] = @arms.size / 2
+  @crack_at[corner] = crack_of(@arms.size)
   @arms.push(Arm { trail: [corner] })
   @arms.push(Arm { trail: [corner] })
 }
@@ -95,7 +104,7 @@ pub fn Network.extend(edit self, id: ArmId, way: Way) {
   tip = @arms[id].tip()
   next = next_corner(tip, way)
   if @is_unbroken(next) or @arms[id].has_just_left(next) {
-    @crack_at[next] = id / 2
+    @crack_at[next] = crack_of(id)
     @arms[id].trail.push(next)
   } else {
     @arms[id].ending = next

@@ -4,7 +4,7 @@ import shading { Vec2, clamp, direction, vec2 }
 import ./axis
 import ./cuts { Corner, Way }
 import ./grid { Cell, cell_count }
-import ./network { Arm, ArmId, Network }
+import ./network { Arm, ArmId, CrackId, Network, arms_of, arms_per_crack, crack_of }
 import ./parting
 import ./path { Path, Point, Stall }
 import ./plates { Plates }
@@ -70,7 +70,7 @@ pub fn Tray.warm(edit self, cell: Cell, heat: F32) { @slab.warm(cell, heat) }
 
 // This leaves out any that couldn't pay for a first stride, since there's nothing of them to see.
 pub fn Tray.crack_count(self) -> Int {
-  @paths.chunks(2).list().count(arms => arms.any(arm => arm.points.size > 1))
+  @paths.chunks(arms_per_crack).list().count(arms => arms.any(arm => arm.points.size > 1))
 }
 
 pub fn Tray.step(edit self, is_sunny: Bool) {
@@ -233,20 +233,21 @@ fn Tray.way_to_meeting(self, arm: ArmId) -> Vec2? {
   cracks = Set.of(cells.filter_map(cell => @network.crack_at[cuts.top_left(cell)]))
   var ways = List<Vec2>()
   for crack in cracks {
-    if crack == arm / 2 { continue }
+    if crack == crack_of(arm) { continue }
     place = @nearest_on_crack(crack, arm, tip)
 
     // A tip has no side to meet squarely, whether it's that crack's or this one's.
-    is_at_tip = [arm, 2 * crack, 2 * crack + 1].any(id => {
-      @network.arms[id].ending is none and (@paths[id].tip() - place).length() < 0.01
-    })
-
+    is_at_tip = @has_tip_at(arm, place) or arms_of(crack).any(met => @has_tip_at(met, place))
     if not is_at_tip { ways.push(place - tip) }
   }
 
   way = try ways.min_by(found => found.length())
   is_closing = way.dot(@paths[arm].heading) > 0.04 * way.length()
   if is_closing and way.length() < homing_distance { way } else { none }
+}
+
+fn Tray.has_tip_at(self, arm: ArmId, place: Vec2) -> Bool {
+  @network.arms[arm].ending is none and (@paths[arm].tip() - place).length() < 0.01
 }
 
 fn Tray.advance(edit self, arm: ArmId, heading: Vec2) {
@@ -291,8 +292,8 @@ fn Tray.meeting_place(self, arm: ArmId, ending: Corner, goal: Vec2) -> Vec2 {
 }
 
 // Of the places where an arm could join a crack's line, the one that's nearest to `goal`.
-fn Tray.nearest_on_crack(self, crack: Size, arm: ArmId, goal: Vec2) -> Vec2 {
-  places = [2 * crack, 2 * crack + 1].filter_map(met => {
+fn Tray.nearest_on_crack(self, crack: CrackId, arm: ArmId, goal: Vec2) -> Vec2 {
+  places = arms_of(crack).filter_map(met => {
     points = @paths[met].points
 
     // An arm that has come around in a loop joins its earlier self, and not its own tip.

@@ -74,7 +74,7 @@ test "cracks in a crowd stop at each other" (seed: u16, homes: Bool) {
 test "in a rare crowd, an arm rests on a third crack more than 1.5 mm from the one that it met" {
   set_time_limit(2m)
   tray = crowded(each(2701, 3544, 3627, 3858), homes: true)
-  ended = arms_of(tray).filter(arm => tray.network.arms[arm].ending is not none)
+  ended = all_arms(tray).filter(arm => tray.network.arms[arm].ending is not none)
   expect ended.count(arm => not ends_within(1.5, tray, arm)) == 1
   expect_sound(tray, is_crowd: true)
 }
@@ -131,12 +131,12 @@ test "cracks run along combing and across shaking, at any angle" {
   expect part_along(shaken, heading.perpendicular()) > 0.65
 }
 
-fn arms_of(tray: Tray) -> List<ArmId> { List.filled_by(tray.paths.size, arm => arm) }
+fn all_arms(tray: Tray) -> List<ArmId> { List.filled_by(tray.paths.size, arm => arm) }
 
 test "nine cracks in ten meet another within 15 degrees of square" {
   var tray = Tray(2)
   tray.bake(50)
-  slants = arms_of(tray).filter_map(arm => slant(tray, arm, tray.paths[arm].heading))
+  slants = all_arms(tray).filter_map(arm => slant(tray, arm, tray.paths[arm].heading))
   expect slants.size > 200
   expect slants.count(sine => sine < 0.26) * 10 > slants.size * 9
 }
@@ -154,7 +154,7 @@ test "over their last two strides, each kind of tray has its share of square mee
   set_time_limit(5m)
   work = each(Work.all)
   tray = samples.dried(work, each(Drying.all), each(2, 3))
-  slants = arms_of(tray).filter_map(arm => slant(tray, arm, approach(tray, arm)))
+  slants = all_arms(tray).filter_map(arm => slant(tray, arm, approach(tray, arm)))
 
   expect slants.size > 100
   expect 100 * slants.count(sine => sine < 0.26) / slants.size >= least_percent_square(work)
