@@ -96,7 +96,8 @@ pub fn World.new(seed: Int) -> World {
   World { history: History(Tray(seed)), hand: Hand(), tray_number: seed }
 }
 
-// Anything that the visitor does ends the tour, except passing over the tray.
+// Any command ends the tour, except from a pointer that passes over the tray or leaves it. Use that
+// gives no command, such as a key or a press on the caption, goes to `notice_visitor` instead.
 pub fn World.obey(edit self, command: Command) {
   spec was_mosaic = not old @is_tours_tray and (old @history).now.crack_count() > 0
   spec brings_back = command is :bring_back and not (old @set_aside).is_empty()

@@ -3,7 +3,7 @@ import shading { Rgb, Vec2, smoothstep, srgb, white }
 
 const ring_color = srgb(0xd81e3c)
 
-// On a small screen it's drawn larger than life. `blur` is about half a pixel, in millimeters.
+// On a small screen it's drawn larger than life. `blur` is 0.6 of a pixel, in millimeters.
 pub fn over(behind: Rgb, from_pin: Vec2, blur: F32) -> Rgb {
   radius = max(2.2, 9 * blur)
   beyond = (from_pin.length() - radius).abs() - radius * 0.2

@@ -21,7 +21,7 @@ pub fn unshaded(place: Vec2) -> F32 {
   1 - 0.55 * smoothstep(-2.2, 1, beyond_clay(place + toward_lamp * 1.6))
 }
 
-// `blur` is half a pixel's width.
+// Its outer edge is softened for `blur` millimeters on each side.
 pub fn color_at(place: Vec2, light: Light, blur: F32) -> Rgb {
   shadow = smoothstep(rim_width + 3, rim_width - 2, beyond_clay(place + toward_lamp * 2))
   coverage = smoothstep(blur, -blur, beyond_clay(place) - rim_width)

@@ -21,7 +21,7 @@ import ./surface { Surface }
 
 const spark_color = rgb(1.6, 0.95, 0.4)
 
-// `blur` is half a pixel's width, in millimeters.
+// An edge is softened for `blur` millimeters on each side, which is 0.6 of a pixel.
 data Scene {
   ground: Ground,
   gaps: Gaps,
