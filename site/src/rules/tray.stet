@@ -18,6 +18,10 @@ const drying_ticks = 45 * ticks_per_second
 // Each tick's sunshine falls on one band of the tray, which spreads out the work.
 const bands = 8
 
+// A look for a new crack goes through every cell. So after one that finds no overloaded clay, the
+// next waits for as long as the sun takes to reach them all again.
+const ticks_between_empty_looks = bands
+
 // A crack that's closing on another turns straight for it from this many millimeters away, by at
 // most this many radians a stride.
 const homing_distance: F32 = 2.5
@@ -113,10 +117,11 @@ pub fn Tray.step(edit self, is_sunny: Bool) {
   @growing.retain(arm => @network.arms[arm].ending is none)
 }
 
-// All that a tick with no sun does to a tray that's at rest. It takes next to no time.
+// All that a tick with no sun does to a tray that's at rest, where any look for a crack would find
+// none. It takes next to no time.
 pub fn Tray.rest(edit self) {
   @tick += 1
-  if @tick >= @next_break { @next_break = @tick + bands }
+  if @tick >= @next_break { @next_break = @tick + ticks_between_empty_looks }
 }
 
 pub spec fn Tray.rested(self) -> Tray {
@@ -139,7 +144,7 @@ fn Tray.start_crack(edit self) {
   // The pause gives each crack time to relieve the clay around it. Early ones have farther to go.
   @next_break = @tick + 2 + 240 / (@paths.size + 4)
   cell = @slab.breaking_point() else {
-    @next_break = @tick + bands
+    @next_break = @tick + ticks_between_empty_looks
     return
   }
 
