@@ -10,9 +10,6 @@ const most_snapshots = 40
 // One is taken when the work since the last comes to about a second of sunshine.
 const effort_between_snapshots = 6000
 
-// After a spell of sun each waiting tip tries to pay again. In thick, shaken clay, hundreds fail.
-const effort_of_a_stall = 10
-
 // Everything that ever happens to a tray. Deeds are numbered in the order that they were done.
 // `rest` is a tick with no sun, in a tray that's at rest.
 type Deed = touch(Touch) | tick(is_sunny: Bool) | rest
@@ -98,7 +95,7 @@ pub fn History.touch(edit self, touch: Touch) -> Bool {
 
   if not touch.affects(@now) { return false }
   if touch is :blow(_, _, _) { @note_drying() }
-  @record(:touch(touch))
+  @perform(:touch(touch))
   true
 }
 
@@ -114,41 +111,51 @@ pub fn History.step(edit self, is_sunny: Bool) {
   // The sun falls on one band at a time, but to the eye it's drying any clay that's still damp.
   if is_sunny and not @now.slab.clay.is_dry() { @note_drying() }
   spent = @now.slab.stress.spent
-  @record(:tick(is_sunny))
+  @perform(:tick(is_sunny))
 
   // A crack moves just when it has paid.
   if replace(edit @has_dried_this_tick, false) or @now.slab.stress.spent != spent { @mark() }
 }
-
-// The journal often knows, which saves looking at every cell.
-fn History.is_at_rest(self) -> Bool { @journal.last()?.deed is some(:rest) or @now.is_at_rest() }
 
 fn History.note_drying(edit self) {
   if @marks.is_empty() { @mark() }
   @has_dried_this_tick = true
 }
 
-fn History.record(edit self, done: Deed) {
-  proved require done is not :rest
+// Does a deed in such a way that it can be done again.
+fn History.perform(edit self, deed: Deed) {
+  proved require deed is not :rest
 
-  deed = if done is :tick(false) and @is_at_rest() { Deed.rest } else { done }
-  done.apply(edit @now)
+  entry = @entry_for(deed)
+  deed.apply(edit @now)
 
   // What goes in the journal has the same effect as what was done.
-  prove if deed is :rest { (old @now).is_at_rest() }
-  prove if deed is :rest { identical(@now, (old @now).rested()) }
-  prove identical(@now, deed.done_to(old @now))
+  prove if entry is :rest { (old @now).is_at_rest() }
+  prove if entry is :rest { identical(@now, (old @now).rested()) }
+  prove identical(@now, entry.done_to(old @now))
 
-  @effort += deed.effort()
-  if deed is :tick(false) { @effort += @now.stall_count() * effort_of_a_stall }
-  if @journal.last() is some(run) and deed is :tick(_) | :rest and run.deed == deed {
-    @journal[@journal.size - 1].to += 1
-  } else {
-    @journal.push(Run { deed, from: @deed_count, to: @deed_count + 1 })
-  }
-
+  @effort += entry.effort(@now)
+  write_down(edit @journal, entry, @deed_count)
   @deed_count += 1
   @trays = proof_only(@trays + [@now])
+}
+
+// What the journal will say of a deed that's about to be done. A rest is much quicker to do again
+// than the tick that it stands for.
+fn History.entry_for(self, deed: Deed) -> Deed {
+  if deed is :tick(false) and @is_at_rest() { :rest } else { deed }
+}
+
+// The journal often knows, which saves looking at every cell.
+fn History.is_at_rest(self) -> Bool { @journal.last()?.deed is some(:rest) or @now.is_at_rest() }
+
+// Like ticks share a run, and each touch has its own.
+fn write_down(edit journal: List<Run>, deed: Deed, number: Int) {
+  if journal.last() is some(run) and deed is :tick(_) | :rest and run.deed == deed {
+    journal[journal.size - 1].to += 1
+  } else {
+    journal.push(Run { deed, from: number, to: number + 1 })
+  }
 }
 
 fn Deed.done_to(self, take tray: Tray) -> Tray {
@@ -164,14 +171,17 @@ fn Deed.apply(self, edit tray: Tray) {
   }
 }
 
-// Roughly how long it takes in a browser, where a tick of sunshine is 100. Running cracks take
-// about as long as that, with the sun or without.
-fn Deed.effort(self) -> Int {
+// Roughly how long it took in a browser, given the tray that it left. A tick of sunshine is 100,
+// and running cracks take about as long as that, with the sun or without.
+fn Deed.effort(self, after: Tray) -> Int {
   match self {
     :rest => 0
     :touch(:comb(_, _, _)) => 10
-    :tick(_) | :touch(:heap(_, _, _) | :blow(_, _, _)) => 100
+    :tick(true) | :touch(:heap(_, _, _) | :blow(_, _, _)) => 100
     :touch(:shake(_)) => 200
+
+    // After a spell of sun each waiting tip tries to pay again, and hundreds may fail.
+    :tick(false) => 100 + 10 * after.stall_count()
   }
 }
 

@@ -134,8 +134,11 @@ test "in the sun, no moment is over two seconds from a snapshot, even after wait
   }
 
   history.run(75, true)
-  expect history.worst_recall(deed => deed.effort())
-    <= 2 * ticks_per_second * Deed.tick(true).effort()
+
+  // Stalls have a test of their own, so each deed is costed on a tray that has none.
+  wet = Tray(1)
+  expect history.worst_recall(deed => deed.effort(wet))
+    <= 2 * ticks_per_second * Deed.tick(true).effort(wet)
 }
 
 // This doesn't go by the past's own idea of effort. A tick takes a browser a millisecond or two.
