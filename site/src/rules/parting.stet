@@ -31,8 +31,6 @@ pub fn extend(edit network: Network, edit plates: Plates, arm: ArmId, way: Way) 
     // The piece that has come free was all in one plate.
     prove every cell: Cell {
       if piece[cell] { plates.owners[one] == plates.owners[cell] }
-    } by {
-      cuts.cut_frees_one_piece(earlier, network.cuts, tip, way, piece, one, cell)
     }
 
     plates.split(one, piece)
