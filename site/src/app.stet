@@ -25,12 +25,12 @@ claim never uses Framing.new except [Painter.paint]
 // Only the first finger that's down holds the tool, or the comb would leap between fingers.
 var held_by: Int? = none
 
-fn follow(event: PointerEvent, is_pressed: Bool) {
+fn follow(event: PointerEvent, is_down: Bool) {
   if @held_by is some(id) and id != event.id { return }
-  @held_by = if is_pressed { event.id } else { none }
+  @held_by = if is_down { event.id } else { none }
   size = vec2(F32(event.width), F32(event.height)).max(vec2(1, 1))
   framing = exhibit.drawn_at else return
-  exhibit.send(:point(framing.place_at(vec2(F32(event.x), F32(event.y)) / size), is_pressed))
+  exhibit.send(:point(framing.place_at(vec2(F32(event.x), F32(event.y)) / size), is_down))
 }
 
 fn let_go(pointer: Int) {

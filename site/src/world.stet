@@ -25,7 +25,7 @@ pub type Lens = clay | stress | memory | families
 pub data Lenses { stress: F32 = 0, memory: F32 = 0, families: F32 = 0 }
 
 pub type Command =
-  | point(place: Vec2, is_pressed: Bool)
+  | point(place: Vec2, is_down: Bool)
   | leave
   | choose(Tool)
   | set_sun(Bool)
@@ -132,7 +132,7 @@ pub fn World.obey(edit self, command: Command) {
   }
 
   // Leaving ends a press without working the clay, and it takes a new one to put the tool down.
-  claim if command is :leave or (command is :point(_, false) and not (old @hand).is_pressed) {
+  claim if command is :leave or (command is :point(_, false) and not (old @hand).is_on_clay) {
     identical(@history, old @history) and (old @is_touring or not @hand.is_down())
   }
 
@@ -201,7 +201,7 @@ fn World.carry_out(edit self, command: Command) {
   proved require @idle_ticks == 0 or command is :point(_, false)
 
   match command {
-    :point(place, is_pressed) => @point(place, is_pressed)
+    :point(place, is_down) => @point(place, is_down)
     :leave => @hand.leave()
     :choose(tool) => {
       @return_to_now()
@@ -230,14 +230,14 @@ fn World.carry_out(edit self, command: Command) {
   }
 }
 
-fn World.point(edit self, place: Vec2, is_pressed: Bool) {
-  proved require @idle_ticks == 0 or not is_pressed
+fn World.point(edit self, place: Vec2, is_down: Bool) {
+  proved require @idle_ticks == 0 or not is_down
 
-  if is_pressed and not @hand.is_down() and @can_pin() {
+  if is_down and not @hand.is_down() and @can_pin() {
     @pin = if grid.contains(place) { place } else { none }
   }
 
-  touches = @hand.point(place, is_pressed, @history.now.tick)
+  touches = @hand.point(place, is_down, @history.now.tick)
   if @past is not none {
     @hand.lift()
     return
@@ -479,7 +479,7 @@ pub fn World.is_tool_useful(self) -> Bool {
 
 fn World.is_pressing_in_vain(self) -> Bool {
   place = @hand.at else return false
-  @hand.is_pressed and match @hand.tool {
+  @hand.is_on_clay and match @hand.tool {
     :comb | :thicken | :thin => not @shown().slab.clay.is_workable(grid.cell_at(place))
     :shake | :dryer => not @is_tool_useful()
   }

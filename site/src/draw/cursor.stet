@@ -16,7 +16,7 @@ pub fn Cursor.of(hand: Hand) -> Cursor? {
     radius: hand.tool.radius,
     at: if hand.tool == :comb { hand.comb_at } else { at },
     heading: hand.heading,
-    height: if hand.is_pressed { 1.5 } else { 5 },
+    height: if hand.is_on_clay { 1.5 } else { 5 },
   }
 }
 
