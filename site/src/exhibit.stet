@@ -4,6 +4,7 @@ import gpu
 import graphics
 import ./draw/scene { Painter }
 import ./framing { Framing }
+import ./presses
 import ./rules/tray { ticks_per_second }
 import ./world { Command, Report, World, most_steps_per_frame }
 
@@ -30,11 +31,6 @@ pub live moment = match @commands.last_where(command => command is :look_back(_)
   else => @report.moment
 }
 
-// The pointers that are down anywhere on the page, and whether one or a key has been pressed or let
-// go since the last frame.
-pub var presses = Set<Int>()
-var was_touched = false
-
 // The GPU has a new number each time that it's started, and none while it's lost.
 var gpu_number: Int? = none
 
@@ -42,18 +38,6 @@ pub fn send(command: Command) {
   // An earlier moment takes a while to work out, so one that would never be drawn is skipped.
   if command is :look_back(_) and @commands.last() is some(:look_back(_)) { _ = @commands.pop() }
   @commands.push(command)
-}
-
-pub fn notice_visitor() { @was_touched = true }
-
-// Another mouse button may open a menu, and then its release is never heard.
-pub fn begin_press(event: PointerEvent) {
-  notice_visitor()
-  if event.button == 0 { @presses.add(event.id) }
-}
-
-pub fn end_press(pointer: Int) {
-  if @presses.swap_remove(pointer) { notice_visitor() }
 }
 
 // A browser may take its GPU away, as after a long sleep, and then have none for a while.
@@ -88,7 +72,7 @@ fn play_on_gpu(number: Int, canvas: HTMLCanvasElement, edit world: World) {
     now = await Window.next_frame()
     if @gpu_number != number { return }
     for command in replace(edit @commands, []) { world.obey(command) }
-    if replace(edit @was_touched, false) or not @presses.is_empty() { world.notice_visitor() }
+    if presses.take_use() { world.notice_visitor() }
 
     // Steps are all the same length. A hidden tab gets no frames, so the gap is limited.
     unspent = min(unspent + (now - last_frame) / 1000.0, longest_gap)
