@@ -5,7 +5,8 @@ import ./families { most_families }
 import ./hand { Tool }
 import ./slider { Slider }
 import ./words
-import ./world { Lens, Report }
+import ./world { Report }
+import ./experiment { Lens }
 
 table tool_icon(tool: Tool) -> icons.Drawing {
   :comb    => icons.waves

@@ -2,7 +2,8 @@
 import ./hand { Tool }
 import ./rules/grid
 import ./rules/tray { ticks_per_second }
-import ./world { Lens, Report }
+import ./world { Report }
+import ./experiment { Lens }
 
 pub table tool_name(tool: Tool) -> Str {
   :comb    => "Comb"

@@ -6,8 +6,9 @@ import ./rules/inspection { expect_sound, expect_square_meetings }
 import ./rules/samples { Work, are_identical }
 import ./rules/tray { ticks_per_second }
 import ./words
+import ./rules/plates { PlateId }
 
-fn with_tray(take tray: Tray) -> World { World { ..World(1), history: History(tray) } }
+fn with_tray(take tray: Tray) -> World { World { ..World(1), current: Experiment(tray) } }
 
 fn with_one_dry_cell() -> World {
   var tray = Tray(1)
@@ -34,15 +35,15 @@ fn World.drag(edit self, from: Vec2, to: Vec2) {
 }
 
 fn World.grain_at(self, x: F32, y: F32) -> Vec2 {
-  @shown().slab.clay.grains[grid.cell_at(vec2(x, y))]
+  @current.shown().slab.clay.grains[grid.cell_at(vec2(x, y))]
 }
 
 test "the comb's grooves slump away, and its grain stays" {
   var world = World(1)
   world.drag(vec2(20, 50), vec2(200, 50))
-  expect world.hand.furrows.size > 80
+  expect world.current.hand.furrows.size > 80
   world.run(8)
-  expect world.hand.furrows.is_empty() and world.grain_at(110, 50).x > 0.9
+  expect world.current.hand.furrows.is_empty() and world.grain_at(110, 50).x > 0.9
 }
 
 test "a hand that hovers, or lands somewhere new, combs nothing on the way" {
@@ -58,7 +59,7 @@ test "shaking sways the tray, and lays a grain across the drag" {
   world.obey(:choose(:shake))
   world.drag(vec2(20, 50), vec2(200, 50))
   world.step()
-  expect world.hand.sway.x > 1 and world.grain_at(250, 150).x < -0.9
+  expect world.current.hand.sway.x > 1 and world.grain_at(250, 150).x < -0.9
 }
 
 test "a held tool works on the clay under it" {
@@ -68,8 +69,8 @@ test "a held tool works on the clay under it" {
   world.obey(:choose(tool))
   world.obey(:point(place, true))
   world.run(3)
-  expect (world.history.now.slab.clay.depths[cell] > 8) == (tool == :thicken)
-  expect (world.history.now.slab.clay.depths[cell] < 2.5) == (tool == :thin)
+  expect (world.current.history.now.slab.clay.depths[cell] > 8) == (tool == :thicken)
+  expect (world.current.history.now.slab.clay.depths[cell] < 2.5) == (tool == :thin)
   expect (world.report().cracks > 0) == (tool == :dryer)
 }
 
@@ -79,9 +80,9 @@ test "the clay dries only while the sun is on, and fresh clay starts over" {
   expect world.report() == Report {}
   world.obey(:set_sun(true))
   world.run(15)
-  expect world.stage() == :set and world.report().pieces > 1
+  expect world.current.stage() == :set and world.report().pieces > 1
   world.run(40)
-  expect world.stage() == :finished
+  expect world.current.stage() == :finished
   world.obey(:pour)
   expect world.report() == Report { can_bring_back: true }
 }
@@ -110,13 +111,14 @@ test "once any kind of tray is called finished, no crack starts or moves, whatev
   var world = with_tray(samples.worked(each(Work.all), 1))
   world.obey(:set_sun(true))
   world.run_until_called_finished()
-  finished = copy world.history.now.paths
+  finished = copy world.current.history.now.paths
   for tool in Tool.all {
     world.obey(:choose(tool))
     world.drag(vec2(20, 50), vec2(200, 120))
     world.obey(:point(vec2(200, 120), true))
     world.run(1)
-    expect world.history.now.paths.map(path => path.points) == finished.map(path => path.points)
+    expect world.current.history.now.paths.map(path => path.points)
+      == finished.map(path => path.points)
   }
 }
 
@@ -127,14 +129,14 @@ test "the stress lens says that clay is about to break until it's finished, and 
   world.obey(:set_sun(true))
   for _ in 0..80 {
     world.run(1)
-    (caption, is_finished) = (words.caption(world.report()), world.stage() == :finished)
+    (caption, is_finished) = (words.caption(world.report()), world.current.stage() == :finished)
     expect caption.contains("about to break") == not is_finished
     expect caption.starts_with("Drying is over, and this is the stress that was left.")
       == is_finished
     expect ["blue", "bright", "gray"].all(color => caption.lower_ascii().contains(color))
   }
 
-  expect world.stage() == :finished
+  expect world.current.stage() == :finished
 }
 
 test "the tour finishes a mosaic of each design, and then starts again" {
@@ -143,11 +145,11 @@ test "the tour finishes a mosaic of each design, and then starts again" {
   world.obey(:start_tour)
   for _ in 0..600 {
     world.run(1)
-    is_finished = world.stage() == :finished
+    is_finished = world.current.stage() == :finished
     if is_finished { expect world.report().pieces > 100 }
     if is_finished and not was_finished {
-      expect_sound(world.history.now)
-      expect_square_meetings(world.history.now)
+      expect_sound(world.current.history.now)
+      expect_square_meetings(world.current.history.now)
     }
 
     if was_finished and not is_finished { finished += 1 }
@@ -183,13 +185,13 @@ test "choosing a tool during the tour brings wet clay, and combing hard clay is 
 
 test "combing clay that has set is explained, even while a mound is still wet" {
   var world = World(1)
-  world.work(:heap(vec2(240, 130), 30, 5))
+  experiment.touch_now(edit world.current, :heap(vec2(240, 130), 30, 5))
   world.obey(:set_sun(true))
   world.run(7)
   world.obey(:set_sun(false))
   world.obey(:point(vec2(20, 50), true))
   world.obey(:point(vec2(200, 50), true))
-  expect world.stage() == :wet and world.grain_at(110, 50) == Vec2.zero()
+  expect world.current.stage() == :wet and world.grain_at(110, 50) == Vec2.zero()
   expect words.caption(world.report()).contains("has hardened")
 }
 
@@ -211,8 +213,11 @@ test "a press is called in vain just when it leaves the clay under it as it was"
     world.obey(:point(place - vec2(9, 0), true))
     world.obey(:point(place, true))
     world.step()
-    (before, after, cell) =
-      (patchy.history.now.slab.clay, world.history.now.slab.clay, grid.cell_at(place))
+    (before, after, cell) = (
+      patchy.current.history.now.slab.clay,
+      world.current.history.now.slab.clay,
+      grid.cell_at(place),
+    )
     is_same =
       before.grains[cell] == after.grains[cell] and before.depths[cell] == after.depths[cell]
     expect words.caption(world.report()).contains("has hardened") == is_same
@@ -225,7 +230,7 @@ test "a press is called in vain just when it leaves the clay under it as it was"
 test "a crack that can't pay for its first stride isn't counted" {
   var world = with_one_dry_cell()
   world.run(1)
-  expect world.history.now.paths.map(path => path.points.size) == [1, 1]
+  expect world.current.history.now.paths.map(path => path.points.size) == [1, 1]
   expect world.report().cracks == 0
 }
 
@@ -236,12 +241,12 @@ test "all through a drying, the figures count the cracks that have cut clay, and
   for _ in 0..75 {
     world.run(1)
     var cutting = Set<Int>()
-    for id, arm in world.history.now.network.arms {
+    for id, arm in world.current.history.now.network.arms {
       if arm.trail.size > 1 or arm.ending is not none { cutting.add(id / 2) }
     }
 
     expect world.report().cracks == cutting.size
-    expect world.report().pieces == Set.of(world.history.now.plates.owners).size
+    expect world.report().pieces == Set.of(world.current.history.now.plates.owners).size
   }
 }
 
@@ -259,9 +264,9 @@ test "a visitor who does anything at any time still ends up with a mosaic" {
 
   world.obey(:set_sun(true))
   world.run(70)
-  expect world.stage() == :finished and world.report().pieces > 40
-  expect_sound(world.history.now)
-  expect_square_meetings(world.history.now)
+  expect world.current.stage() == :finished and world.report().pieces > 40
+  expect_sound(world.current.history.now)
+  expect_square_meetings(world.current.history.now)
 }
 
 type Move =
@@ -299,12 +304,11 @@ fn World.make(edit self, move: Move) {
       @obey(:leave)
     }
     :crack => {
-      @return_to_now()
-      _ = @history.touch(:blow(grid.size / 2, 20, 0.8))
+      experiment.touch_now(edit @current, :blow(grid.size / 2, 20, 0.8))
       for _ in 0..10 { @step() }
     }
     :wait => for _ in 0..10 { @step() }
-    :walk_away if @is_touring or @is_replaying => {}
+    :walk_away if @is_touring or @current.is_replaying => {}
     :walk_away => {
       @idle_ticks = ticks_until_tour
       @step()
@@ -313,17 +317,18 @@ fn World.make(edit self, move: Move) {
 }
 
 fn is_worked(before: World, after: World) -> Bool {
-  before.history.now.slab.clay.grains != after.history.now.slab.clay.grains
+  before.current.history.now.slab.clay.grains != after.current.history.now.slab.clay.grains
 }
 
 // Whether all that's drawn or said of two worlds' trays is the same.
 fn look_alike(one: World, other: World) -> Bool {
-  one.history.now.paths == other.history.now.paths
-    and one.history.now.slab.stress.stored == other.history.now.slab.stress.stored
-    and one.history.now.tick == other.history.now.tick
-    and are_identical(one.shown(), other.shown())
-    and one.pin == other.pin
-    and (one.hand, one.sunlight, one.lenses) == (other.hand, other.sunlight, other.lenses)
+  one.current.history.now.paths == other.current.history.now.paths
+    and one.current.history.now.slab.stress.stored == other.current.history.now.slab.stress.stored
+    and one.current.history.now.tick == other.current.history.now.tick
+    and are_identical(one.current.shown(), other.current.shown())
+    and one.current.pin == other.current.pin
+    and (one.current.hand, one.current.sunlight, one.current.lenses)
+      == (other.current.hand, other.current.sunlight, other.current.lenses)
     and one.report() == Report { ..other.report(), can_bring_back: one.report().can_bring_back }
 }
 
@@ -335,8 +340,11 @@ fn expect_trays_to_wait(moves: [Move]) {
     (before, was_touring) = (copy world, world.report().is_touring)
     world.make(move)
     var leaving = List<World>()
-    if not is_tours and before.history.now.crack_count() > 0 {
-      leaving.push(World { ..before, is_replaying: false })
+    if not is_tours and before.current.history.now.crack_count() > 0 {
+      var left = copy before
+      if left.current.is_replaying { left.obey(:pause) }
+      expect not left.current.is_replaying
+      leaving.push(left)
     }
 
     match move {
@@ -345,7 +353,7 @@ fn expect_trays_to_wait(moves: [Move]) {
         if not leaving.is_empty() { waiting = leaving }
         is_tours = move == :demo
       }
-      :walk_away if not was_touring and not before.is_replaying => {
+      :walk_away if not was_touring and not before.current.is_replaying => {
         expect world.report().is_touring and world.report().cracks == 0
         (waiting, is_tours) = (leaving + waiting, true)
         waiting.truncate(2)
@@ -407,14 +415,14 @@ test "a tray that was away in the middle of drying finishes crack for crack as i
   away.obey(each(Command.pour, Command.start_tour))
   away.run(60)
   away.obey(:bring_back)
-  expect away.report() == alone.report() and away.report().is_sunny and away.stage() == :set
+  expect away.report() == alone.report() and away.report().is_sunny and away.current.stage() == :set
   for _ in 0..55 {
     alone.run(1)
     away.run(1)
     expect look_alike(away, alone)
   }
 
-  expect away.stage() == :finished
+  expect away.current.stage() == :finished
 }
 
 test "two mosaics change places, and fresh clay keeps only the one that it replaces" {
@@ -503,7 +511,7 @@ test "the sun, or a tool that finds nothing to change, leaves the tray the tour'
 test "a tray whose only crack has no length isn't set aside" {
   var world = with_one_dry_cell()
   world.run(1)
-  expect world.history.now.paths.size == 2
+  expect world.current.history.now.paths.size == 2
   world.obey(:pour)
   expect not world.report().can_bring_back
 }
@@ -513,12 +521,12 @@ test "a dryer that was being held when its tray was set aside doesn't come back 
   world.obey(:choose(:dryer))
   world.obey(:point(vec2(60, 60), true))
   world.run(3)
-  dryness = copy world.history.now.slab.clay.dryness
+  dryness = copy world.current.history.now.slab.clay.dryness
   world.obey(:pour)
   world.obey(:leave)
   world.obey(:bring_back)
   world.run(1)
-  expect world.history.now.slab.clay.dryness == dryness
+  expect world.current.history.now.slab.clay.dryness == dryness
 }
 
 fn combed(seed: Int) -> World {
@@ -548,11 +556,13 @@ test "a finished tray looks at 12 seconds as it did then, and is wet at the left
   noted = copy world
   world.finish_mosaic()
   world.look_back_to(12)
-  expect are_identical(world.shown(), noted.shown()) and world.figures() == noted.figures()
+  expect are_identical(world.current.shown(), noted.current.shown())
+    and world.figures() == noted.figures()
   expect world.report().cracks > 0 and world.caption().starts_with("Looking back, at 12.0 of 4")
 
   world.look_back_to(0)
-  expect world.shown().slab.clay == combed(1).shown().slab.clay and world.figures() == (0, 1, 0)
+  expect world.current.shown().slab.clay == combed(1).current.shown().slab.clay
+    and world.figures() == (0, 1, 0)
 }
 
 test "every lens gives the moment, calls only now finished, and mentions Replay once it is" {
@@ -613,8 +623,9 @@ test "a press on the past does nothing, and after a replay the tray finishes as 
   seen = copy world
   world.obey(:point(vec2(100, 80), true))
   world.run(60)
-  expect are_identical(world.shown(), seen.shown()) and world.report() == seen.report()
-  expect are_identical(world.history.now, alone.history.now)
+  expect are_identical(world.current.shown(), seen.current.shown())
+    and world.report() == seen.report()
+  expect are_identical(world.current.history.now, alone.current.history.now)
 
   // The press isn't always over by the time that the replay is.
   if each(true, false) { world.obey(:point(vec2(100, 80), false)) }
@@ -625,7 +636,7 @@ test "a press on the past does nothing, and after a replay the tray finishes as 
   expect world.report() == alone.report() and not world.report().is_replaying
   world.finish_mosaic()
   alone.finish_mosaic()
-  expect are_identical(world.history.now, alone.history.now)
+  expect are_identical(world.current.history.now, alone.current.history.now)
 }
 
 test "a replay starts over from now, and is paused by its button or the slider but not by a lens" {
@@ -646,14 +657,14 @@ test "a tray that was dried by hand, and worked after it cracked, shows twenty m
   for turn in 0..20 {
     if turn == 6 {
       expect world.report().cracks > 0
-      before = copy world.shown().slab.clay
+      before = copy world.current.shown().slab.clay
       world.obey(:choose(:thicken))
       world.obey(:point(vec2(240, 130), true))
       world.run(1)
       world.obey(:choose(:comb))
       world.drag(vec2(200, 20), vec2(260, 160))
-      expect world.shown().slab.clay.depths != before.depths
-      expect world.shown().slab.clay.grains != before.grains
+      expect world.current.shown().slab.clay.depths != before.depths
+      expect world.current.shown().slab.clay.grains != before.grains
     }
 
     world.obey(:choose(:dryer))
@@ -662,14 +673,14 @@ test "a tray that was dried by hand, and worked after it cracked, shows twenty m
       world.step()
     }
 
-    seen.push((world.report().latest, world.shown()))
+    seen.push((world.report().latest, world.current.shown()))
     world.step()
   }
 
   rng.shuffle(edit seen)
   for (moment, tray) in seen {
     world.obey(:look_back(moment))
-    expect world.report().is_looking_back() and are_identical(world.shown(), tray)
+    expect world.report().is_looking_back() and are_identical(world.current.shown(), tray)
   }
 }
 
@@ -682,7 +693,7 @@ test "a tray that's set aside while no crack shows comes back with its past and 
   whole = copy world
   world.obey(each(Command.look_back(0), Command.replay))
   world.obey(:pour)
-  expect world.report() == Report { can_bring_back: true } and world.pin is none
+  expect world.report() == Report { can_bring_back: true } and world.current.pin is none
 
   world.obey(:bring_back)
   world.run(1)
@@ -690,7 +701,8 @@ test "a tray that's set aside while no crack shows comes back with its past and 
   for command in [Command.look_back(whole.report().latest), :choose(:comb), :set_sun(true)] {
     world.look_back_to(0)
     world.obey(command)
-    expect are_identical(world.shown(), whole.shown()) and world.report() == whole.report()
+    expect are_identical(world.current.shown(), whole.current.shown())
+      and world.report() == whole.report()
   }
 }
 
@@ -701,12 +713,12 @@ test "looking back stops the tour and keeps its tray, which is still the tour's"
   mine = copy world
   world.obey(:start_tour)
   world.run(25)
-  tours = copy world.history.now
+  tours = copy world.current.history.now
   world.obey(each(Command.look_back(60), Command.replay))
   world.drag(vec2(20, 50), vec2(200, 50))
   world.run(1)
   expect not world.report().is_touring and world.report().is_looking_back()
-  expect are_identical(world.history.now, tours)
+  expect are_identical(world.current.history.now, tours)
 
   world.obey(:pour)
   world.obey(:bring_back)
@@ -731,24 +743,26 @@ test "only a new press pins, in Families, on a finished tray or on the past" {
   world.obey(:look(:families))
   world.bake(20)
   world.tap(here)
-  expect world.pin is none
+  expect world.current.pin is none
 
   if each(true, false) { world.run(35) } else { world.look_back_to(19) }
   world.drag(here, there)
-  expect world.shown_pin() == here
-  expect world.chosen_piece() == world.shown().plates.owners[grid.cell_at(here)]
+  expect world.current.shown_pin() == here
+  expect world.current.chosen_piece() == world.current.shown().plates.owners[grid.cell_at(here)]
   world.tap(there)
-  expect world.shown_pin() == there
+  expect world.current.shown_pin() == there
 
   world.obey(:look(:clay))
   world.tap(here)
   hidden = world.report()
   world.obey(:go_to_parent)
-  expect world.shown_pin() is none and world.chosen_piece() is none and world.report() == hidden
+  expect world.current.shown_pin() is none
+    and world.current.chosen_piece() is none
+    and world.report() == hidden
   world.obey(:look(:families))
-  expect world.shown_pin() == there
+  expect world.current.shown_pin() == there
   world.tap(vec2(-3, 80))
-  expect world.pin is none and world.report().kin is none
+  expect world.current.pin is none and world.report().kin is none
 }
 
 test "Its parent goes up through a piece's ancestors to the whole tray, and Replay comes back down" {
@@ -758,19 +772,19 @@ test "Its parent goes up through a piece's ancestors to the whole tray, and Repl
   world.obey(:look(:families))
   place = each(vec2(100, 80), vec2(288, 0))
   world.tap(place)
-  plates = copy world.shown().plates
+  plates = copy world.current.shown().plates
   var lit: List<PlateId> = [plates.owners[grid.cell_at(place)]]
   while world.report().kin is some(kin) {
     expect world.caption().contains("their parent's {kin.parent.with_commas()} mm²")
-    if world.is_looking_back() { world.obey(:replay) }
+    if world.current.is_looking_back() { world.obey(:replay) }
     world.obey(:go_to_parent)
-    (child, found) = (lit[lit.size - 1], world.chosen_piece() else panic("it's pinned"))
+    (child, found) = (lit[lit.size - 1], world.current.chosen_piece() else panic("it's pinned"))
     expect found != child and plates.came_from(child, found) and not world.report().is_replaying
 
     // A tick later the child is there, along with any ancestor that was passed over.
     var next = copy world
     next.obey(:look_back(world.report().moment + 1))
-    expect next.chosen_piece() is some(piece) and plates.came_from(piece, child)
+    expect next.current.chosen_piece() is some(piece) and plates.came_from(piece, child)
     lit.push(found)
   }
 
@@ -779,7 +793,9 @@ test "Its parent goes up through a piece's ancestors to the whole tray, and Repl
   var divided: List<PlateId> = [0]
   while world.report().is_replaying {
     world.step()
-    if world.chosen_piece() is some(piece) and not divided.has(piece) { divided.push(piece) }
+    if world.current.chosen_piece() is some(piece) and not divided.has(piece) {
+      divided.push(piece)
+    }
   }
 
   expect divided == lit.reversed()
@@ -845,13 +861,13 @@ test "the tour waits two minutes after the drying, and the mosaic can be had bac
   set_time_limit(5m)
   var world = combed(1)
   world.bake(160)
-  expect world.stage() == :finished and not world.report().is_touring
+  expect world.current.stage() == :finished and not world.report().is_touring
   mine = copy world
   expect 160 + world.seconds_until_tour() == 120 + mine.report().latest / ticks_per_second
 
   world.run(600)
   world.obey(:bring_back)
-  expect world.shown().paths == mine.shown().paths and mine.report().is_tour_near
+  expect world.current.shown().paths == mine.current.shown().paths and mine.report().is_tour_near
   expect world.report() == Report { ..mine.report(), is_tour_near: false }
   expect world.report().is_sunny and world.seconds_until_tour() == 120
 }
@@ -863,9 +879,9 @@ test "cracks that run on after the sun is off keep the tour away too" {
   world.obey(:set_sun(false))
   var watched = copy world, last_move = 0
   for tick in 1..60 * ticks_per_second {
-    spent = watched.shown().slab.stress.spent
+    spent = watched.current.shown().slab.stress.spent
     watched.step()
-    if watched.shown().slab.stress.spent != spent { last_move = tick }
+    if watched.current.shown().slab.stress.spent != spent { last_move = tick }
   }
 
   expect last_move > 2 * ticks_per_second
@@ -885,12 +901,13 @@ test "a paused look back gives way to the tour, comes back, and finishes as if l
   world.run(30)
   world.obey(:bring_back)
   expect world.caption().starts_with("Looking back, at 16.0 of 20.0 seconds.")
-  expect world.report().lens == :families and world.shown_pin() == vec2(100, 80)
+  expect world.report().lens == :families and world.current.shown_pin() == vec2(100, 80)
 
   world.obey(:replay)
   world.run(4 + 40)
   alone.run(40)
-  expect world.stage() == :finished and are_identical(world.shown(), alone.shown())
+  expect world.current.stage() == :finished
+    and are_identical(world.current.shown(), alone.current.shown())
 }
 
 test "the tour returns two minutes after a replay ends" {
@@ -906,12 +923,12 @@ test "the returning tour leaves the tray that's set aside in front, unless it re
   set_time_limit(2m)
   var world = World(1)
   world.make(:crack)
-  var expected = copy world.shown().paths
+  var expected = copy world.current.shown().paths
   world.obey(:pour)
   if each(true, false) {
     world.make(:crack)
     world.run(30)
-    expected = world.shown().paths
+    expected = world.current.shown().paths
   }
 
   // The second time, it replaces a cracked tray of its own.
@@ -921,7 +938,7 @@ test "the returning tour leaves the tray that's set aside in front, unless it re
   expect world.report().cracks > 0
   _ = world.seconds_until_tour()
   world.obey(:bring_back)
-  expect world.shown().paths == expected
+  expect world.current.shown().paths == expected
 }
 
 test "the tour is never cut short, and one that was stopped returns with its next design" {
@@ -929,7 +946,7 @@ test "the tour is never cut short, and one that was stopped returns with its nex
   var world = World(1), finished = 0
   world.obey(:start_tour)
   while finished < 8 {
-    (number, lens) = (world.tray_number, world.lens)
+    (number, lens) = (world.tray_number, world.current.lens)
     world.step()
     expect world.idle_ticks == 0
     if world.tray_number != number {
@@ -947,7 +964,8 @@ test "the tour is never cut short, and one that was stopped returns with its nex
   asked.obey(:start_tour)
   asked.run(20)
   world.run(20)
-  expect world.tour.shown == 10 and world.shown().slab.clay.grains == asked.shown().slab.clay.grains
+  expect world.tour.shown == 10
+    and world.current.shown().slab.clay.grains == asked.current.shown().slab.clay.grains
 }
 
 test "the warning is the whole caption for just the last ten seconds, in any lens and on the past" {
@@ -978,7 +996,8 @@ test "a tray that has waited into the warning cracks as it did before the tour c
   world.run(115)
   expect world.report().is_tour_near
   world.finish_mosaic()
-  expect world.figures() == (698, 388, 73) and world.shown().slab.stress.spent == 9_007_723_016
+  expect world.figures() == (698, 388, 73)
+    and world.current.shown().slab.stress.spent == 9_007_723_016
 }
 
 fn World.leave_for_tour(edit self) { _ = @seconds_until_tour() }
@@ -1007,7 +1026,8 @@ fn World.expect_back(edit self, trays: [World]) {
   for left in trays {
     expect @report().can_bring_back
     @obey(:bring_back)
-    expect @shown().paths == left.shown().paths and @shown_pin() == left.shown_pin()
+    expect @current.shown().paths == left.current.shown().paths
+      and @current.shown_pin() == left.current.shown_pin()
     expect @report() == Report { ..left.report(), can_bring_back: @report().can_bring_back }
   }
 }
@@ -1017,7 +1037,9 @@ test "a mosaic that was set aside waits behind the tray that the returning tour 
   (left, mosaic, barely_cracked) = with_two_trays_left()
   var world = copy left
   world.expect_back([barely_cracked, mosaic])
-  expect world.lens == :families and world.shown_pin() == vec2(100, 80) and world.is_sunny
+  expect world.current.lens == :families
+    and world.current.shown_pin() == vec2(100, 80)
+    and world.current.is_sunny
   world.expect_back([barely_cracked])
 }
 

@@ -5,7 +5,7 @@ import shading { Quad, Rgb, Rgba, Vec2, fract, random, rgb, smoothstep, transpar
 import ../rules/axis { Axis }
 import ../rules/grid
 import ../rules/tray { ticks_per_second }
-import ../world { World }
+import ../experiment { Experiment }
 
 const thread_count = 7000
 const lifetime = 4 * ticks_per_second
@@ -16,13 +16,17 @@ pub type MemoryLens { map: Texture }
 // `age` runs from 0 to 1, and then the thread starts again.
 data Thread { home: Vec2, grain: Axis, age: F32 }
 
-pub fn MemoryLens.draw(edit frame: Frame, world: World, pixels_per_mm: Int) -> MemoryLens {
+pub fn MemoryLens.draw(
+  edit frame: Frame,
+  experiment: Experiment,
+  pixels_per_mm: Int,
+) -> MemoryLens {
   (width, height) = (grid.columns * pixels_per_mm, grid.rows * pixels_per_mm)
   map = frame.render_to_texture(width, height, transparent, (edit pass) => {
-    if world.lenses.memory == 0 { return }
+    if experiment.lenses.memory == 0 { return }
     pass.camera = shading.Camera2d { top_left: Vec2.zero(), size: grid.size }
     pass.draw_quads(
-      threads(world),
+      threads(experiment),
       :add,
       thread => thread.quad(),
       (pixel, thread) => thread.color_at(pixel.uv),
@@ -36,9 +40,9 @@ pub fn MemoryLens.color_at(self, place: Vec2) -> Rgb {
   backdrop + @map.sample(place / grid.size).rgb()
 }
 
-fn threads(world: World) -> gpu.Buffer<Thread> {
-  grains = gpu.Buffer.of(world.shown().slab.clay.grains)
-  phase = F32(world.shown().tick % lifetime) / F32(lifetime)
+fn threads(experiment: Experiment) -> gpu.Buffer<Thread> {
+  grains = gpu.Buffer.of(experiment.shown().slab.clay.grains)
+  phase = F32(experiment.shown().tick % lifetime) / F32(lifetime)
   gpu.Buffer.filled_by(thread_count, k => {
     home = vec2(random(3 *% k), random(3 *% k +% 1)) * grid.size
     Thread {

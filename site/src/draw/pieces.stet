@@ -4,7 +4,7 @@ import shading { Rgb, Vec2, random, vec2 }
 import ../families
 import ../rules/grid
 import ../rules/plates { PlateId, Plates }
-import ../world { World }
+import ../experiment { Experiment }
 
 // `tilt` is the slope at which the piece has settled, and `glaze` is its family's color.
 pub data Piece { tilt: Vec2, glaze: Rgb }
@@ -15,19 +15,19 @@ pub fn Pieces.new() -> Pieces {
   Pieces { owners: gpu.Buffer.of(List<u32>()), looks: gpu.Buffer.of(List<Piece>()) }
 }
 
-pub fn Pieces.catch_up(edit self, world: World) {
-  plates = world.shown().plates
+pub fn Pieces.catch_up(edit self, experiment: Experiment) {
+  plates = experiment.shown().plates
 
   // Cells only change hands when a plate breaks.
   if @looks.size != plates.all.size { @owners = gpu.Buffer.of(plates.owners.map(id => u32(id))) }
-  @looks = gpu.Buffer.of(looks_of(plates, world))
+  @looks = gpu.Buffer.of(looks_of(plates, experiment))
 }
 
-fn looks_of(plates: Plates, world: World) -> List<Piece> {
+fn looks_of(plates: Plates, experiment: Experiment) -> List<Piece> {
   // Merely passing over clay that's still whole doesn't light it.
-  is_lit = plates.piece_count() > 1 or world.shown_pin() is not none
-  chosen = if is_lit { world.chosen_piece() } else { none }
-  colors = families.colors(plates, world.family_count)
+  is_lit = plates.piece_count() > 1 or experiment.shown_pin() is not none
+  chosen = if is_lit { experiment.chosen_piece() } else { none }
+  colors = families.colors(plates, experiment.family_count)
   List.filled_by(plates.all.size, id => {
     seed = 3 * families.founder(plates, id)
     glaze = colors[id] * (0.66 + random(seed) * 0.4)

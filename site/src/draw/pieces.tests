@@ -1,5 +1,6 @@
 import colors
 import ../rules/tray { ticks_per_second }
+import ../world { World }
 
 // A color's place in Oklab, where the eye can just tell apart two that are 0.02 from each other.
 fn as_seen(glaze: Rgb) -> shading.Vec3 {
@@ -13,9 +14,9 @@ fn byte(channel: F32) -> u8 { u8(channel.round().to_int_clamped(0, 255)) }
 
 // How alike the closest two pieces of different families look, each in its own shade.
 fn least_difference(world: World) -> F32 {
-  plates = world.shown().plates
-  heads = families.parents(plates, world.family_count)
-  looks = looks_of(plates, world)
+  plates = world.current.shown().plates
+  heads = families.parents(plates, world.current.family_count)
+  looks = looks_of(plates, world.current)
   pieces = Set.of(plates.owners).keys().map(piece => {
     (heads.find_where(head => plates.came_from(piece, head)), as_seen(looks[piece].glaze))
   })

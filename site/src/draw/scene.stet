@@ -2,9 +2,10 @@
 import browser
 import graphics { Frame }
 import shading { Rgb, Vec2, rgb, smoothstep, vec2 }
+import ../experiment { Experiment, Lenses }
 import ../framing { Framing }
 import ../hand { Hand }
-import ../world { Lenses, World }
+import ../world { World }
 import ./cursor { Cursor }
 import ./gaps { Gaps }
 import ./grit { Grit }
@@ -51,41 +52,41 @@ pub fn Painter.new() -> Painter {
 // Returns where it put the tray.
 pub fn Painter.paint(edit self, canvas: HTMLCanvasElement, world: World) -> Framing {
   // What's been sent can only be added to, so going back in time starts over too.
-  if @tray_number != world.tray_number or world.shown().tick < @tick {
+  if @tray_number != world.tray_number or world.current.shown().tick < @tick {
     (@stretches, @pieces, @tray_number) = (Stretches(), Pieces(), world.tray_number)
   }
 
-  @tick = world.shown().tick
-  @stretches.catch_up(world.shown())
-  @pieces.catch_up(world)
-  @draw(canvas, world)
+  @tick = world.current.shown().tick
+  @stretches.catch_up(world.current.shown())
+  @pieces.catch_up(world.current)
+  @draw(canvas, world.current)
 }
 
-fn Painter.draw(self, canvas: HTMLCanvasElement, world: World) -> Framing {
+fn Painter.draw(self, canvas: HTMLCanvasElement, experiment: Experiment) -> Framing {
   var frame = Frame.new(canvas)
   framing = Framing(vec2(F32(frame.width), F32(frame.height)))
   pixel_size = framing.extent.x / F32(frame.width)
   pixels_per_mm = (1 / pixel_size).ceil().to_int_clamped(3, 7)
 
   // The hand's grooves and sway belong to now.
-  hand = if world.is_looking_back() { Hand() } else { world.hand }
-  ground = Ground.draw(edit frame, world.shown().slab.clay)
+  hand = if experiment.is_looking_back() { Hand() } else { experiment.hand }
+  ground = Ground.draw(edit frame, experiment.shown().slab.clay)
   scene = Scene {
     ground,
-    gaps: Gaps.draw(edit frame, world.shown(), @stretches, ground, pixels_per_mm),
+    gaps: Gaps.draw(edit frame, experiment.shown(), @stretches, ground, pixels_per_mm),
     grit: @grit,
-    grooves: Grooves.draw(edit frame, hand, world.shown().tick),
+    grooves: Grooves.draw(edit frame, hand, experiment.shown().tick),
     pieces: @pieces,
-    stress: StressLens.draw(edit frame, world),
-    memory: MemoryLens.draw(edit frame, world, pixels_per_mm),
-    lenses: world.lenses,
-    light: Light { sun: world.sunlight },
+    stress: StressLens.draw(edit frame, experiment),
+    memory: MemoryLens.draw(edit frame, experiment, pixels_per_mm),
+    lenses: experiment.lenses,
+    light: Light { sun: experiment.sunlight },
     blur: pixel_size * 0.6,
   }
 
   sway = hand.sway
-  held = if world.is_tool_useful() { Cursor.of(hand) } else { none }
-  pinned = world.shown_pin()
+  held = if experiment.is_tool_useful() { Cursor.of(hand) } else { none }
+  pinned = experiment.shown_pin()
   frame.render_to_screen(rim.table_color, (edit pass) => pass.fill(pixel => {
     place = framing.place_at(pixel.uv)
     var color = scene.color_at(place - sway)

@@ -5,7 +5,7 @@ import graphics { Frame, Texture }
 import shading { Rgb, Vec2, cos, gray, round, saturate, smoothstep, srgb, transparent, vec2 }
 import ../rules/grid
 import ../rules/slab { least_strength, unbreakable }
-import ../world { World }
+import ../experiment { Experiment }
 
 const ramp = [
   srgb(0x0d1238), srgb(0x232a75), srgb(0x6a2c8c), srgb(0xc43c6c), srgb(0xf5823c), srgb(0xffd878),
@@ -17,19 +17,20 @@ const margin_gray = srgb(0x767676)
 // `weights` is empty while the lens is off.
 pub type StressLens { map: Texture, weights: gpu.Buffer<F32> }
 
-pub fn StressLens.draw(edit frame: Frame, world: World) -> StressLens {
+pub fn StressLens.draw(edit frame: Frame, experiment: Experiment) -> StressLens {
   map = frame.render_to_texture(grid.columns, grid.rows, transparent, (edit pass) => {
-    if world.lenses.stress == 0 { return }
-    loads =
-      gpu.Buffer.of(world.shown().slab.stress.stored.map(amount => F32(amount) / least_strength))
+    if experiment.lenses.stress == 0 { return }
+    loads = gpu.Buffer.of(
+      experiment.shown().slab.stress.stored.map(amount => F32(amount) / least_strength)
+    )
     pass.fill(pixel => gray(loads.items()[grid.cell_at(pixel.position_2d())]))
   })
 
-  if world.lenses.stress == 0 {
+  if experiment.lenses.stress == 0 {
     return StressLens { map, weights: gpu.Buffer.of(List<F32>()) }
   }
 
-  StressLens { map, weights: weights_of(world.shown().slab.strengths) }
+  StressLens { map, weights: weights_of(experiment.shown().slab.strengths) }
 }
 
 pub fn StressLens.color_at(self, place: Vec2) -> Rgb {

@@ -87,14 +87,15 @@ test "in thick, shaken clay, a crack that never pays for a stride is never drawn
   world.obey(:set_sun(true))
   visits.wait_until_finished(edit world)
   expect (world.report().cracks, world.report().pieces) == (447, 82)
-  expect world.shown().paths.size / 2 == 447 + 18
-  arm = world.shown().paths.find_where(path => path.points[0].at == vec2(104, 36))
+  expect world.current.shown().paths.size / 2 == 447 + 18
+  arm = world.current.shown().paths.find_where(path => path.points[0].at == vec2(104, 36))
     else panic("a crack starts there")
-  expect not is_drawn_afresh(arm / 2, world.shown()) and is_drawn_afresh(0, world.shown())
+  expect not is_drawn_afresh(arm / 2, world.current.shown())
+    and is_drawn_afresh(0, world.current.shown())
   for moment in [3616, 3617] {
     world.obey(:look_back(moment))
-    expect (arm < world.shown().paths.size) == (moment == 3617)
-    expect world.report().cracks == 380 and not is_drawn_afresh(arm / 2, world.shown())
+    expect (arm < world.current.shown().paths.size) == (moment == 3617)
+    expect world.report().cracks == 380 and not is_drawn_afresh(arm / 2, world.current.shown())
   }
 }
 

@@ -155,7 +155,7 @@ test "in thin clay that cracks on with the sun off, no moment is over two second
   world.obey(:set_sun(false))
   visits.wait_until_finished(edit world)
   expect world.report().cracks == 1082
-  expect world.history.most_ticks_redone() <= 2 * ticks_per_second
+  expect world.current.history.most_ticks_redone() <= 2 * ticks_per_second
 }
 
 test "whenever the sun is off, and for however long, no moment is over four seconds of work away" {
