@@ -5,6 +5,7 @@ import ./families { FamilyCount, Kin }
 import ./hand { Tool }
 import ./rules/tray { Tray, ticks_per_second }
 import ./tour { Tour }
+import ./waiting { Cause, Waiting }
 
 pub const most_steps_per_frame = 6
 
@@ -35,8 +36,7 @@ pub type World {
   is_touring: Bool = false,
   // A tray that the tour poured stays the tour's until the visitor's tool changes its clay.
   is_tours_tray: Bool = false,
-  // The trays that are waiting to be brought back, with the next one first.
-  set_aside: List<Experiment> = [],
+  waiting: Waiting = Waiting(),
   // How long it's been since anyone used the exhibit, or had anything to watch.
   idle_ticks: Size = 0,
   // This goes up whenever the tray is replaced, and is the seed of one that's poured.
@@ -45,8 +45,6 @@ pub type World {
   claim if @is_touring { @is_tours_tray and @current.past is none }
   // The tour neither warns nor returns under a held tool, in a replay, or while it's playing.
   claim if @current.hand.is_down() or @current.is_replaying or @is_touring { @idle_ticks == 0 }
-  claim @set_aside.size <= 2
-  claim every kept in @set_aside { not kept.hand.is_down() and not kept.is_replaying }
 
 pub fn World.new(seed: Int) -> World {
   World { current: Experiment(Tray(seed)), tray_number: seed }
@@ -56,28 +54,28 @@ pub fn World.new(seed: Int) -> World {
 // gives no command, such as a key or a press on the caption, goes to `notice_visitor` instead.
 pub fn World.obey(edit self, command: Command) {
   spec was_mosaic = not old @is_tours_tray and (old @current).history.now.crack_count() > 0
-  spec brings_back = command is :bring_back and not (old @set_aside).is_empty()
+  spec brings_back = command is :bring_back and not (old @waiting).trays.is_empty()
 
   // No command loses a visitor's cracks. They're still on the table, or they've been set aside.
   claim if was_mosaic {
     identical(@current.history.now.paths, (old @current).history.now.paths)
-      or (@set_aside.last() is some(kept) and identical(kept.history, old @current.history))
+      or (@waiting.trays.last() is some(kept) and identical(kept.history, old @current.history))
   }
 
   // Only such a tray is set aside. It joins the back as the one in front returns, and otherwise
   // it's the only one that's kept. Nothing else displaces those that are waiting.
   claim if brings_back {
-    spec others = (old @set_aside).size - 1
-    @set_aside.size == others + (if was_mosaic { 1 } else { 0 })
-      and (if others > 0 { identical(@set_aside[0], (old @set_aside)[1]) })
-      and if was_mosaic { is_as_left(@set_aside[others], old @current) }
+    spec others = (old @waiting).trays.size - 1
+    @waiting.trays.size == others + (if was_mosaic { 1 } else { 0 })
+      and (if others > 0 { identical(@waiting.trays[0], (old @waiting).trays[1]) })
+      and if was_mosaic { is_as_left(@waiting.trays[others], old @current) }
   } else if was_mosaic and command is :pour | :start_tour {
-    @set_aside.size == 1 and is_as_left(@set_aside[0], old @current)
+    @waiting.trays.size == 1 and is_as_left(@waiting.trays[0], old @current)
   } else {
-    identical(@set_aside, old @set_aside)
+    identical(@waiting.trays, old @waiting.trays)
   }
 
-  claim if command is :bring_back and (old @set_aside).first() is some(kept) {
+  claim if command is :bring_back and (old @waiting).trays.first() is some(kept) {
     is_as_left(kept, @current) and not @is_touring and not @current.is_replaying
   }
 
@@ -128,7 +126,7 @@ pub fn World.obey(edit self, command: Command) {
     @current.change_hands()
 
     // Someone who reaches for the clay or a tool wants a tray of their own.
-    if command is :point(_, _) | :choose(_) { @pour(is_for_tour: false) }
+    if command is :point(_, _) | :choose(_) { @pour(:fresh_clay, is_for_tour: false) }
   }
 
   @carry_out(command)
@@ -173,13 +171,9 @@ fn World.carry_out(edit self, command: Command) {
     :replay => @current.replay()
     :pause => @current.pause()
     :go_to_parent => @current.go_to_parent()
-    :pour => @pour(is_for_tour: @is_touring)
+    :pour => @pour(:fresh_clay, is_for_tour: @is_touring)
     :bring_back => @bring_back()
-    :start_tour => {
-      @pour(is_for_tour: true)
-      @tour.skip()
-      @is_touring = true
-    }
+    :start_tour => @start_tour(:fresh_clay)
   }
 }
 
@@ -187,45 +181,36 @@ fn World.note_changed_clay(edit self) {
   if not @is_touring { @is_tours_tray = false }
 }
 
-fn World.pour(edit self, is_for_tour: Bool) {
-  proved require is_for_tour or not @is_touring
+fn World.start_tour(edit self, cause: Cause) {
+  proved require cause != :brought_back
 
-  fresh = @current.successor(Tray(@tray_number +% 1))
-  if @change_tray(fresh, is_for_tour) is some(left) { @set_aside = [left] }
+  @pour(cause, is_for_tour: true)
+  @tour.skip()
+  (@is_touring, @idle_ticks) = (true, 0)
+}
+
+fn World.pour(edit self, cause: Cause, is_for_tour: Bool) {
+  proved require cause != :brought_back and (is_for_tour or not @is_touring)
+
+  @change_tray(@current.successor(Tray(@tray_number +% 1)), cause, is_for_tour)
 }
 
 fn World.bring_back(edit self) {
   proved require not @is_touring
 
-  if @set_aside.is_empty() { return }
-  kept = @set_aside.remove(0)
-  if @change_tray(kept, is_for_tour: false) is some(left) { @set_aside.push(left) }
+  kept = @waiting.take_front() else return
+  @change_tray(kept, :brought_back, is_for_tour: false)
 }
 
-// Nobody asked for this, so the tray that was in front isn't forgotten. It waits behind this one.
-fn World.resume_tour(edit self) {
-  is_displaced = @is_worth_keeping() and not @set_aside.is_empty()
-  front = if is_displaced { some(@set_aside.remove(0)) } else { none }
-  @obey(:start_tour)
-  if front is some(kept) { @set_aside.push(kept) }
-}
-
-fn World.is_worth_keeping(self) -> Bool { not @is_tours_tray and @current.has_crack() }
-
-// Puts another tray on the table, and returns the one that was there if it's to be set aside.
-fn World.change_tray(edit self, take next: Experiment, is_for_tour: Bool) -> Experiment? {
+// Puts another tray on the table, and sets this one aside if it's a visitor's and has a crack.
+fn World.change_tray(edit self, take next: Experiment, cause: Cause, is_for_tour: Bool) {
   proved require not next.hand.is_down() and not next.is_replaying
   proved require if @is_touring { is_for_tour and next.past is none }
+  proved require if cause == :brought_back { @waiting.trays.size < 2 }
 
-  is_kept = @is_worth_keeping()
-  var left = replace(edit @current, next)
+  left = replace(edit @current, next)
+  if not @is_tours_tray and left.has_crack() { @waiting.add(left, cause) }
   (@is_tours_tray, @tray_number) = (is_for_tour, @tray_number +% 1)
-  if not is_kept { return none }
-
-  // Neither a tool that's being held nor a replay may still be going when it comes back.
-  left.leave()
-  left.pause()
-  left
 }
 
 pub fn World.step(edit self) {
@@ -244,8 +229,8 @@ pub fn World.step(edit self) {
   }
 
   // Waiting never loses the tray that "Bring mine back" would have given.
-  claim if (old @set_aside).first() is some(front) {
-    any kept in @set_aside { identical(kept, front) }
+  claim if (old @waiting).trays.first() is some(front) {
+    any kept in @waiting.trays { identical(kept, front) }
   }
 
   // The returning tour puts a visitor's cracked tray in front of that one. Nothing else that time
@@ -253,11 +238,11 @@ pub fn World.step(edit self) {
   claim if tour_returns
       and not old @is_tours_tray
       and (old @current).history.now.crack_count() > 0 {
-    @set_aside.size == min((old @set_aside).size + 1, 2)
-      and is_as_left(@set_aside[0], old @current)
-      and if @set_aside.size == 2 { identical(@set_aside[1], (old @set_aside)[0]) }
+    @waiting.trays.size == min((old @waiting).trays.size + 1, 2)
+      and is_as_left(@waiting.trays[0], old @current)
+      and if @waiting.trays.size == 2 { identical(@waiting.trays[1], (old @waiting).trays[0]) }
   } else {
-    identical(@set_aside, old @set_aside)
+    identical(@waiting.trays, old @waiting.trays)
   }
 
   // The tour's tray becomes the visitor's just when a tool that they hold affects its clay.
@@ -277,14 +262,14 @@ pub fn World.step(edit self) {
       }
   }
 
-  if @idle_ticks >= ticks_until_tour { @resume_tour() }
+  if @idle_ticks >= ticks_until_tour { @start_tour(:returning_tour) }
   is_in_use = @is_touring or @current.is_replaying or @current.hand.is_down()
   latest = @current.history.latest()
 
   if @is_touring {
-    spec kept = @set_aside
+    spec kept = @waiting.trays
     for command in @tour.step(@current.stage() == :finished) {
-      invariant @is_touring and identical(@set_aside, kept)
+      invariant @is_touring and identical(@waiting.trays, kept)
 
       @carry_out(command)
     }
@@ -380,7 +365,7 @@ pub fn World.report(self) -> Report {
     is_pinned: @current.shown_pin() is not none,
     is_touring: @is_touring,
     is_tour_near: @idle_ticks > ticks_until_tour - warning_ticks,
-    can_bring_back: not @set_aside.is_empty(),
+    can_bring_back: not @waiting.trays.is_empty(),
     can_look_back: @current.has_crack(),
     moment: @current.past?.moment else @current.history.latest(),
     latest: @current.history.latest(),
