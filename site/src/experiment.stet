@@ -1,7 +1,7 @@
 // One tray of clay, with all that goes with it: its past, the tool, the sun, the lens and the pin.
 // It's set aside and brought back whole.
 import shading { Vec2 }
-import ./families { FamilyCount }
+import ./families { FamilyCount, Kin }
 import ./hand { Hand, Tool }
 import ./rules/grid
 import ./rules/history { Glimpse, History }

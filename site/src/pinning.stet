@@ -28,6 +28,8 @@ pub fn Experiment.chosen_piece(self) -> PlateId? {
   @shown().plates.owners[grid.cell_at(place)]
 }
 
+pub fn Experiment.chosen_kin(self) -> Kin? { families.kin(@shown().plates, try @chosen_piece()) }
+
 pub fn Experiment.go_to_parent(edit self) {
   piece = @pinned_piece() else return
   if @history.moment_before(piece) is some(moment) { @look_back(moment) }

@@ -3,16 +3,14 @@ import shading { Vec2 }
 import ./experiment { Experiment, Lens, Stage, usual_family_count }
 import ./families { FamilyCount, Kin }
 import ./hand { Tool }
-import ./rules/tray { Tray, ticks_per_second }
+import ./idle { IdleClock, ticks_until_tour }
+import ./rules/tray { Tray }
 import ./tour { Tour }
 import ./waiting { Cause, Waiting }
 
-pub const most_steps_per_frame = 6
+part report
 
-// The tour returns after two minutes without use. A frame's steps make up for the time before its
-// commands came, so the first of them aren't part of those minutes.
-const ticks_until_tour = 120 * ticks_per_second + most_steps_per_frame
-const warning_ticks = 10 * ticks_per_second
+pub const most_steps_per_frame = 6
 
 pub type Command =
   | point(place: Vec2, is_down: Bool)
@@ -37,14 +35,13 @@ pub type World {
   // A tray that the tour poured stays the tour's until the visitor's tool changes its clay.
   is_tours_tray: Bool = false,
   waiting: Waiting = Waiting(),
-  // How long it's been since anyone used the exhibit, or had anything to watch.
-  idle_ticks: Size = 0,
+  idle: IdleClock = IdleClock(),
   // This goes up whenever the tray is replaced, and is the seed of one that's poured.
   pub readonly tray_number: Int,
 }
   claim if @is_touring { @is_tours_tray and @current.past is none }
   // The tour neither warns nor returns under a held tool, in a replay, or while it's playing.
-  claim if @current.hand.is_down() or @current.is_replaying or @is_touring { @idle_ticks == 0 }
+  claim if @current.hand.is_down() or @current.is_replaying or @is_touring { @idle.ticks == 0 }
 
 pub fn World.new(seed: Int) -> World {
   World { current: Experiment(Tray(seed)), tray_number: seed }
@@ -114,12 +111,12 @@ pub fn World.obey(edit self, command: Command) {
 
   // Every command is use, but for a pointer that's still where it was and isn't pressed.
   claim if command is :point(place, false) and (old @current).hand.at == place {
-    @idle_ticks == old @idle_ticks
+    @idle.ticks == old @idle.ticks
   } else {
-    @idle_ticks == 0
+    @idle.ticks == 0
   }
 
-  if not @is_only_resting(command) { @idle_ticks = 0 }
+  if not @is_only_resting(command) { @idle.restart() }
   if @is_touring {
     if command is :point(_, false) | :leave { return }
     @is_touring = false
@@ -134,9 +131,9 @@ pub fn World.obey(edit self, command: Command) {
 
 // For use that gives no command, such as a finger that's held on a slider. It doesn't end the tour.
 pub fn World.notice_visitor(edit self) {
-  claim identical(self, World { ..old self, idle_ticks: 0 })
+  claim @idle.ticks == 0 and identical(self, World { ..old self, idle: @idle })
 
-  @idle_ticks = 0
+  @idle.restart()
 }
 
 // A browser may report a pointer that hasn't moved, as it does when a hovering pen tilts.
@@ -158,7 +155,7 @@ fn World.carry_out(edit self, command: Command) {
     command is not :bring_back | :look_back(_) | :replay | :go_to_parent
   }
 
-  proved require @idle_ticks == 0 or command is :point(_, false)
+  proved require @idle.ticks == 0 or command is :point(_, false)
 
   match command {
     :point(place, is_down) => if @current.point(place, is_down) { @note_changed_clay() }
@@ -186,7 +183,8 @@ fn World.start_tour(edit self, cause: Cause) {
 
   @pour(cause, is_for_tour: true)
   @tour.skip()
-  (@is_touring, @idle_ticks) = (true, 0)
+  @idle.restart()
+  @is_touring = true
 }
 
 fn World.pour(edit self, cause: Cause, is_for_tour: Bool) {
@@ -214,7 +212,7 @@ fn World.change_tray(edit self, take next: Experiment, cause: Cause, is_for_tour
 }
 
 pub fn World.step(edit self) {
-  spec tour_returns = old @idle_ticks >= ticks_until_tour
+  spec tour_returns = old @idle.ticks >= ticks_until_tour
 
   claim @is_touring == (old @is_touring or tour_returns)
 
@@ -223,9 +221,9 @@ pub fn World.step(edit self) {
       or old @current.is_replaying
       or (old @current).hand.is_down()
       or @current.history.latest() != (old @current).history.latest() {
-    @idle_ticks == 0
+    @idle.ticks == 0
   } else {
-    @idle_ticks == old @idle_ticks + 1
+    @idle.ticks == old @idle.ticks + 1
   }
 
   // Waiting never loses the tray that "Bring mine back" would have given.
@@ -262,7 +260,7 @@ pub fn World.step(edit self) {
       }
   }
 
-  if @idle_ticks >= ticks_until_tour { @start_tour(:returning_tour) }
+  if @idle.is_up() { @start_tour(:returning_tour) }
   is_in_use = @is_touring or @current.is_replaying or @current.hand.is_down()
   latest = @current.history.latest()
 
@@ -278,7 +276,7 @@ pub fn World.step(edit self) {
   if @current.step() { @note_changed_clay() }
 
   // The past gets a new moment just when clay dries or a crack moves.
-  @idle_ticks = if is_in_use or @current.history.latest() != latest { 0 } else { @idle_ticks + 1 }
+  if is_in_use or @current.history.latest() != latest { @idle.restart() } else { @idle.tick() }
 }
 
 // Whatever state the exhibit is in, the tour stays away for two minutes after someone uses it, and
@@ -293,7 +291,7 @@ pub fn World.used_and_left(take self, command: Command, ticks: Size) -> World {
 
   @obey(command)
   for tick in 0..ticks {
-    invariant not @is_touring and @idle_ticks <= tick
+    invariant not @is_touring and @idle.ticks <= tick
 
     @step()
   }
@@ -308,72 +306,4 @@ spec fn World.is_visitor_working(self) -> Bool {
     and @current.past is none
     and held is some(touch)
     and touch.affects(@current.history.now)
-}
-
-// What the page says about the world. `is_too_stiff` means that a tool is being pressed in vain.
-// `moment` is the one that's shown and `latest` is now, both in ticks.
-pub data Report {
-  tool: Tool = :comb,
-  is_sunny: Bool = false,
-  lens: Lens = :clay,
-  family_count: FamilyCount = usual_family_count,
-  kin: Kin? = none,
-  can_pin: Bool = false,
-  is_pinned: Bool = false,
-  is_touring: Bool = false,
-  is_tour_near: Bool = false,
-  can_bring_back: Bool = false,
-  can_look_back: Bool = false,
-  moment: Size = 0,
-  latest: Size = 0,
-  is_replaying: Bool = false,
-  is_too_stiff: Bool = false,
-  stage: Stage = :wet,
-  cracks: Int = 0,
-  pieces: Int = 1,
-  percent_spent: Int = 0,
-}
-
-pub fn Report.is_looking_back(self) -> Bool { @moment < @latest }
-
-pub fn World.report(self) -> Report {
-  // The moment that the caption gives is the one that's drawn and counted.
-  claim if result.is_looking_back() {
-    @current.history.was(result.moment, @current.shown())
-  } else {
-    identical(@current.shown(), @current.history.now)
-  }
-
-  claim result.cracks == @current.shown().crack_count()
-    and result.pieces == @current.shown().plates.piece_count()
-
-  // The warning is for the last ten seconds.
-  claim result.is_tour_near == (ticks_until_tour - @idle_ticks < 10 * 60)
-
-  tray = @current.shown()
-  Report {
-    tool: @current.hand.tool,
-    is_sunny: @current.is_sunny,
-    lens: @current.lens,
-    family_count: @current.family_count,
-    kin: if @current.chosen_piece() is some(piece) {
-      families.kin(tray.plates, piece)
-    } else {
-      none
-    },
-    can_pin: @current.can_pin(),
-    is_pinned: @current.shown_pin() is not none,
-    is_touring: @is_touring,
-    is_tour_near: @idle_ticks > ticks_until_tour - warning_ticks,
-    can_bring_back: not @waiting.trays.is_empty(),
-    can_look_back: @current.has_crack(),
-    moment: @current.past?.moment else @current.history.latest(),
-    latest: @current.history.latest(),
-    is_replaying: @current.is_replaying,
-    is_too_stiff: @current.is_pressing_in_vain(),
-    stage: @current.stage(),
-    cracks: tray.crack_count(),
-    pieces: tray.plates.piece_count(),
-    percent_spent: 100 * tray.slab.stress.spent / max(tray.slab.stress.built, 1),
-  }
 }

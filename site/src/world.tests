@@ -310,7 +310,7 @@ fn World.make(edit self, move: Move) {
     :wait => for _ in 0..10 { @step() }
     :walk_away if @is_touring or @current.is_replaying => {}
     :walk_away => {
-      @idle_ticks = ticks_until_tour
+      while not @idle.is_up() { @idle.tick() }
       @step()
     }
   }
@@ -948,7 +948,7 @@ test "the tour is never cut short, and one that was stopped returns with its nex
   while finished < 8 {
     (number, lens) = (world.tray_number, world.current.lens)
     world.step()
-    expect world.idle_ticks == 0
+    expect world.idle.ticks == 0
     if world.tray_number != number {
       // Each design ends on its families.
       expect lens == :families
