@@ -2,9 +2,10 @@ import random
 import shading { vec2 }
 import ./designs
 import ./rules/grid
-import ./rules/inspection { expect_sound, expect_square_meetings }
+import ./rules/inspection { cracks_that_have_cut, expect_sound, expect_square_meetings }
 import ./rules/samples { Work, are_identical }
 import ./rules/tray { ticks_per_second }
+import ./visits { bake, caption_of, finish_mosaic, run, run_ticks }
 import ./words
 import ./rules/plates { PlateId }
 
@@ -16,15 +17,11 @@ fn with_one_dry_cell() -> World {
   with_tray(tray)
 }
 
-fn World.run(edit self, seconds: Int) {
-  for _ in 0..seconds * ticks_per_second { @step() }
-}
-
 // Lets time pass with a visitor there, who only moves the pointer so that the tour stays away.
 fn World.stay(edit self, seconds: Int) {
   for second in 0..seconds {
     @obey(:point(vec2(F32(second % 2), 0), false))
-    @run(1)
+    run(edit self, 1)
   }
 }
 
@@ -42,7 +39,7 @@ test "the comb's grooves slump away, and its grain stays" {
   var world = World(1)
   world.drag(vec2(20, 50), vec2(200, 50))
   expect world.current.hand.furrows.size > 80
-  world.run(8)
+  run(edit world, 8)
   expect world.current.hand.furrows.is_empty() and world.grain_at(110, 50).x > 0.9
 }
 
@@ -68,7 +65,7 @@ test "a held tool works on the clay under it" {
   var world = World(1)
   world.obey(:choose(tool))
   world.obey(:point(place, true))
-  world.run(3)
+  run(edit world, 3)
   expect (world.current.history.now.slab.clay.depths[cell] > 8) == (tool == :thicken)
   expect (world.current.history.now.slab.clay.depths[cell] < 2.5) == (tool == :thin)
   expect (world.report().cracks > 0) == (tool == :dryer)
@@ -76,47 +73,35 @@ test "a held tool works on the clay under it" {
 
 test "the clay dries only while the sun is on, and fresh clay starts over" {
   var world = World(1)
-  world.run(20)
+  run(edit world, 20)
   expect world.report() == Report {}
-  world.obey(:set_sun(true))
-  world.run(15)
+  bake(edit world, 15)
   expect world.current.stage() == :set and world.report().pieces > 1
-  world.run(40)
+  run(edit world, 40)
   expect world.current.stage() == :finished
   world.obey(:pour)
   expect world.report() == Report { can_bring_back: true }
 }
 
-fn World.run_until_called_finished(edit self) {
-  for _ in 0..120 * ticks_per_second {
-    if words.caption(@report()).starts_with("The mosaic is finished.") { return }
-    @step()
-  }
-
-  panic("the mosaic was never finished")
-}
-
 test "thin clay, which dries before it has done cracking, isn't called finished until then" {
   set_time_limit(2m)
   var world = with_tray(samples.worked(:thin, 1))
-  world.obey(:set_sun(true))
-  world.run_until_called_finished()
+  finish_mosaic(edit world)
   pieces = world.report().pieces
-  world.run(30)
+  run(edit world, 30)
   expect world.report().pieces == pieces
 }
 
 test "once any kind of tray is called finished, no crack starts or moves, whatever's done to it" {
   set_time_limit(5m)
   var world = with_tray(samples.worked(each(Work.all), 1))
-  world.obey(:set_sun(true))
-  world.run_until_called_finished()
+  finish_mosaic(edit world)
   finished = copy world.current.history.now.paths
   for tool in Tool.all {
     world.obey(:choose(tool))
     world.drag(vec2(20, 50), vec2(200, 120))
     world.obey(:point(vec2(200, 120), true))
-    world.run(1)
+    run(edit world, 1)
     expect world.current.history.now.paths.map(path => path.points)
       == finished.map(path => path.points)
   }
@@ -128,8 +113,8 @@ test "the stress lens says that clay is about to break until it's finished, and 
   world.obey(:look(:stress))
   world.obey(:set_sun(true))
   for _ in 0..80 {
-    world.run(1)
-    (caption, is_finished) = (words.caption(world.report()), world.current.stage() == :finished)
+    run(edit world, 1)
+    (caption, is_finished) = (caption_of(world), world.current.stage() == :finished)
     expect caption.contains("about to break") == not is_finished
     expect caption.starts_with("Drying is over, and this is the stress that was left.")
       == is_finished
@@ -144,7 +129,7 @@ test "the tour finishes a mosaic of each design, and then starts again" {
   var world = World(1), finished = 0, was_finished = false
   world.obey(:start_tour)
   for _ in 0..600 {
-    world.run(1)
+    run(edit world, 1)
     is_finished = world.current.stage() == :finished
     if is_finished { expect world.report().pieces > 100 }
     if is_finished and not was_finished {
@@ -162,37 +147,35 @@ test "the tour finishes a mosaic of each design, and then starts again" {
 test "hovering leaves the tour running, and a touch takes over with fresh clay" {
   var world = World(1)
   world.obey(:start_tour)
-  world.run(3)
+  run(edit world, 3)
   world.obey(:point(vec2(10, 10), false))
   expect world.is_touring and world.grain_at(144, 110).length() > 0.5
   world.obey(:point(vec2(10, 10), true))
-  world.run(20)
+  run(edit world, 20)
   expect world.report() == Report {} and world.grain_at(144, 110) == Vec2.zero()
 }
 
 test "choosing a tool during the tour brings wet clay, and combing hard clay is explained" {
   var world = World(1)
   world.obey(:start_tour)
-  world.run(20)
+  run(edit world, 20)
   world.obey(:choose(:thin))
   expect world.report() == Report { tool: :thin }
 
-  world.obey(:set_sun(true))
-  world.run(10)
+  bake(edit world, 10)
   world.obey(:point(vec2(10, 10), true))
-  expect words.caption(world.report()).starts_with("This clay has hardened.")
+  expect caption_of(world).starts_with("This clay has hardened.")
 }
 
 test "combing clay that has set is explained, even while a mound is still wet" {
   var world = World(1)
   experiment.touch_now(edit world.current, :heap(vec2(240, 130), 30, 5))
-  world.obey(:set_sun(true))
-  world.run(7)
+  bake(edit world, 7)
   world.obey(:set_sun(false))
   world.obey(:point(vec2(20, 50), true))
   world.obey(:point(vec2(200, 50), true))
   expect world.current.stage() == :wet and world.grain_at(110, 50) == Vec2.zero()
-  expect words.caption(world.report()).contains("has hardened")
+  expect caption_of(world).contains("has hardened")
 }
 
 test "a press is called in vain just when it leaves the clay under it as it was" {
@@ -201,14 +184,14 @@ test "a press is called in vain just when it leaves the clay under it as it was"
   var patchy = World(1), rng = random.new(1), in_vain = 0
   patchy.obey(:choose(:dryer))
   for _ in 0..12 {
-    patchy.obey(:point(vec2(F32(rng.float()), F32(rng.float())) * grid.size, true))
-    patchy.run(2)
+    patchy.obey(:point(samples.anywhere(edit rng), true))
+    run(edit patchy, 2)
   }
 
   patchy.obey(:leave)
   patchy.obey(:choose(tool))
   for _ in 0..100 {
-    place = vec2(F32(rng.float()), F32(rng.float())) * grid.size
+    place = samples.anywhere(edit rng)
     var world = copy patchy
     world.obey(:point(place - vec2(9, 0), true))
     world.obey(:point(place, true))
@@ -220,7 +203,7 @@ test "a press is called in vain just when it leaves the clay under it as it was"
     )
     is_same =
       before.grains[cell] == after.grains[cell] and before.depths[cell] == after.depths[cell]
-    expect words.caption(world.report()).contains("has hardened") == is_same
+    expect caption_of(world).contains("has hardened") == is_same
     if is_same { in_vain += 1 }
   }
 
@@ -229,7 +212,7 @@ test "a press is called in vain just when it leaves the clay under it as it was"
 
 test "a crack that can't pay for its first stride isn't counted" {
   var world = with_one_dry_cell()
-  world.run(1)
+  run(edit world, 1)
   expect world.current.history.now.paths.map(path => path.points.size) == [1, 1]
   expect world.report().cracks == 0
 }
@@ -239,13 +222,8 @@ test "all through a drying, the figures count the cracks that have cut clay, and
   var world = with_tray(samples.worked(each(Work.scribbled, Work.combed), each(0..3)))
   world.obey(:set_sun(true))
   for _ in 0..75 {
-    world.run(1)
-    var cutting = Set<Int>()
-    for id, arm in world.current.history.now.network.arms {
-      if arm.trail.size > 1 or arm.ending is not none { cutting.add(id / 2) }
-    }
-
-    expect world.report().cracks == cutting.size
+    run(edit world, 1)
+    expect world.report().cracks == cracks_that_have_cut(world.current.history.now).size
     expect world.report().pieces == Set.of(world.current.history.now.plates.owners).size
   }
 }
@@ -255,15 +233,14 @@ test "a visitor who does anything at any time still ends up with a mosaic" {
   seed = each(0..4)
   var world = World(seed), rng = random.new(seed)
   for _ in 0..300 {
-    place = (vec2(F32(rng.float()), F32(rng.float())) * 1.2 - 0.1) * grid.size
+    place = samples.anywhere(edit rng, beyond: 0.1)
     world.obey(:point(place, rng.chance(0.8)))
     if rng.chance(0.1) { world.obey(:choose(Tool.all[rng.below(Tool.all.size)])) }
     if rng.chance(0.02) { world.obey(:set_sun(rng.chance(0.4))) }
-    for _ in 0..rng.below(30) { world.step() }
+    run_ticks(edit world, rng.below(30))
   }
 
-  world.obey(:set_sun(true))
-  world.run(70)
+  bake(edit world, 70)
   expect world.current.stage() == :finished and world.report().pieces > 40
   expect_sound(world.current.history.now)
   expect_square_meetings(world.current.history.now)
@@ -305,9 +282,9 @@ fn World.make(edit self, move: Move) {
     }
     :crack => {
       experiment.touch_now(edit @current, :blow(grid.size / 2, 20, 0.8))
-      for _ in 0..10 { @step() }
+      run_ticks(edit self, 10)
     }
-    :wait => for _ in 0..10 { @step() }
+    :wait => run_ticks(edit self, 10)
     :walk_away if @is_touring or @current.is_replaying => {}
     :walk_away => {
       while not @idle.is_up() { @idle.tick() }
@@ -400,25 +377,19 @@ test "with two trays waiting, any three changes of tray leave the right ones, in
   expect_trays_to_wait(moves)
 }
 
-fn World.finish_mosaic(edit self) {
-  @obey(:set_sun(true))
-  @run_until_called_finished()
-}
-
 test "a tray that was away in the middle of drying finishes crack for crack as if left alone" {
   set_time_limit(2m)
   var alone = combed(1)
-  alone.obey(:set_sun(true))
-  alone.run(20)
+  bake(edit alone, 20)
 
   var away = copy alone
   away.obey(each(Command.pour, Command.start_tour))
-  away.run(60)
+  run(edit away, 60)
   away.obey(:bring_back)
   expect away.report() == alone.report() and away.report().is_sunny and away.current.stage() == :set
   for _ in 0..55 {
-    alone.run(1)
-    away.run(1)
+    run(edit alone, 1)
+    run(edit away, 1)
     expect look_alike(away, alone)
   }
 
@@ -428,11 +399,11 @@ test "a tray that was away in the middle of drying finishes crack for crack as i
 test "two mosaics change places, and fresh clay keeps only the one that it replaces" {
   set_time_limit(2m)
   var world = World(1)
-  world.finish_mosaic()
+  finish_mosaic(edit world)
   first = copy world
   world.obey(:pour)
   world.obey(:pour)
-  world.finish_mosaic()
+  finish_mosaic(edit world)
   second = copy world
   expect not look_alike(first, second)
 
@@ -448,12 +419,12 @@ test "two mosaics change places, and fresh clay keeps only the one that it repla
 test "the tour's tray doesn't displace a visitor's, even after the tour was stopped" {
   set_time_limit(2m)
   var world = World(1)
-  world.finish_mosaic()
+  finish_mosaic(edit world)
   mine = copy world
   world.obey(:start_tour)
-  world.run(each(25, 125))
+  run(edit world, each(25, 125))
   world.obey(:look(:stress))
-  world.run(1)
+  run(edit world, 1)
   expect world.report().cracks > 0 and not world.report().is_touring
 
   world.obey(:pour)
@@ -466,7 +437,7 @@ fn on_tours_tray(seconds: Int) -> World {
   var world = World(1)
   world.make(:crack)
   world.obey(:start_tour)
-  world.run(seconds)
+  run(edit world, seconds)
   world.obey(:look(:memory))
   world
 }
@@ -475,14 +446,13 @@ fn World.use_tool(edit self, tool: Tool) {
   @obey(:choose(tool))
   @obey(:point(vec2(20, 50), true))
   @obey(:point(vec2(200, 50), true))
-  @run(1)
+  run(edit self, 1)
   @obey(:leave)
 }
 
 // Whether the tray on the table, once it has cracks, comes back after fresh clay.
 fn World.would_be_kept(take self) -> Bool {
-  @obey(:set_sun(true))
-  @run(14)
+  bake(edit self, 14)
   left = copy self
   expect left.report().cracks > 0
   @obey(:pour)
@@ -510,7 +480,7 @@ test "the sun, or a tool that finds nothing to change, leaves the tray the tour'
 
 test "a tray whose only crack has no length isn't set aside" {
   var world = with_one_dry_cell()
-  world.run(1)
+  run(edit world, 1)
   expect world.current.history.now.paths.size == 2
   world.obey(:pour)
   expect not world.report().can_bring_back
@@ -520,12 +490,12 @@ test "a dryer that was being held when its tray was set aside doesn't come back 
   var world = World(1)
   world.obey(:choose(:dryer))
   world.obey(:point(vec2(60, 60), true))
-  world.run(3)
+  run(edit world, 3)
   dryness = copy world.current.history.now.slab.clay.dryness
   world.obey(:pour)
   world.obey(:leave)
   world.obey(:bring_back)
-  world.run(1)
+  run(edit world, 1)
   expect world.current.history.now.slab.clay.dryness == dryness
 }
 
@@ -536,29 +506,22 @@ fn combed(seed: Int) -> World {
   world
 }
 
-fn World.bake(edit self, seconds: Int) {
-  @obey(:set_sun(true))
-  @run(seconds)
-}
-
 fn World.look_back_to(edit self, seconds: Int) { @obey(:look_back(seconds * ticks_per_second)) }
 
 fn World.figures(self) -> (Int, Int, Int) {
   (@report().cracks, @report().pieces, @report().percent_spent)
 }
 
-fn World.caption(self) -> Text { words.caption(@report()) }
-
 test "a finished tray looks at 12 seconds as it did then, and is wet at the left end" {
   set_time_limit(2m)
   var world = combed(1)
-  world.bake(12)
+  bake(edit world, 12)
   noted = copy world
-  world.finish_mosaic()
+  finish_mosaic(edit world)
   world.look_back_to(12)
   expect are_identical(world.current.shown(), noted.current.shown())
     and world.figures() == noted.figures()
-  expect world.report().cracks > 0 and world.caption().starts_with("Looking back, at 12.0 of 4")
+  expect world.report().cracks > 0 and caption_of(world).starts_with("Looking back, at 12.0 of 4")
 
   world.look_back_to(0)
   expect world.current.shown().slab.clay == combed(1).current.shown().slab.clay
@@ -569,18 +532,18 @@ test "every lens gives the moment, calls only now finished, and mentions Replay 
   set_time_limit(2m)
   var world = World(1)
   world.obey(:choose(:dryer))
-  world.finish_mosaic()
+  finish_mosaic(edit world)
   world.obey(:set_sun(false))
   latest = world.report().latest
   for lens in Lens.all {
     world.obey(:look(lens))
-    expect world.caption().contains("Replay") and not world.caption().contains("Looking back")
+    expect caption_of(world).contains("Replay") and not caption_of(world).contains("Looking back")
     for moment in [0, 744, latest - 1] {
       world.obey(:look_back(moment))
       world.obey(:point(vec2(-5, -5), true))
-      expect world.caption().starts_with("Looking back, at ")
+      expect caption_of(world).starts_with("Looking back, at ")
       for word in ["finished", "is over", "Hold", "Drag", "Dry it", "Choose", "hardened"] {
-        expect not world.caption().contains(word)
+        expect not caption_of(world).contains(word)
       }
     }
 
@@ -595,14 +558,14 @@ test "only time in which clay dried or cracked is counted, and a later stroke sh
   set_time_limit(5m)
   var world = World(1)
   world.drag(vec2(10, 50), vec2(280, 50))
-  world.bake(3)
+  bake(edit world, 3)
   world.obey(:set_sun(false))
   world.obey(each(Command.look_back(60), Command.replay))
   expect not world.report().can_look_back and not world.report().is_looking_back()
 
   world.stay(300)
   world.drag(vec2(200, 10), vec2(200, 170))
-  world.finish_mosaic()
+  finish_mosaic(edit world)
   latest = world.report().latest
   world.stay(600)
   expect world.report().latest == latest and 45 < latest / ticks_per_second < 55
@@ -616,13 +579,13 @@ test "a press on the past does nothing, and after a replay the tray finishes as 
   set_time_limit(2m)
   var alone = combed(1)
   alone.obey(:choose(:dryer))
-  alone.bake(20)
+  bake(edit alone, 20)
 
   var world = copy alone
   world.look_back_to(12)
   seen = copy world
   world.obey(:point(vec2(100, 80), true))
-  world.run(60)
+  run(edit world, 60)
   expect are_identical(world.current.shown(), seen.current.shown())
     and world.report() == seen.report()
   expect are_identical(world.current.history.now, alone.current.history.now)
@@ -630,24 +593,24 @@ test "a press on the past does nothing, and after a replay the tray finishes as 
   // The press isn't always over by the time that the replay is.
   if each(true, false) { world.obey(:point(vec2(100, 80), false)) }
   world.obey(:replay)
-  world.run(7)
+  run(edit world, 7)
   expect world.report().is_replaying and world.report().moment == 19 * ticks_per_second
-  world.run(1)
+  run(edit world, 1)
   expect world.report() == alone.report() and not world.report().is_replaying
-  world.finish_mosaic()
-  alone.finish_mosaic()
+  finish_mosaic(edit world)
+  finish_mosaic(edit alone)
   expect are_identical(world.current.history.now, alone.current.history.now)
 }
 
 test "a replay starts over from now, and is paused by its button or the slider but not by a lens" {
   var world = World(1)
-  world.bake(12)
+  bake(edit world, 12)
   world.obey(:replay)
   expect world.report().moment == 0
   world.obey(:look(:stress))
-  world.run(1)
+  run(edit world, 1)
   world.obey(each(Command.pause, Command.look_back(60)))
-  world.run(1)
+  run(edit world, 1)
   expect world.report().moment == 60 and not world.report().is_replaying
 }
 
@@ -660,7 +623,7 @@ test "a tray that was dried by hand, and worked after it cracked, shows twenty m
       before = copy world.current.shown().slab.clay
       world.obey(:choose(:thicken))
       world.obey(:point(vec2(240, 130), true))
-      world.run(1)
+      run(edit world, 1)
       world.obey(:choose(:comb))
       world.drag(vec2(200, 20), vec2(260, 160))
       expect world.current.shown().slab.clay.depths != before.depths
@@ -687,7 +650,7 @@ test "a tray that was dried by hand, and worked after it cracked, shows twenty m
 test "a tray that's set aside while no crack shows comes back with its past and pin, paused" {
   set_time_limit(2m)
   var world = World(1)
-  world.finish_mosaic()
+  finish_mosaic(edit world)
   world.obey(:look(:families))
   world.tap(vec2(100, 80))
   whole = copy world
@@ -696,7 +659,7 @@ test "a tray that's set aside while no crack shows comes back with its past and 
   expect world.report() == Report { can_bring_back: true } and world.current.pin is none
 
   world.obey(:bring_back)
-  world.run(1)
+  run(edit world, 1)
   expect world.report().moment == 0 and world.figures() == (0, 1, 0)
   for command in [Command.look_back(whole.report().latest), :choose(:comb), :set_sun(true)] {
     world.look_back_to(0)
@@ -709,14 +672,14 @@ test "a tray that's set aside while no crack shows comes back with its past and 
 test "looking back stops the tour and keeps its tray, which is still the tour's" {
   set_time_limit(2m)
   var world = World(1)
-  world.finish_mosaic()
+  finish_mosaic(edit world)
   mine = copy world
   world.obey(:start_tour)
-  world.run(25)
+  run(edit world, 25)
   tours = copy world.current.history.now
   world.obey(each(Command.look_back(60), Command.replay))
   world.drag(vec2(20, 50), vec2(200, 50))
-  world.run(1)
+  run(edit world, 1)
   expect not world.report().is_touring and world.report().is_looking_back()
   expect are_identical(world.current.history.now, tours)
 
@@ -741,11 +704,11 @@ test "only a new press pins, in Families, on a finished tray or on the past" {
   (here, there) = (vec2(100, 80), vec2(200, 120))
   var world = World(1)
   world.obey(:look(:families))
-  world.bake(20)
+  bake(edit world, 20)
   world.tap(here)
   expect world.current.pin is none
 
-  if each(true, false) { world.run(35) } else { world.look_back_to(19) }
+  if each(true, false) { run(edit world, 35) } else { world.look_back_to(19) }
   world.drag(here, there)
   expect world.current.shown_pin() == here
   expect world.current.chosen_piece() == world.current.shown().plates.owners[grid.cell_at(here)]
@@ -768,14 +731,14 @@ test "only a new press pins, in Families, on a finished tray or on the past" {
 test "Its parent goes up through a piece's ancestors to the whole tray, and Replay comes back down" {
   set_time_limit(5m)
   var world = combed(each(0..2))
-  world.finish_mosaic()
+  finish_mosaic(edit world)
   world.obey(:look(:families))
   place = each(vec2(100, 80), vec2(288, 0))
   world.tap(place)
   plates = copy world.current.shown().plates
   var lit: List<PlateId> = [plates.owners[grid.cell_at(place)]]
   while world.report().kin is some(kin) {
-    expect world.caption().contains("their parent's {kin.parent.with_commas()} mm²")
+    expect caption_of(world).contains("their parent's {kin.parent.with_commas()} mm²")
     if world.current.is_looking_back() { world.obey(:replay) }
     world.obey(:go_to_parent)
     (child, found) = (lit[lit.size - 1], world.current.chosen_piece() else panic("it's pinned"))
@@ -788,7 +751,7 @@ test "Its parent goes up through a piece's ancestors to the whole tray, and Repl
     lit.push(found)
   }
 
-  expect lit.size > 4 and world.caption().ends_with("the whole tray, all 50,688 mm² of it.")
+  expect lit.size > 4 and caption_of(world).ends_with("the whole tray, all 50,688 mm² of it.")
   world.obey(:replay)
   var divided: List<PlateId> = [0]
   while world.report().is_replaying {
@@ -824,7 +787,7 @@ test "any command starts the two minutes afresh, but not a pointer that's only r
   var left = World(1)
   left.make(:crack)
   left.obey(resting)
-  left.run(100)
+  run(edit left, 100)
   for command in [
     Command.point(vec2(21, 50), false), :leave, :choose(:comb), :set_sun(false), :look(:clay),
     :set_families(5), :look_back(1), :replay, :pause, :go_to_parent, :pour, :bring_back,
@@ -843,13 +806,13 @@ test "a press keeps the tour away for as long as it's held, even on the past" {
   set_time_limit(2m)
   var world = World(1)
   if each(true, false) {
-    world.bake(12)
+    bake(edit world, 12)
     world.look_back_to(5)
   }
 
   world.obey(:point(vec2(100, 80), true))
   for _ in 0..300 {
-    world.run(1)
+    run(edit world, 1)
     expect not world.report().is_touring and not world.report().is_tour_near
   }
 
@@ -860,12 +823,12 @@ test "a press keeps the tour away for as long as it's held, even on the past" {
 test "the tour waits two minutes after the drying, and the mosaic can be had back much later" {
   set_time_limit(5m)
   var world = combed(1)
-  world.bake(160)
+  bake(edit world, 160)
   expect world.current.stage() == :finished and not world.report().is_touring
   mine = copy world
   expect 160 + world.seconds_until_tour() == 120 + mine.report().latest / ticks_per_second
 
-  world.run(600)
+  run(edit world, 600)
   world.obey(:bring_back)
   expect world.current.shown().paths == mine.current.shown().paths and mine.report().is_tour_near
   expect world.report() == Report { ..mine.report(), is_tour_near: false }
@@ -875,7 +838,7 @@ test "the tour waits two minutes after the drying, and the mosaic can be had bac
 test "cracks that run on after the sun is off keep the tour away too" {
   set_time_limit(2m)
   var world = with_tray(samples.worked(:thin, 1))
-  world.bake(12)
+  bake(edit world, 12)
   world.obey(:set_sun(false))
   var watched = copy world, last_move = 0
   for tick in 1..60 * ticks_per_second {
@@ -891,21 +854,21 @@ test "cracks that run on after the sun is off keep the tour away too" {
 test "a paused look back gives way to the tour, comes back, and finishes as if left alone" {
   set_time_limit(2m)
   var alone = combed(1)
-  alone.bake(20)
+  bake(edit alone, 20)
 
   var world = copy alone
   world.look_back_to(16)
   world.obey(:look(:families))
   world.tap(vec2(100, 80))
   expect world.seconds_until_tour() == 120
-  world.run(30)
+  run(edit world, 30)
   world.obey(:bring_back)
-  expect world.caption().starts_with("Looking back, at 16.0 of 20.0 seconds.")
+  expect caption_of(world).starts_with("Looking back, at 16.0 of 20.0 seconds.")
   expect world.report().lens == :families and world.current.shown_pin() == vec2(100, 80)
 
   world.obey(:replay)
-  world.run(4 + 40)
-  alone.run(40)
+  run(edit world, 4 + 40)
+  run(edit alone, 40)
   expect world.current.stage() == :finished
     and are_identical(world.current.shown(), alone.current.shown())
 }
@@ -913,7 +876,7 @@ test "a paused look back gives way to the tour, comes back, and finishes as if l
 test "the tour returns two minutes after a replay ends" {
   set_time_limit(2m)
   var world = combed(1)
-  world.finish_mosaic()
+  finish_mosaic(edit world)
   length = world.report().latest
   world.obey(:replay)
   expect world.seconds_until_tour() == (length + ticks_until_tour) / ticks_per_second
@@ -927,13 +890,13 @@ test "the returning tour leaves the tray that's set aside in front, unless it re
   world.obey(:pour)
   if each(true, false) {
     world.make(:crack)
-    world.run(30)
+    run(edit world, 30)
     expected = world.current.shown().paths
   }
 
   // The second time, it replaces a cracked tray of its own.
   _ = world.seconds_until_tour()
-  world.run(25)
+  run(edit world, 25)
   world.obey(:set_sun(false))
   expect world.report().cracks > 0
   _ = world.seconds_until_tour()
@@ -962,8 +925,8 @@ test "the tour is never cut short, and one that was stopped returns with its nex
   expect world.report().lens == :clay and not world.report().can_bring_back
 
   asked.obey(:start_tour)
-  asked.run(20)
-  world.run(20)
+  run(edit asked, 20)
+  run(edit world, 20)
   expect world.tour.shown == 10
     and world.current.shown().slab.clay.grains == asked.current.shown().slab.clay.grains
 }
@@ -972,17 +935,17 @@ test "the warning is the whole caption for just the last ten seconds, in any len
   set_time_limit(2m)
   var left = World(1)
   left.make(:crack)
-  left.run(30)
+  run(edit left, 30)
   if each(true, false) { left.obey(:look_back(1)) }
   for lens in Lens.all {
     var world = copy left
     world.obey(:look(lens))
-    usual = world.caption()
-    for _ in 0..ticks_until_tour - 600 { world.step() }
-    expect world.caption() == usual
+    usual = caption_of(world)
+    run_ticks(edit world, ticks_until_tour - 600)
+    expect caption_of(world) == usual
     for _ in 0..600 {
       world.step()
-      expect world.caption() == "Still there? The demo is about to start."
+      expect caption_of(world) == "Still there? The demo is about to start."
     }
 
     world.step()
@@ -993,9 +956,9 @@ test "the warning is the whole caption for just the last ten seconds, in any len
 test "a tray that has waited into the warning cracks as it did before the tour could return" {
   set_time_limit(2m)
   var world = combed(1)
-  world.run(115)
+  run(edit world, 115)
   expect world.report().is_tour_near
-  world.finish_mosaic()
+  finish_mosaic(edit world)
   expect world.figures() == (698, 388, 73)
     and world.current.shown().slab.stress.spent == 9_007_723_016
 }
@@ -1006,7 +969,7 @@ fn World.leave_for_tour(edit self) { _ = @seconds_until_tour() }
 // returns the exhibit, and the two trays as they were left.
 fn with_two_trays_left() -> (World, World, World) {
   var world = combed(1)
-  world.finish_mosaic()
+  finish_mosaic(edit world)
   world.obey(:look(:families))
   world.tap(vec2(100, 80))
   mosaic = copy world
@@ -1015,7 +978,7 @@ fn with_two_trays_left() -> (World, World, World) {
   world.obey(:point(vec2(60, 60), true))
   while world.report().cracks == 0 { world.step() }
   world.obey(:leave)
-  world.run(60)
+  run(edit world, 60)
   barely_cracked = copy world
   world.leave_for_tour()
   (world, mosaic, barely_cracked)
@@ -1047,7 +1010,7 @@ test "both trays outlast ten minutes of the tour, and its return over a tray wit
   set_time_limit(5m)
   (left, mosaic, barely_cracked) = with_two_trays_left()
   var world = copy left
-  world.run(600)
+  run(edit world, 600)
   world.tap(vec2(100, 80))
   world.drag(vec2(20, 50), vec2(200, 50))
   world.leave_for_tour()
@@ -1059,7 +1022,7 @@ test "a third tray joins the back, goes in front if the tour returns, and is alo
   (left, first, second) = with_two_trays_left()
   var world = copy left
   world.tap(vec2(100, 80))
-  world.finish_mosaic()
+  finish_mosaic(edit world)
   third = copy world
   world.expect_back([second, first, third])
 

@@ -1,5 +1,6 @@
 import colors
-import ../rules/tray { ticks_per_second }
+import shading { vec2 }
+import ../visits
 import ../world { World }
 
 // A color's place in Oklab, where the eye can just tell apart two that are 0.02 from each other.
@@ -31,37 +32,26 @@ fn least_difference(world: World) -> F32 {
   least
 }
 
-fn run(edit world: World, seconds: Int) {
-  for _ in 0..seconds * ticks_per_second { world.step() }
-}
-
-fn scraped_thin(seed: Int) -> World {
-  var world = World(seed)
-  world.obey(:choose(:thin))
-  for spot in 0..60 {
-    world.obey(:point(vec2(F32(spot % 10) + 0.5, F32(spot / 10) + 0.5) * 29, true))
-    run(edit world, 1)
-  }
-
-  world.obey(:leave)
-  world
-}
-
-fn dried(take world: World) -> World {
-  world.obey(:set_sun(true))
-  run(edit world, 50)
-  world
-}
-
 test "the families that are shown at first can all be told apart" {
   set_time_limit(2m)
-  expect least_difference(dried(World(1))) > 0.04
+  var world = World(1)
+  visits.bake(edit world, 50)
+  expect least_difference(world) > 0.04
 }
 
 // Thin clay makes about 30 pieces to a family, so each glaze is seen in all of its shades.
 test "pieces of different families never look alike, wherever the slider is" {
   set_time_limit(5m)
-  var world = dried(scraped_thin(each(0..3)))
+  var world = World(each(0..3))
+  visits.sweep(
+    edit world,
+    :thin,
+    columns: 10,
+    rows: 6,
+    first: vec2(14.5, 14.5),
+    apart: vec2(29, 29),
+  )
+  visits.bake(edit world, 50)
   for count in 2..=families.most_families {
     world.obey(:set_families(count))
     expect least_difference(world) > 0.04

@@ -1,5 +1,5 @@
 import shading { vec2 }
-import ../rules/inspection { Line, is_within }
+import ../rules/inspection { Line, cracks_that_have_cut, is_within }
 import ../rules/samples { Work }
 import ../visits
 import ../world { World }
@@ -80,12 +80,11 @@ test "in thick, shaken clay, a crack that never pays for a stride is never drawn
   world.obey(:choose(:shake))
   for k in 0..12 {
     world.obey(:point(vec2(144, if k % 2 == 0 { 88 } else { 148 }), true))
-    for _ in 0..6 { world.step() }
+    visits.run_ticks(edit world, 6)
   }
 
   world.obey(:leave)
-  world.obey(:set_sun(true))
-  visits.wait_until_finished(edit world)
+  visits.finish_mosaic(edit world)
   expect (world.report().cracks, world.report().pieces) == (447, 82)
   expect world.current.shown().paths.size / 2 == 447 + 18
   arm = world.current.shown().paths.find_where(path => path.points[0].at == vec2(104, 36))
@@ -106,11 +105,6 @@ test "all through any drying, the cracks that are drawn are just those that have
   for _ in 0..70 * 4 {
     for _ in 0..ticks_per_second / 4 { tray.step(true) }
     stretches.catch_up(tray)
-    var cutting = Set<Int>()
-    for id, arm in tray.network.arms {
-      if arm.trail.size > 1 or arm.ending is not none { cutting.add(id / 2) }
-    }
-
-    expect cracks_drawn(stretches, tray) == cutting.keys()
+    expect cracks_drawn(stretches, tray) == cracks_that_have_cut(tray)
   }
 }

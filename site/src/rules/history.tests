@@ -1,9 +1,7 @@
-import math
 import random { Rng }
 import shading { Vec2, direction, vec2 }
 import ../visits
 import ../world { World }
-import ./grid
 import ./samples { Work, are_identical }
 import ./tray { ticks_per_second }
 
@@ -21,8 +19,8 @@ fn History.size(self) -> (Int, Int, Int) { (@journal.size, @marks.size, @snapsho
 fn stride_count(tray: Tray) -> Int { tray.paths.sum(path => path.points.size - 1) }
 
 fn any_touch(edit rng: Rng) -> Touch? {
-  place = (vec2(F32(rng.float()), F32(rng.float())) * 1.4 - 0.2) * grid.size
-  motion = direction(F32(rng.float()) * math.tau) * 2
+  place = samples.anywhere(edit rng, beyond: 0.2)
+  motion = samples.any_heading(edit rng) * 2
   match rng.below(8) {
     0 => :comb(place, 15, motion)
     1 => :shake(motion)
@@ -150,8 +148,7 @@ test "in thin clay that cracks on with the sun off, no moment is over two second
   set_time_limit(2m)
   var world = World(1)
   visits.sweep(edit world, :thin)
-  world.obey(:set_sun(true))
-  for _ in 0..32 * ticks_per_second { world.step() }
+  visits.bake(edit world, 32)
   world.obey(:set_sun(false))
   visits.wait_until_finished(edit world)
   expect world.report().cracks == 1082

@@ -23,6 +23,16 @@ pub fn expect_sound(tray: Tray, is_crowd: Bool = false) {
   }
 }
 
+// The cracks that have cut clay, by their numbers. This goes by the grid, and not by their paths.
+pub fn cracks_that_have_cut(tray: Tray) -> List<Int> {
+  var cutting = Set<Int>()
+  for id, arm in tray.network.arms {
+    if arm.trail.size > 1 or arm.ending is not none { cutting.add(id / 2) }
+  }
+
+  cutting.keys()
+}
+
 // The first has no length, and stands for the place where the arm started.
 pub fn strides(tray: Tray, arm: ArmId) -> List<Line> {
   points = tray.paths[arm].points

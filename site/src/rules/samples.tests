@@ -12,31 +12,50 @@ pub type Work = untouched | scribbled | combed | shaken | thin | thin_and_shaken
 // The dryer is held over a dozen spots, and the sun finishes what it leaves.
 pub type Drying = sun | dryer
 
-fn anywhere(edit rng: Rng) -> Vec2 { vec2(F32(rng.float()), F32(rng.float())) * grid.size }
+// Each coordinate is from 0 to 1.
+pub fn any_fractions(edit rng: Rng) -> Vec2 { vec2(F32(rng.float()), F32(rng.float())) }
 
-fn any_heading(edit rng: Rng) -> Vec2 { direction(F32(rng.float()) * math.tau) }
+// A place in the tray, or outside it by up to this fraction of its size.
+pub fn anywhere(edit rng: Rng, beyond: F32 = 0) -> Vec2 {
+  (any_fractions(edit rng) * (1 + 2 * beyond) - beyond) * grid.size
+}
+
+pub fn any_heading(edit rng: Rng) -> Vec2 { direction(F32(rng.float()) * math.tau) }
 
 pub fn worked(work: Work, seed: Int) -> Tray {
+  if work is :scribbled { return scribbled(seed, strokes: 16) }
   var tray = Tray(seed), rng = random.new(seed)
   if work is :thin | :thin_and_shaken { tray.heap(grid.size / 2, 900, -99) }
   if work is :thick { tray.heap(grid.size / 2, 900, 99) }
   if work is :shaken | :thin_and_shaken { tray.shake(any_heading(edit rng) * 90) }
   if work is :combed { tray.comb(grid.size / 2, 900, any_heading(edit rng) * 9) }
-  if work is :scribbled {
-    for _ in 0..16 {
-      (start, motion) = (anywhere(edit rng), any_heading(edit rng) * 3)
-      for k in 0..30 { tray.comb(start + motion * F32(k), 14, motion) }
-      tray.heap(start, 30, F32(rng.normal()) * 5)
-    }
+  tray
+}
+
+// Each stroke begins at a heap or a hollow.
+pub fn scribbled(seed: Int, strokes: Int) -> Tray {
+  var tray = Tray(seed), rng = random.new(seed)
+  for _ in 0..strokes {
+    (start, motion) = (anywhere(edit rng), any_heading(edit rng) * 3)
+    for k in 0..30 { tray.comb(start + motion * F32(k), 14, motion) }
+    tray.heap(start, 30, F32(rng.normal()) * 5)
   }
 
   tray
 }
 
+pub fn bake(edit tray: Tray, seconds: Int) {
+  for _ in 0..seconds * ticks_per_second { tray.step(true) }
+}
+
+pub fn leave_in_shade(edit tray: Tray, seconds: Int) {
+  for _ in 0..seconds * ticks_per_second { tray.step(false) }
+}
+
 pub fn dried(work: Work, drying: Drying, seed: Int) -> Tray {
   var tray = worked(work, seed)
   if drying == :dryer { dry_in_spots(edit tray, seed) }
-  for _ in 0..75 * ticks_per_second { tray.step(true) }
+  bake(edit tray, 75)
   tray
 }
 

@@ -1,12 +1,13 @@
 import random
 import shading { direction, vec2 }
+import ./samples
 
 test "a touch is said to affect a tray just when it changes the clay" {
   var patchy = Tray(1), rng = random.new(1), felt = 0
   for cell in grid.cells_near(vec2(60, 88), 110) { patchy.warm(cell, 2) }
   for cell in grid.cells_near(vec2(170, 88), 70) { patchy.warm(cell, 0.2) }
   for _ in 0..40 {
-    place = (vec2(F32(rng.float()), F32(rng.float())) * 1.4 - 0.2) * grid.size
+    place = samples.anywhere(edit rng, beyond: 0.2)
     for touch in [
       Touch.comb(place, 15, direction(1)),
       :heap(place, 30, -0.2),

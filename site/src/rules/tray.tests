@@ -1,32 +1,22 @@
 import math
 import ./inspection { approach, ends_within, expect_sound, expect_square_meetings, slant }
-import ./samples { Drying, Work }
-
-fn Tray.bake(edit self, seconds: Int) {
-  for _ in 0..seconds * ticks_per_second { @step(true) }
-}
+import ./samples { Drying, Work, any_fractions, any_heading, bake, leave_in_shade }
 
 fn Tray.warm_all(edit self, heat: F32) {
   for cell in 0..cell_count { @warm(cell, heat) }
 }
 
-// A tray with scribbled strokes, heaps and hollows, as a visitor might leave it.
-fn scribbled(seed: Int) -> Tray {
-  var tray = Tray(seed), rng = random.new(seed)
-  for _ in 0..seed % 4 * 8 {
-    start = vec2(F32(rng.float()), F32(rng.float())) * grid.size
-    motion = direction(F32(rng.float()) * math.tau) * 3
-    for k in 0..30 { tray.comb(start + motion * F32(k), 14, motion) }
-    tray.heap(start, 30, F32(rng.normal()) * 5)
-  }
-
-  tray
+fn Tray.run_straight(edit self, arm: ArmId) {
+  while @network.arms[arm].ending is none { @advance(arm, @paths[arm].heading) }
 }
+
+fn all_arms(tray: Tray) -> List<ArmId> { List.filled_by(tray.paths.size, arm => arm) }
 
 test "a dried tray is a mosaic of real pieces, whose cracks don't cross" {
   set_time_limit(2m)
-  var tray = scribbled(each(0..8))
-  tray.bake(70)
+  seed = each(0..8)
+  var tray = samples.scribbled(seed, strokes: seed % 4 * 8)
+  bake(edit tray, 70)
   expect 150 < tray.plates.piece_count() < 900
   expect_sound(tray)
 }
@@ -44,9 +34,9 @@ test "the mosaic is sound however the clay was worked, by the sun or the dryer" 
 fn crowded(seed: Int, homes: Bool = false) -> Tray {
   var tray = Tray(seed), rng = random.new(seed)
   for _ in 0..12_000 {
-    cell = grid.cell_at(vec2(F32(rng.float()), F32(rng.float())) * 100)
+    cell = grid.cell_at(any_fractions(edit rng) * 100)
     if rng.chance(0.3) and tray.slab.strengths[cell] < 200_000 {
-      tray.open_crack(cuts.top_left(cell), direction(F32(rng.float()) * math.tau))
+      tray.open_crack(cuts.top_left(cell), any_heading(edit rng))
     }
 
     if tray.growing.is_empty() { continue }
@@ -123,19 +113,17 @@ test "cracks run along combing and across shaking, at any angle" {
   var plain = Tray(1), combed = Tray(1), shaken = Tray(1)
   combed.comb(grid.size / 2, 900, heading * 9)
   shaken.shake(heading * 90)
-  plain.bake(50)
-  combed.bake(50)
-  shaken.bake(50)
+  bake(edit plain, 50)
+  bake(edit combed, 50)
+  bake(edit shaken, 50)
   expect part_along(plain, heading) < 0.45
   expect part_along(combed, heading) > 0.65
   expect part_along(shaken, heading.perpendicular()) > 0.65
 }
 
-fn all_arms(tray: Tray) -> List<ArmId> { List.filled_by(tray.paths.size, arm => arm) }
-
 test "nine cracks in ten meet another within 15 degrees of square" {
   var tray = Tray(2)
-  tray.bake(50)
+  bake(edit tray, 50)
   slants = all_arms(tray).filter_map(arm => slant(tray, arm, tray.paths[arm].heading))
   expect slants.size > 200
   expect slants.count(sine => sine < 0.26) * 10 > slants.size * 9
@@ -180,7 +168,7 @@ test "thick clay breaks into larger plates" {
   var tray = Tray(3)
   tray.heap(thick, 70, 30)
   tray.heap(thin, 70, -30)
-  tray.bake(70)
+  bake(edit tray, 70)
   [few, many] = [thick, thin].map(place => {
     Set.of(grid.cells_near(place, 45).map(cell => tray.plates.owners[cell])).size
   }) else panic("there are two places")
@@ -223,12 +211,12 @@ test "a crack can start just over 2 mm from the rim or from another, and no near
 test "a crack waits at the edge of wet clay, and goes on once that has dried" {
   var tray = Tray(5)
   for cell in grid.cells_near(grid.size / 2, 30) { tray.warm(cell, 0.4) }
-  for _ in 0..600 { tray.step(false) }
+  leave_in_shade(edit tray, 10)
   expect tray.paths.all(arm => (arm.tip() - grid.size / 2).length() < 33)
   expect (tray.paths[0].tip() - grid.size / 2).length() > 25 and tray.growing.has(0)
 
   length = tray.paths[0].points.size
-  tray.bake(15)
+  bake(edit tray, 15)
   expect tray.paths[0].points.size > length
 }
 
@@ -237,7 +225,7 @@ test "a crack in set clay halts for want of stress, and goes on once there's eno
   var tray = samples.worked(:thin, 5)
   tray.warm_all(0.0893)
   for cell in grid.cells_near(grid.size / 2, 30) { tray.warm(cell, 0.2) }
-  for _ in 0..600 { tray.step(false) }
+  leave_in_shade(edit tray, 10)
   halted = copy tray.paths
   expect halted.all(arm => (arm.tip() - grid.size / 2).length() < 36)
   expect (halted[0].tip() - grid.size / 2).length() > 29 and tray.growing.has(0)
@@ -245,17 +233,13 @@ test "a crack in set clay halts for want of stress, and goes on once there's eno
 
   // A little more has it try again, in vain.
   tray.warm_all(0.0001)
-  for _ in 0..ticks_per_second { tray.step(false) }
+  leave_in_shade(edit tray, 1)
   expect tray.paths[0].points.size == halted[0].points.size
     and tray.paths[0].stall != halted[0].stall
 
   tray.warm_all(0.01)
-  for _ in 0..ticks_per_second { tray.step(false) }
+  leave_in_shade(edit tray, 1)
   expect tray.paths[0].points.size > halted[0].points.size + 20
-}
-
-fn Tray.run_straight(edit self, arm: ArmId) {
-  while @network.arms[arm].ending is none { @advance(arm, @paths[arm].heading) }
 }
 
 test "a crack whose waiting tip was met goes on at the cost of the plate ahead, not the one behind" {
@@ -281,15 +265,15 @@ test "the first crack runs down a lone stroke" {
   var tray = Tray(6)
   for k in 0..100 { tray.comb(vec2(44 + 2 * F32(k), 60), 15, vec2(2, 0)) }
 
-  tray.bake(14)
+  bake(edit tray, 14)
   points = tray.paths[0].points + tray.paths[1].points
   expect points.count(point => (point.at.y - 60).abs() < 12) > 100
 }
 
 test "a finished mosaic stays as it is" {
-  var tray = scribbled(3)
-  tray.bake(75)
+  var tray = samples.scribbled(3, strokes: 24)
+  bake(edit tray, 75)
   finished = copy tray.paths
-  tray.bake(30)
+  bake(edit tray, 30)
   expect tray.paths == finished
 }
