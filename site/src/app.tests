@@ -1,70 +1,15 @@
 import random
-import test_tabs {
-  BoundingBox, BrowserTab, TestColor, becomes_true, css, open_blank_tab, open_tab, role, wait,
-}
+import test_tabs { BoundingBox, BrowserTab, TestColor, becomes_true, css, open_tab, role, wait }
 import ./families { most_families }
 import ./hand { Tool }
+import ./tabs {
+  Pointer, areas, caption, color_at, colors_below, contrast, dark_lines, draw_for,
+  dry_until_finished, expect_parent_plates, expect_tour_in_two_minutes, figures, hold, is_at_now,
+  is_touring, look_after, look_back, number, open_exhibit, open_on_tour, point_at, tap_at, warning,
+}
 import ./words
 
 with test_tabs
-
-fn open_on_tour(width: Int = 860, height: Int = 460) -> BrowserTab {
-  tab = open_blank_tab()
-  tab.add_gpu()
-  tab.resize(width, height)
-  tab.set_frame_rate(10)
-  tab.visit("/")
-  tab.set_gpu_drawing(false)
-  wait(300ms)
-  tab
-}
-
-// Opens the page, and takes over from the tour with a tray of untouched clay.
-fn open_exhibit(width: Int = 860, height: Int = 460) -> BrowserTab {
-  tab = open_on_tour(width, height)
-  tab.click("Fresh clay")
-  tab
-}
-
-// Drawing is slow in a test, so it's only on for the frame that's looked at.
-fn look_after(tab: BrowserTab, time: Duration) {
-  tab.set_gpu_drawing(false)
-  wait(time)
-  tab.set_gpu_drawing(true)
-  wait(200ms)
-}
-
-// The canvas's pixel for a place in the tray. The tray and its margins are 310 mm by 198.
-fn pixel_of(tab: BrowserTab, x: F64, y: F64) -> (F64, F64) {
-  box = tab.bounding_box(css("canvas"))
-  scale = min(box.width / 310.0, box.height / 198.0)
-  (box.width / 2.0 + (x - 144.0) * scale, box.height / 2.0 + (y - 88.0) * scale)
-}
-
-fn color_at(tab: BrowserTab, x: F64, y: F64) -> TestColor {
-  (left, top) = pixel_of(tab, x, y)
-  tab.color_at(css("canvas"), left, top)
-}
-
-// The colors of a run of pixels that goes down from a place in the tray.
-fn colors_below(tab: BrowserTab, x: F64, y: F64, count: Size) -> List<TestColor> {
-  (left, top) = pixel_of(tab, x, y)
-  List.filled_by(count, k => tab.color_at(css("canvas"), left, top + F64(k)))
-}
-
-// How many times a run of pixels suddenly darkens, as it does at a crack.
-fn dark_lines(colors: [TestColor]) -> Int {
-  var count = 0
-  for k in 1..colors.size {
-    if colors[k].r < colors[k - 1].r - 25 { count += 1 }
-  }
-
-  count
-}
-
-fn caption(tab: BrowserTab) -> Text { tab.texts(css(".caption"))[0] }
-
-fn figures(tab: BrowserTab) -> List<Text> { tab.texts(css(".figures dd")) }
 
 test "the controls choose a tool, switch the sun and pour fresh clay" {
   set_time_limit(20m)
@@ -111,22 +56,10 @@ test "a browser with no GPU is told so" {
   expect caption(open_tab("/")) == "This exhibit needs a browser that has WebGPU."
 }
 
-fn point_at(tab: BrowserTab, x: F64, y: F64) {
-  (left, top) = pixel_of(tab, x, y)
-  tab.point_at(css("canvas"), left, top)
-}
-
-fn contrast(colors: [TestColor]) -> Int {
-  reds = colors.map(color => color.r).sorted()
-  reds[reds.size - 1] - reds[0]
-}
-
 test "the comb follows the pointer, and leaves grooves that slump away" {
   set_time_limit(20m)
   tab = open_exhibit()
-  point_at(tab, 150.0, 130.0)
-  tab.pointer_down()
-  point_at(tab, 250.0, 130.0)
+  Pointer.mouse.begin_drag(tab, from: (150.0, 130.0), to: (250.0, 130.0))
   look_after(tab, 0s)
   expect color_at(tab, 250.8, 130.0).b > 140
   expect contrast(colors_below(tab, 200.0, 126.0, 12)) > 30
@@ -142,9 +75,7 @@ test "clay that has only just set takes no grooves" {
   tab.click("Sun")
   wait(6s)
   tab.click("Sun")
-  point_at(tab, 150.0, 130.0)
-  tab.pointer_down()
-  point_at(tab, 250.0, 130.0)
+  Pointer.mouse.begin_drag(tab, from: (150.0, 130.0), to: (250.0, 130.0))
   look_after(tab, 0s)
   expect caption(tab).starts_with("This clay has hardened.")
   expect contrast(colors_below(tab, 200.0, 126.0, 12)) < 15
@@ -159,15 +90,12 @@ test "no tool marks the picture of clay that has set" {
   look_after(tab, 1s)
   unmarked = colors_below(tab, 200.0, 100.0, 24)
   for tool in ["Shake", "Comb", "Thicken", "Thin"] {
-    tab.set_gpu_drawing(false)
     tab.click(tool)
-    point_at(tab, 200.0, 20.0)
-    tab.pointer_down()
+    Pointer.mouse.press_tray(tab, 200.0, 20.0)
     tab.set_frame_rate(60)
     wait(500ms)
-    tab.set_gpu_drawing(true)
     point_at(tab, 200.0, 120.0)
-    wait(34ms)
+    draw_for(tab, 34ms)
 
     // Shaking moves the whole tray, so only its ripples can be looked for.
     seen = colors_below(tab, 200.0, 100.0, 24)
@@ -175,18 +103,8 @@ test "no tool marks the picture of clay that has set" {
     expect tool == "Shake" or seen == unmarked
     tab.pointer_up()
     tab.set_frame_rate(10)
-    tab.set_gpu_drawing(false)
     wait(2s)
   }
-}
-
-fn hold(tab: BrowserTab, tool: Str, x: F64, y: F64, time: Duration) {
-  tab.set_gpu_drawing(false)
-  tab.click(tool)
-  point_at(tab, x, y)
-  tab.pointer_down()
-  wait(time)
-  tab.pointer_up()
 }
 
 test "a mound is lit on the lamp's side, a hollow on the other, and the dryer pales a spot" {
@@ -211,14 +129,12 @@ test "shaking moves the tray and ripples the clay" {
   set_time_limit(20m)
   tab = open_exhibit()
   tab.click("Shake")
-  point_at(tab, 100.0, 20.0)
-  tab.pointer_down()
+  Pointer.mouse.press_tray(tab, 100.0, 20.0)
   wait(300ms)
   tab.set_frame_rate(60)
   wait(200ms)
-  tab.set_gpu_drawing(true)
   point_at(tab, 100.0, 150.0)
-  wait(34ms)
+  draw_for(tab, 34ms)
   expect color_at(tab, 200.0, -4.5).r == 0x18
   expect contrast(colors_below(tab, 200.0, 100.0, 24)) > 15
 }
@@ -287,25 +203,18 @@ fn colors_down_tray(tab: BrowserTab) -> List<TestColor> {
   [44.0, 94.0, 144.0, 194.0, 244.0].flat_map(x => colors_below(tab, x, 4.0, 310))
 }
 
-fn finish_mosaic(tab: BrowserTab) {
-  tab.click("Sun")
-  expect becomes_true(90s, () => caption(tab).starts_with("The mosaic is finished."))
-  wait(1s)
-}
-
 test "in a finished, shaken tray, strips too narrow for a crack to start in are blue or gray" {
   set_time_limit(20m)
   tab = open_exhibit()
   tab.click("Shake")
-  point_at(tab, 144.0, 10.0)
-  tab.pointer_down()
+  Pointer.mouse.press_tray(tab, 144.0, 10.0)
   for k in 0..8 {
     point_at(tab, 144.0, if k % 2 == 0 { 166.0 } else { 10.0 })
     wait(100ms)
   }
 
   tab.pointer_up()
-  finish_mosaic(tab)
+  dry_until_finished(tab)
   look_after(tab, 0s)
   plain = colors_down_tray(tab)
   tab.click("Stress")
@@ -327,10 +236,7 @@ test "in a finished, shaken tray, strips too narrow for a crack to start in are 
 test "the memory lens shows a stroke after its grooves have gone" {
   set_time_limit(20m)
   tab = open_exhibit()
-  point_at(tab, 100.0, 130.0)
-  tab.pointer_down()
-  point_at(tab, 250.0, 130.0)
-  tab.pointer_up()
+  Pointer.mouse.drag(tab, from: (100.0, 130.0), to: (250.0, 130.0))
   tab.click("Memory")
   look_after(tab, 8s)
   expect colors_below(tab, 200.0, 122.0, 30).any(color => color.r > 140 and color.r > color.b)
@@ -361,14 +267,13 @@ fn watch_one_design(tab: BrowserTab) {
 test "a mosaic comes back as it was left, after two designs of the tour" {
   set_time_limit(20m)
   tab = open_exhibit()
-  finish_mosaic(tab)
+  dry_until_finished(tab)
   tab.click("Families")
   wait(200ms)
   tab.type("Parent plates", "7")
   look_after(tab, 1s)
   (picture, counts) = (colors_below(tab, 144.0, 4.0, 310), figures(tab))
 
-  tab.set_gpu_drawing(false)
   tab.click("Watch a demo")
   wait(200ms)
   for _ in 0..2 { watch_one_design(tab) }
@@ -391,9 +296,7 @@ test "there's nothing to bring back until a visitor's cracked tray is replaced, 
   expect tab.is_disabled("Bring mine back")
 
   hold(tab, "Comb", 50.0, 50.0, 200ms)
-  tab.pointer_down()
-  point_at(tab, 250.0, 130.0)
-  tab.pointer_up()
+  Pointer.mouse.drag(tab, from: (50.0, 50.0), to: (250.0, 130.0))
   tab.click("Fresh clay")
   wait(200ms)
   expect tab.is_disabled("Bring mine back")
@@ -450,13 +353,9 @@ test "the mosaic outlasts a lost GPU, and fresh clay clears it" {
 test "a crack glows as it runs, and the dried stroke shows as cracks that lie along it" {
   set_time_limit(20m)
   tab = open_exhibit()
-  point_at(tab, 2.0, 130.0)
-  tab.pointer_down()
-  point_at(tab, 286.0, 130.0)
-  tab.pointer_up()
+  Pointer.mouse.drag(tab, from: (2.0, 130.0), to: (286.0, 130.0))
   tab.click("Dryer")
-  point_at(tab, 200.0, 130.0)
-  tab.pointer_down()
+  Pointer.mouse.press_tray(tab, 200.0, 130.0)
   expect becomes_true(5s, () => figures(tab)[0] == "1")
   tab.pointer_up()
   tab.hover("Sun")
@@ -465,7 +364,6 @@ test "a crack glows as it runs, and the dried stroke shows as cracks that lie al
     x => colors_below(tab, x, 120.0, 36).any(color => color.r > 215)
   )
 
-  tab.set_gpu_drawing(false)
   tab.click("Sun")
   look_after(tab, 35s)
   var down = 0, along = 0
@@ -554,38 +452,22 @@ test "no button moves or resizes the tray, on a screen of any shape" {
   }
 }
 
-fn look_back(tab: BrowserTab, moment: Str) {
-  tab.type("Look back", moment)
-  wait(200ms)
-}
-
-fn is_at_now(tab: BrowserTab) -> Bool {
-  tab.value("Look back") == tab.attribute("Look back", "max")
-    and not caption(tab).starts_with("Looking back")
-}
-
 test "through each lens, a moment is drawn and counted just as it was" {
   set_time_limit(20m)
   tab = open_exhibit()
-  point_at(tab, 2.0, 130.0)
-  tab.pointer_down()
-  point_at(tab, 286.0, 60.0)
-  tab.pointer_up()
+  Pointer.mouse.drag(tab, from: (2.0, 130.0), to: (286.0, 60.0))
   tab.click("Sun")
   wait(11s)
   noted = ["Stress", "Clay", "Memory", "Families"].map(lens => {
-    tab.set_gpu_drawing(false)
     tab.click(lens)
     look_after(tab, 800ms)
     (lens, tab.value("Look back"), colors_below(tab, 144.0, 40.0, 150), figures(tab))
   })
 
-  tab.set_gpu_drawing(false)
   tab.click("Clay")
   wait(40s)
   expect caption(tab).starts_with("The mosaic is finished.") and caption(tab).contains("Replay")
   for (lens, moment, picture, counts) in noted {
-    tab.set_gpu_drawing(false)
     tab.click(lens)
     look_back(tab, moment)
     look_after(tab, 1s)
@@ -593,7 +475,6 @@ test "through each lens, a moment is drawn and counted just as it was" {
     expect counts[0] != "0" and (lens != "Stress" or picture.any(color => color.r > 200))
   }
 
-  tab.set_gpu_drawing(false)
   tab.click("Clay")
   look_back(tab, "0")
   look_after(tab, 1s)
@@ -639,24 +520,12 @@ test "the slider and Replay wait for a crack, and Replay reads Pause until it re
   expect is_at_now(tab)
 }
 
-// The areas that the caption gives, in order.
-fn areas(tab: BrowserTab) -> List<Int> {
-  caption(tab).replace(",", "").split(' ').list().filter_map(word => word.to_int())
-}
-
-fn tap_at(tab: BrowserTab, x: F64, y: F64) {
-  (left, top) = pixel_of(tab, x, y)
-  tab.finger_down(css("canvas"), left, top)
-  tab.finger_up()
-  wait(200ms)
-}
-
 fn is_pin_red(color: TestColor) -> Bool { color.r > 190 and color.g < 90 }
 
 test "a tapped piece stays marked and lit, and Its parent leads up to the whole tray" {
   set_time_limit(20m)
   tab = open_exhibit()
-  finish_mosaic(tab)
+  dry_until_finished(tab)
   tab.click("Families")
   look_after(tab, 1s)
   expect tab.is_disabled("Its parent")
@@ -672,7 +541,6 @@ test "a tapped piece stays marked and lit, and Its parent leads up to the whole 
   expect colors_below(tab, 150.0, 85.0, 20) == pointed and pointed != unlit
   expect colors_below(tab, 150.0, 76.0, 16).any(is_pin_red)
 
-  tab.set_gpu_drawing(false)
   tapped = areas(tab)
   var presses = 0
   while not tab.is_disabled("Its parent") {
@@ -687,11 +555,9 @@ test "a tapped piece stays marked and lit, and Its parent leads up to the whole 
   look_after(tab, 0s)
   expect color_at(tab, 250.0, 150.0).r > 150
 
-  tab.set_gpu_drawing(false)
   tab.click("Clay")
   look_after(tab, 1s)
   expect not colors_below(tab, 150.0, 76.0, 16).any(is_pin_red)
-  tab.set_gpu_drawing(false)
   tab.click("Families")
   tab.click("Replay")
   wait(40s)
@@ -714,7 +580,7 @@ fn expect_to_fit(tab: BrowserTab, width: Int, height: Int, canvas: BoundingBox) 
 test "on three screens, the controls and captions fit and the tray stays put while looking back" {
   set_time_limit(20m)
   tab = open_exhibit()
-  finish_mosaic(tab)
+  dry_until_finished(tab)
   for (width, height) in [(320, 568), (390, 700), (1280, 720)] {
     tab.resize(width, height)
     wait(200ms)
@@ -742,29 +608,10 @@ test "on three screens, the controls and captions fit and the tray stays put whi
   }
 }
 
-const warning = "Still there? The demo is about to start."
-
-fn is_touring(tab: BrowserTab) -> Bool { tab.is_visible("Touch the tray to make your own.") }
-
-// Leaves the page alone. The tour mustn't be early, or over a second late.
-fn expect_tour_in_two_minutes(tab: BrowserTab) {
-  wait(109s)
-  expect caption(tab) != warning and not is_touring(tab)
-  wait(2s)
-  expect caption(tab) == warning
-  wait(9s)
-  expect not is_touring(tab)
-  wait(1s)
-  expect is_touring(tab)
-}
-
 test "with the pointer resting on the tray, the caption warns and then the tour returns" {
   set_time_limit(20m)
   tab = open_exhibit()
-  point_at(tab, 50.0, 130.0)
-  tab.pointer_down()
-  point_at(tab, 250.0, 130.0)
-  tab.pointer_up()
+  Pointer.mouse.drag(tab, from: (50.0, 130.0), to: (250.0, 130.0))
   wait(109s)
   expect caption(tab).starts_with("Drag to comb the clay")
   point_at(tab, 250.0, 130.0)
@@ -782,7 +629,7 @@ test "with the pointer resting on the tray, the caption warns and then the tour 
 test "a move or a button answers the warning, and the mosaic comes back after the tour" {
   set_time_limit(20m)
   tab = open_exhibit()
-  finish_mosaic(tab)
+  dry_until_finished(tab)
   counts = figures(tab)
   wait(114s)
   expect caption(tab) == warning
@@ -877,24 +724,6 @@ fn tap_disabled_button(tab: BrowserTab) {
   tab.finger_up()
 }
 
-type Pointer = mouse | finger
-
-fn Pointer.press(self, tab: BrowserTab, target: Str, x: F64, y: F64) {
-  if self == :finger { return tab.finger_down(target, x, y) }
-  tab.point_at(target, x, y)
-  tab.pointer_down()
-}
-
-fn Pointer.move(self, tab: BrowserTab, target: Str, x: F64, y: F64) {
-  if self == :finger { tab.finger_move(target, x, y) } else { tab.point_at(target, x, y) }
-}
-
-fn Pointer.let_go(self, tab: BrowserTab) {
-  if self == :finger { tab.finger_up() } else { tab.pointer_up() }
-}
-
-fn number(text: Str?) -> Int { text?.to_int() else panic("it's a number") }
-
 // Where the middle of a slider's thumb is, at this fraction of the way along. It's 16 pixels wide.
 fn thumb_at(tab: BrowserTab, slider: Str, fraction: F64) -> (F64, F64) {
   box = tab.bounding_box(slider)
@@ -912,11 +741,6 @@ fn Pointer.drag_thumb(self, tab: BrowserTab, slider: Str, fraction: F64) {
 }
 
 fn way_along_parent_plates(count: Int) -> F64 { F64(count - 2) / F64(most_families - 2) }
-
-fn expect_parent_plates(tab: BrowserTab, count: Int) {
-  expect tab.value("Parent plates") == "{count}"
-  expect tab.texts(css(".parent-plates span")) == ["{count}"]
-}
 
 test "Parent plates stays under the pointer, on the way out and back, and where it's let go" {
   set_time_limit(20m)
@@ -1053,8 +877,7 @@ fn change_tabs(tab: BrowserTab) {
 }
 
 fn hold_and_change_tabs(tab: BrowserTab) {
-  point_at(tab, 50.0, 130.0)
-  tab.pointer_down()
+  Pointer.mouse.press_tray(tab, 50.0, 130.0)
   wait(1s)
   change_tabs(tab)
 }
@@ -1094,11 +917,8 @@ test "a comb that was held when the page was hidden leaves nothing in Memory, un
   look_after(tab, 0s)
   expect not has_memory(tab)
 
-  tab.set_gpu_drawing(false)
   tab.pointer_up()
-  tab.pointer_down()
-  point_at(tab, 100.0, 130.0)
-  tab.pointer_up()
+  Pointer.mouse.drag(tab, from: (250.0, 130.0), to: (100.0, 130.0))
   look_after(tab, 8s)
   expect has_memory(tab)
 }
@@ -1131,14 +951,12 @@ test "however a press ends, no tool changes the clay afterward" {
   look_after(tab, 0s)
   untouched = colors_below(tab, 190.0, 90.0, 100)
   for tool in Tool.all {
-    tab.set_gpu_drawing(false)
     tab.click(words.tool_name(tool))
-    (right, y) = pixel_of(tab, 250.0, 130.0)
-    ending.pointer.press(tab, canvas, right, y)
+    ending.pointer.press_tray(tab, 250.0, 130.0)
     wait(200ms)
     ending.happen(tab, canvas)
     for x in [190.0, 100.0] {
-      ending.pointer.move(tab, canvas, pixel_of(tab, x, 130.0).0, y)
+      ending.pointer.move_on_tray(tab, x, 130.0)
       wait(500ms)
     }
 
@@ -1170,9 +988,7 @@ test "a new press ends one whose release was missed, and nothing is combed betwe
   tab = open_exhibit()
   look_after(tab, 0s)
   untouched = colors_below(tab, 190.0, 90.0, 100)
-  tab.set_gpu_drawing(false)
-  point_at(tab, 250.0, 130.0)
-  tab.pointer_down()
+  Pointer.mouse.press_tray(tab, 250.0, 130.0)
   tab.fire_event(css("canvas"), "pointerdown")
   look_after(tab, 0s)
   expect colors_below(tab, 190.0, 90.0, 100) == untouched
@@ -1198,13 +1014,10 @@ test "Parent plates keeps its value on fresh clay, and in the returning tour" {
 test "Bring mine back pours away a stroke that hasn't been dried, and is then disabled" {
   set_time_limit(20m)
   tab = open_exhibit()
-  finish_mosaic(tab)
+  dry_until_finished(tab)
   counts = figures(tab)
   tab.click("Fresh clay")
-  point_at(tab, 50.0, 130.0)
-  tab.pointer_down()
-  point_at(tab, 250.0, 130.0)
-  tab.pointer_up()
+  Pointer.mouse.drag(tab, from: (50.0, 130.0), to: (250.0, 130.0))
   wait(200ms)
   expect figures(tab) == ["0", "1", "0%"]
 
