@@ -1,7 +1,12 @@
 // What each tool does to the clay, and what the visitor is shown and told of it.
 import random
+import test_tabs { wait }
 import ./rules/grid
 import ./rules/samples
+import ./tabs {
+  Pointer, caption, color_at, colors_below, contrast, draw_for, hold, look_after, open_exhibit,
+  point_at,
+}
 import ./visits { bake, caption_of, drag, grain_at, run }
 import ./world { World, touch_clay }
 
@@ -82,4 +87,101 @@ test "a press is called in vain just when it leaves the clay under it as it was"
   }
 
   expect 20 < in_vain < 80
+}
+
+// On the page.
+
+test "the comb follows the pointer, and leaves grooves that slump away" with test_tabs {
+  set_time_limit(20m)
+  tab = open_exhibit()
+  Pointer.mouse.begin_drag(tab, from: (150.0, 130.0), to: (250.0, 130.0))
+  look_after(tab, 0s)
+  expect color_at(tab, 250.8, 130.0).b > 140
+  expect contrast(colors_below(tab, 200.0, 126.0, 12)) > 30
+  expect contrast(colors_below(tab, 200.0, 90.0, 12)) < 15
+
+  look_after(tab, 7s)
+  expect contrast(colors_below(tab, 200.0, 126.0, 12)) < 15
+}
+
+test "clay that has only just set takes no grooves" with test_tabs {
+  set_time_limit(20m)
+  tab = open_exhibit()
+  tab.click("Sun")
+  wait(6s)
+  tab.click("Sun")
+  Pointer.mouse.begin_drag(tab, from: (150.0, 130.0), to: (250.0, 130.0))
+  look_after(tab, 0s)
+  expect caption(tab).starts_with("This clay has hardened.")
+  expect contrast(colors_below(tab, 200.0, 126.0, 12)) < 15
+}
+
+test "no tool marks the picture of clay that has set" with test_tabs {
+  set_time_limit(20m)
+  tab = open_exhibit()
+  tab.click("Sun")
+  wait(6s)
+  tab.click("Sun")
+  look_after(tab, 1s)
+  unmarked = colors_below(tab, 200.0, 100.0, 24)
+  for tool in ["Shake", "Comb", "Thicken", "Thin"] {
+    tab.click(tool)
+    Pointer.mouse.press_tray(tab, 200.0, 20.0)
+    tab.set_frame_rate(60)
+    wait(500ms)
+    point_at(tab, 200.0, 120.0)
+    draw_for(tab, 34ms)
+
+    // Shaking moves the whole tray, so only its ripples can be looked for.
+    seen = colors_below(tab, 200.0, 100.0, 24)
+    expect contrast(seen) <= contrast(unmarked) + 4
+    expect tool == "Shake" or seen == unmarked
+    tab.pointer_up()
+    tab.set_frame_rate(10)
+    wait(2s)
+  }
+}
+
+test "a mound is lit on the lamp's side, a hollow on the other, and the dryer pales a spot"
+    with test_tabs {
+  set_time_limit(20m)
+  tab = open_exhibit()
+  hold(tab, "Dryer", 60.0, 120.0, 5s)
+  hold(tab, "Thicken", 150.0, 120.0, 1s)
+  hold(tab, "Thin", 230.0, 60.0, 1s)
+  look_after(tab, 0s)
+  expect color_at(tab, 138.0, 104.0).r > color_at(tab, 159.0, 132.0).r + 15
+  expect color_at(tab, 216.0, 41.0).r < color_at(tab, 244.0, 79.0).r - 5
+
+  // These are spread out, since a crack could run right down one column.
+  dried = List.filled_by(20, k => color_at(tab, 56.0 + F64(k % 5) * 2.0, 117.0 + F64(k / 5) * 2.0))
+  expect dried.count(color => color.g > 140) > 10
+
+  // The ring shows how far the tool reaches.
+  expect colors_below(tab, 230.0, 37.0, 8).any(color => color.b > 100)
+}
+
+test "shaking moves the tray and ripples the clay" with test_tabs {
+  set_time_limit(20m)
+  tab = open_exhibit()
+  tab.click("Shake")
+  Pointer.mouse.press_tray(tab, 100.0, 20.0)
+  wait(300ms)
+  tab.set_frame_rate(60)
+  wait(200ms)
+  point_at(tab, 100.0, 150.0)
+  draw_for(tab, 34ms)
+  expect color_at(tab, 200.0, -4.5).r == 0x18
+  expect contrast(colors_below(tab, 200.0, 100.0, 24)) > 15
+}
+
+test "the dryer casts a warm glow before it's pressed" with test_tabs {
+  set_time_limit(20m)
+  tab = open_exhibit()
+  tab.click("Dryer")
+  look_after(tab, 0s)
+  unlit = color_at(tab, 200.0, 100.0)
+  point_at(tab, 200.0, 100.0)
+  look_after(tab, 0s)
+  expect color_at(tab, 200.0, 100.0).r > unlit.r + 15
 }

@@ -1,12 +1,24 @@
 // The tour returns after two minutes in which nobody has used the exhibit.
 import shading { Vec2, vec2 }
+import test_tabs { BrowserTab, css, role, wait }
 import ./experiment { Lens }
 import ./rules/samples { are_identical }
+import ./tabs {
+  Pointer, caption, dry_until_finished, expect_tour_in_two_minutes, figures, is_touring,
+  open_exhibit, open_on_tour, point_at, warning,
+}
 import ./visits {
   bake, caption_of, combed, crack, drag, figures_of, finish_mosaic, grain_at, look_back_to, run,
   run_ticks, seconds_until_tour, tap,
 }
 import ./world { Command, Report, World, with_tray }
+
+fn tap_disabled_button(tab: BrowserTab) {
+  expect tab.is_disabled("Bring mine back")
+  (row, button) = (tab.bounding_box(css(".trays")), tab.bounding_box("Bring mine back"))
+  tab.finger_down(css(".trays"), button.x - row.x + 20.0, button.y - row.y + 9.0)
+  tab.finger_up()
+}
 
 test "the tour returns after two minutes, and pours away a tray that has no crack" {
   var world = World(1)
@@ -146,4 +158,139 @@ test "a tray that has waited into the warning cracks as it did before the tour c
   finish_mosaic(edit world)
   expect figures_of(world) == (698, 388, 73)
     and world.current.shown().slab.stress.spent == 9_007_723_016
+}
+
+// On the page.
+
+test "with the pointer resting on the tray, the caption warns and then the tour returns"
+    with test_tabs {
+  set_time_limit(20m)
+  tab = open_exhibit()
+  Pointer.mouse.drag(tab, from: (50.0, 130.0), to: (250.0, 130.0))
+  wait(109s)
+  expect caption(tab).starts_with("Drag to comb the clay")
+  point_at(tab, 250.0, 130.0)
+  wait(2s)
+  expect caption(tab) == warning
+  wait(10s)
+  expect is_touring(tab) and tab.is_disabled("Bring mine back")
+
+  // A touch ends it as usual.
+  tab.pointer_down()
+  tab.pointer_up()
+  expect_tour_in_two_minutes(tab)
+}
+
+test "a move or a button answers the warning, and the mosaic comes back after the tour"
+    with test_tabs {
+  set_time_limit(20m)
+  tab = open_exhibit()
+  dry_until_finished(tab)
+  counts = figures(tab)
+  wait(114s)
+  expect caption(tab) == warning
+  point_at(tab, 50.0, 130.0)
+  wait(200ms)
+  expect caption(tab).starts_with("The mosaic is finished.")
+
+  wait(115s)
+  expect caption(tab) == warning
+  tab.click("Stress")
+  expect_tour_in_two_minutes(tab)
+  tab.click("Bring mine back")
+  wait(200ms)
+  expect figures(tab) == counts and caption(tab).starts_with("Drying is over")
+  expect tab.attribute("Sun", "aria-pressed") == "true"
+}
+
+test "a press or a key that does nothing else answers the warning, but doesn't end the tour"
+    with test_tabs {
+  set_time_limit(20m)
+  tab = open_on_tour()
+  tab.finger_down(css(".caption small"), 20.0, 5.0)
+  tab.press("left")
+  wait(200ms)
+  expect is_touring(tab)
+
+  // The words under the finger go away, and its lifting still has to be heard.
+  tab.click("Fresh clay")
+  wait(200ms)
+  tab.finger_up()
+  for is_key in [true, false] {
+    wait(115s)
+    expect caption(tab) == warning
+    if is_key { tab.press("left") } else { tap_disabled_button(tab) }
+    wait(200ms)
+    expect caption(tab).starts_with("Drag to comb the clay")
+  }
+
+  wait(120s)
+  expect is_touring(tab)
+}
+
+test "a right click counts as use, but doesn't end the tour, use the tool or stay held"
+    with test_tabs {
+  set_time_limit(20m)
+  tab = open_on_tour()
+  tab.right_click(css("canvas"))
+  wait(1s)
+  expect is_touring(tab)
+
+  tab.click("Fresh clay")
+  tab.click("Dryer")
+  wait(100s)
+  tab.right_click(css("canvas"))
+  wait(100s)
+  expect caption(tab).starts_with("Hold to dry one spot.")
+  expect tab.attribute("Look back", "max") == "0"
+  wait(21s)
+  expect is_touring(tab)
+}
+
+test "a press on the tray, a button or a slider keeps the tour away while it's held"
+    with test_tabs {
+  set_time_limit(20m)
+  tab = open_exhibit()
+  tab.click("Families")
+  wait(200ms)
+  usual = caption(tab)
+  (target, time) =
+    each((css("canvas"), 5m), (role(:button, "Sun"), 125s), (css(".parent-plates input"), 125s))
+  tab.hover(target)
+  tab.pointer_down()
+  wait(time)
+  expect caption(tab) == usual
+
+  // Sliding off the button first leaves the sun off.
+  tab.point_at(css("h1"), 5.0, 5.0)
+  tab.pointer_up()
+  expect_tour_in_two_minutes(tab)
+}
+
+test "a second finger keeps the tour away after the first has lifted, until it's interrupted"
+    with test_tabs {
+  set_time_limit(20m)
+  (tab, canvas) = (open_exhibit(), css("canvas"))
+  tab.finger_down(canvas, 120.0, 160.0)
+  tab.finger_down(canvas, 220.0, 160.0, finger: 2)
+  tab.finger_up()
+  wait(125s)
+  expect caption(tab).starts_with("Drag to comb the clay")
+  tab.cancel_touch()
+  expect_tour_in_two_minutes(tab)
+}
+
+test "time doesn't count while the page is hidden" with test_tabs {
+  set_time_limit(20m)
+  tab = open_exhibit()
+  wait(60s)
+  tab.hide()
+  wait(10m)
+  tab.show()
+  wait(49s)
+  expect caption(tab).starts_with("Drag to comb the clay")
+  wait(10s)
+  expect caption(tab) == warning
+  wait(2s)
+  expect is_touring(tab)
 }

@@ -1,9 +1,14 @@
 // Looking back shows what the tray really was, and never changes it.
 import random
 import shading { vec2 }
+import test_tabs { wait }
 import ./experiment { Lens }
 import ./rules/samples { are_identical }
 import ./rules/tray { Tray, ticks_per_second }
+import ./tabs {
+  Pointer, caption, colors_below, dark_lines, figures, is_at_now, look_after, look_back,
+  open_exhibit,
+}
 import ./visits {
   bake, caption_of, combed, drag, figures_of, finish_mosaic, grain_at, look_back_to, run,
 }
@@ -152,4 +157,75 @@ test "a replay starts over from now, and is paused by its button or the slider b
   world.obey(each(Command.pause, Command.look_back(60)))
   run(edit world, 1)
   expect world.report().moment == 60 and not world.report().is_replaying
+}
+
+// On the page.
+
+test "through each lens, a moment is drawn and counted just as it was" with test_tabs {
+  set_time_limit(20m)
+  tab = open_exhibit()
+  Pointer.mouse.drag(tab, from: (2.0, 130.0), to: (286.0, 60.0))
+  tab.click("Sun")
+  wait(11s)
+  noted = ["Stress", "Clay", "Memory", "Families"].map(lens => {
+    tab.click(lens)
+    look_after(tab, 800ms)
+    (lens, tab.value("Look back"), colors_below(tab, 144.0, 40.0, 150), figures(tab))
+  })
+
+  tab.click("Clay")
+  wait(40s)
+  expect caption(tab).starts_with("The mosaic is finished.") and caption(tab).contains("Replay")
+  for (lens, moment, picture, counts) in noted {
+    tab.click(lens)
+    look_back(tab, moment)
+    look_after(tab, 1s)
+    expect colors_below(tab, 144.0, 40.0, 150) == picture and figures(tab) == counts
+    expect counts[0] != "0" and (lens != "Stress" or picture.any(color => color.r > 200))
+  }
+
+  tab.click("Clay")
+  look_back(tab, "0")
+  look_after(tab, 1s)
+  expect figures(tab) == ["0", "1", "0%"] and dark_lines(colors_below(tab, 200.0, 60.0, 100)) == 0
+  expect caption(tab).starts_with("Looking back, at 0.0 of 4")
+}
+
+test "the slider and Replay wait for a crack, and Replay reads Pause until it reaches now"
+    with test_tabs {
+  set_time_limit(20m)
+  tab = open_exhibit()
+  tab.click("Sun")
+  wait(3s)
+  expect tab.is_disabled("Look back") and tab.is_disabled("Replay")
+  wait(10s)
+  expect is_at_now(tab)
+
+  look_back(tab, "600")
+  tab.click("Replay")
+  wait(1s)
+  tab.click("Pause")
+  wait(1s)
+  expect caption(tab).starts_with("Looking back, at 11.0 of 13.0 seconds.")
+  tab.click("Replay")
+  wait(200ms)
+  look_back(tab, "720")
+  expect tab.value("Look back") == "720"
+  tab.click("Replay")
+  wait(800ms)
+  expect tab.is_visible("Pause")
+  wait(400ms)
+  expect tab.is_visible("Replay") and is_at_now(tab)
+
+  // The slider's place is kept with the tray.
+  look_back(tab, "300")
+  tab.click("Fresh clay")
+  wait(200ms)
+  expect tab.is_disabled("Look back")
+  tab.click("Bring mine back")
+  wait(200ms)
+  expect tab.value("Look back") == "300"
+  tab.click("Comb")
+  wait(200ms)
+  expect is_at_now(tab)
 }

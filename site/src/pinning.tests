@@ -1,8 +1,15 @@
 // The pin, and "Its parent".
 import shading { vec2 }
+import test_tabs { TestColor, wait }
 import ./rules/grid
+import ./tabs {
+  areas, color_at, colors_below, dry_until_finished, is_at_now, look_after, open_exhibit, point_at,
+  tap_at,
+}
 import ./visits { bake, caption_of, combed, drag, finish_mosaic, look_back_to, run, tap }
 import ./world { World }
+
+fn is_pin_red(color: TestColor) -> Bool { color.r > 190 and color.g < 90 }
 
 test "only a new press pins, in Families, on a finished tray or on the past" {
   set_time_limit(2m)
@@ -67,4 +74,49 @@ test "Its parent goes up through a piece's ancestors to the whole tray, and Repl
   }
 
   expect divided == lit.reversed()
+}
+
+// On the page.
+
+test "a tapped piece stays marked and lit, and Its parent leads up to the whole tray"
+    with test_tabs {
+  set_time_limit(20m)
+  tab = open_exhibit()
+  dry_until_finished(tab)
+  tab.click("Families")
+  look_after(tab, 1s)
+  expect tab.is_disabled("Its parent")
+
+  // These start clear of the pin's mark.
+  unlit = colors_below(tab, 150.0, 85.0, 20)
+  point_at(tab, 150.0, 80.0)
+  look_after(tab, 0s)
+  pointed = colors_below(tab, 150.0, 85.0, 20)
+  tap_at(tab, 150.0, 80.0)
+  point_at(tab, 20.0, 20.0)
+  look_after(tab, 0s)
+  expect colors_below(tab, 150.0, 85.0, 20) == pointed and pointed != unlit
+  expect colors_below(tab, 150.0, 76.0, 16).any(is_pin_red)
+
+  tapped = areas(tab)
+  var presses = 0
+  while not tab.is_disabled("Its parent") {
+    (parent, moment) = (areas(tab)[2], tab.value("Look back").to_int() else 0)
+    tab.click("Its parent")
+    wait(200ms)
+    expect areas(tab)[0] == parent and (tab.value("Look back").to_int() else moment) < moment
+    presses += 1
+  }
+
+  expect presses > 4 and areas(tab) == [50_688]
+  look_after(tab, 0s)
+  expect color_at(tab, 250.0, 150.0).r > 150
+
+  tab.click("Clay")
+  look_after(tab, 1s)
+  expect not colors_below(tab, 150.0, 76.0, 16).any(is_pin_red)
+  tab.click("Families")
+  tab.click("Replay")
+  wait(40s)
+  expect areas(tab) == tapped and is_at_now(tab)
 }

@@ -1,7 +1,9 @@
 // The tour itself, and how a visitor takes over from it. Its return is in idle.tests.
 import shading { Vec2, vec2 }
+import test_tabs { wait }
 import ./designs
 import ./rules/inspection { expect_sound, expect_square_meetings }
+import ./tabs { colors_below, contrast, hold, look_after, open_on_tour }
 import ./visits { bake, caption_of, grain_at, run, seconds_until_tour }
 import ./world { Report, World }
 
@@ -73,4 +75,21 @@ test "choosing a tool during the tour brings wet clay, and combing hard clay is 
   bake(edit world, 10)
   world.obey(:point(vec2(10, 10), true))
   expect caption_of(world).starts_with("This clay has hardened.")
+}
+
+// On the page.
+
+test "the page starts on a tour, which a touch ends and a button brings back" with test_tabs {
+  set_time_limit(20m)
+  invitation = "Touch the tray to make your own."
+  tab = open_on_tour()
+  look_after(tab, 2s)
+  expect tab.is_visible(invitation)
+  expect contrast(colors_below(tab, 144.0, 100.0, 20)) > 30
+
+  hold(tab, "Comb", 50.0, 50.0, 300ms)
+  expect not tab.is_visible(invitation)
+  tab.click("Watch a demo")
+  wait(300ms)
+  expect tab.is_visible(invitation)
 }

@@ -1,10 +1,15 @@
 // Setting a tray aside and bringing it back: which trays are kept, how they come back, and in what
 // order.
 import shading { vec2 }
+import test_tabs { BrowserTab, TestColor, becomes_true, wait }
 import ./experiment { Lens }
 import ./families { FamilyCount }
 import ./hand { Tool }
 import ./rules/samples { are_identical }
+import ./tabs {
+  Pointer, caption, colors_below, dry_until_finished, figures, hold, is_touring, look_after,
+  look_back, open_exhibit, open_on_tour,
+}
 import ./visits {
   bake, combed, crack, drag, figures_of, finish_mosaic, look_back_to, run, run_ticks,
   seconds_until_tour, tap, with_one_dry_cell,
@@ -169,6 +174,12 @@ fn World.would_be_kept(take self) -> Bool {
   @obey(:pour)
   @obey(:bring_back)
   look_alike(self, left)
+}
+
+// Lets the tour go on until it has poured its next tray.
+fn watch_one_design(tab: BrowserTab) {
+  expect becomes_true(60s, () => figures(tab)[0] != "0")
+  expect becomes_true(120s, () => figures(tab)[0] == "0")
 }
 
 // Which trays are kept.
@@ -403,4 +414,133 @@ test "a third tray joins the back, goes in front if the tour returns, and is alo
     world.expect_back([third])
     expect not world.report().can_bring_back
   }
+}
+
+// On the page.
+
+test "there's nothing to bring back until a visitor's cracked tray is replaced, or after a reload"
+    with test_tabs {
+  set_time_limit(20m)
+  tab = open_on_tour()
+  expect tab.is_disabled("Bring mine back")
+  tab.click("Next design")
+  wait(200ms)
+  expect tab.is_disabled("Bring mine back")
+  watch_one_design(tab)
+  expect tab.is_disabled("Bring mine back")
+
+  hold(tab, "Comb", 50.0, 50.0, 200ms)
+  Pointer.mouse.drag(tab, from: (50.0, 50.0), to: (250.0, 130.0))
+  tab.click("Fresh clay")
+  wait(200ms)
+  expect tab.is_disabled("Bring mine back")
+
+  hold(tab, "Dryer", 200.0, 100.0, 4s)
+  tab.click("Fresh clay")
+  wait(200ms)
+  expect not tab.is_disabled("Bring mine back")
+  tab.reload()
+  wait(300ms)
+  expect tab.is_disabled("Bring mine back")
+}
+
+test "Bring mine back pours away a stroke that hasn't been dried, and is then disabled"
+    with test_tabs {
+  set_time_limit(20m)
+  tab = open_exhibit()
+  dry_until_finished(tab)
+  counts = figures(tab)
+  tab.click("Fresh clay")
+  Pointer.mouse.drag(tab, from: (50.0, 130.0), to: (250.0, 130.0))
+  wait(200ms)
+  expect figures(tab) == ["0", "1", "0%"]
+
+  tab.click("Bring mine back")
+  wait(200ms)
+  expect figures(tab) == counts and caption(tab).starts_with("The mosaic is finished.")
+  expect tab.is_disabled("Bring mine back")
+}
+
+test "a mosaic comes back as it was left, after two designs of the tour" with test_tabs {
+  set_time_limit(20m)
+  tab = open_exhibit()
+  dry_until_finished(tab)
+  tab.click("Families")
+  wait(200ms)
+  tab.type("Parent plates", "7")
+  look_after(tab, 1s)
+  (picture, counts) = (colors_below(tab, 144.0, 4.0, 310), figures(tab))
+
+  tab.click("Watch a demo")
+  wait(200ms)
+  for _ in 0..2 { watch_one_design(tab) }
+  tab.click("Bring mine back")
+  look_after(tab, 0s)
+  expect colors_below(tab, 144.0, 4.0, 310) == picture
+  expect tab.value("Parent plates") == "7" and figures(tab) == counts
+  expect tab.is_disabled("Bring mine back")
+    and not tab.is_visible("Touch the tray to make your own.")
+}
+
+test "a tray comes back with its tool, and fresh clay comes with the comb" with test_tabs {
+  set_time_limit(20m)
+  tab = open_exhibit()
+  hold(tab, "Dryer", 200.0, 100.0, 4s)
+  tab.click("Fresh clay")
+  tab.click("Thin")
+  wait(200ms)
+  for (button, tool) in [("Bring mine back", "Dryer"), ("Fresh clay", "Comb")] {
+    tab.click(button)
+    wait(200ms)
+    expect tab.attribute(tool, "aria-pressed") == "true"
+  }
+}
+
+test "when two cracked trays change places, each is drawn with its own cracks, lens and slider"
+    with test_tabs {
+  set_time_limit(20m)
+  tab = open_exhibit()
+  var left = List<(List<TestColor>, List<Text>, Text)>()
+  for (x, count) in [(190.0, "3"), (210.0, "9")] {
+    tab.click("Fresh clay")
+    hold(tab, "Dryer", x, 100.0, 6s)
+    tab.click("Families")
+    wait(200ms)
+    tab.type("Parent plates", count)
+    look_after(tab, 6s)
+    left.push((colors_below(tab, 200.0, 75.0, 90), figures(tab), count))
+  }
+
+  expect left[0].0 != left[1].0
+  for seen in left {
+    tab.click("Bring mine back")
+    look_after(tab, 0s)
+    expect (colors_below(tab, 200.0, 75.0, 90), figures(tab), tab.value("Parent plates")) == seen
+  }
+}
+
+test "a tray that was left in a replay comes back from behind another, paused, with its lens and sun"
+    with test_tabs {
+  set_time_limit(20m)
+  tab = open_exhibit()
+  tab.click("Sun")
+  wait(20s)
+  look_back(tab, "900")
+  tab.click("Stress")
+  tab.click("Replay")
+  wait(1s)
+  tab.click("Fresh clay")
+  tab.click("Sun")
+  wait(12s)
+  tab.click("Sun")
+  expect becomes_true(3m, () => is_touring(tab))
+
+  for _ in 0..2 {
+    tab.click("Bring mine back")
+    wait(1s)
+  }
+
+  expect tab.attribute("Stress", "aria-pressed") == "true"
+  expect tab.attribute("Sun", "aria-pressed") == "true" and tab.is_visible("Replay")
+  expect caption(tab).starts_with("Looking back, at 16.0 of 20.0 seconds.")
 }
