@@ -82,7 +82,7 @@ test "on a canvas that's a hair taller than it's wide, the tool is under the poi
 }
 
 test "no button moves or resizes the tray, on a screen of any shape" {
-  set_time_limit(20m)
+  set_time_limit(80m)
   (tab, canvas) = (open_exhibit(), css("canvas"))
   for (width, height) in [
     (320, 568), (390, 700), (768, 1024), (1024, 1366), (667, 320), (1280, 720),

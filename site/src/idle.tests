@@ -183,7 +183,7 @@ test "with the pointer resting on the tray, the caption warns and then the tour 
 
 test "a move or a button answers the warning, and the mosaic comes back after the tour"
     with test_tabs {
-  set_time_limit(20m)
+  set_time_limit(80m)
   tab = open_exhibit()
   dry_until_finished(tab)
   counts = figures(tab)

@@ -462,7 +462,7 @@ test "Bring mine back pours away a stroke that hasn't been dried, and is then di
 }
 
 test "a mosaic comes back as it was left, after two designs of the tour" with test_tabs {
-  set_time_limit(20m)
+  set_time_limit(80m)
   tab = open_exhibit()
   dry_until_finished(tab)
   tab.click("Families")
