@@ -60,8 +60,8 @@ pub fn expect_parent_plates(tab: BrowserTab, count: Int) {
 
 // The picture. Places in the tray are in its millimeters.
 
-// Drawing is slow in a test, so it's only on for the frames that are looked at. The canvas keeps
-// the last of them.
+// Drawing is slow in a test, so it's only on for the frames that are looked at. `color_at` goes
+// on seeing the last of them, but a screenshot is black unless drawing is on.
 pub fn draw_for(tab: BrowserTab, time: Duration) {
   tab.set_gpu_drawing(true)
   wait(time)
