@@ -1,7 +1,8 @@
 // The page as a whole: its layout and its GPU. Each rule's page tests are in that rule's own file.
 import test_tabs { BoundingBox, BrowserTab, css, open_tab, wait }
 import ./tabs {
-  caption, colors_below, dark_lines, dry_until_finished, figures, hold, look_after, open_exhibit,
+  Pointer, caption, colors_below, dark_lines, dry_until_finished, figures, hold, look_after,
+  open_exhibit, open_on_tour,
 }
 
 with test_tabs
@@ -17,6 +18,23 @@ fn expect_to_fit(tab: BrowserTab, width: Int, height: Int, canvas: BoundingBox) 
   expect words.y + words.height <= stage.y + stage.height
   expect not tab.overflows_horizontally(css("html, button"))
   expect tab.bounding_box(css("canvas")) == canvas
+}
+
+test "a newcomer makes a first mosaic by the steps in README.md" {
+  set_time_limit(20m)
+  tab = open_on_tour()
+  tab.click("Fresh clay")
+  for y in [40.0, 90.0, 140.0] { Pointer.mouse.drag(tab, from: (10.0, y), to: (280.0, y)) }
+  tab.click("Sun")
+  wait(5s)
+  expect figures(tab)[0] == "0"
+  wait(7s)
+  expect figures(tab)[0] != "0"
+  wait(48s)
+  expect caption(tab).starts_with("The mosaic is finished.")
+  tab.click("Families")
+  wait(200ms)
+  expect caption(tab).starts_with("Each color is one of 18 plates that were once whole.")
 }
 
 test "the controls choose a tool, switch the sun and pour fresh clay" {
