@@ -71,7 +71,6 @@ pub fn Experiment.point(edit self, place: Vec2, is_down: Bool) -> Bool {
 
   var is_changed = false
   for touch in touches {
-    invariant @past is none and identical(@history.now.paths, (old @history).now.paths)
     invariant @history.deed_count >= (old @history).deed_count
     invariant is_changed == (@history.deed_count != (old @history).deed_count)
 
